@@ -1,0 +1,96 @@
+// The equipment list: all that is aboard, has been, or might be.
+import json { Json }
+import time { Date }
+import unicode
+import ./history { Entry, History }
+import ./item { Item, Sighting }
+import ./load { Arm, Weight }
+
+pub type Equipment { pub readonly items: List<Item>, next_id: Int }
+  claim every item in @items { item.id < @next_id }
+  claim every i in 1..@items.size { @items[i - 1].id < @items[i].id }
+
+pub Equipment is Json
+
+// What the list says about an item, apart from its history.
+pub data Listing { name: Text, weight: Weight, arm: Arm, was_aboard: Bool }
+
+pub type Refusal = unnamed | name_taken(Text) | has_entries | gone
+
+pub fn Equipment.new() -> Equipment { Equipment { items: [], next_id: 1 } }
+
+pub fn Equipment.get(self, id: Int) -> Item? { @items.first_where(item => item.id == id) }
+
+// Returns the new item's id.
+pub fn Equipment.add(edit self, listing: Listing) -> ignorable Int {
+  id = @next_id
+  name = @free_name(listing.name, id)
+  @items.push(Item {
+    id,
+    name,
+    weight: listing.weight,
+    arm: listing.arm,
+    history: History(listing.was_aboard),
+  })
+
+  @next_id += 1
+  id
+}
+
+// An item's entries follow from whether it was aboard, so that can't change while it has any.
+pub fn Equipment.relist(edit self, id: Int, listing: Listing) {
+  name = @free_name(listing.name, id)
+  edit item = @items[@position_of(id)]
+  if listing.was_aboard != item.history.was_aboard {
+    if not item.history.entries.is_empty() { fail Refusal.has_entries }
+    item.history = History(listing.was_aboard)
+  }
+
+  (item.name, item.weight, item.arm) = (name, listing.weight, listing.arm)
+}
+
+pub fn Equipment.delete(edit self, id: Int) { @items.retain(item => item.id != id) }
+
+pub fn Equipment.record(edit self, id: Int, entry: Entry) {
+  @items[@position_of(id)].history.add(entry)
+}
+
+pub fn Equipment.amend(edit self, id: Int, index: Size, date: Date, reference: Str) {
+  edit item = @items[@position_of(id)]
+  if index >= item.history.entries.size { fail Refusal.gone }
+  item.history.amend(index, date, reference)
+}
+
+pub fn Equipment.delete_latest_entry(edit self, id: Int) {
+  @items[@position_of(id)].history.delete_latest()
+}
+
+pub fn Equipment.inspect(edit self, id: Int, sighting: Sighting) {
+  // An inspection adjusts no weight, arm or entry to make the figures agree.
+  claim @items.size == old @items.size
+  claim every i, before in old @items {
+    @items[i] == if before.id == id { Item { ..before, sighting } } else { before }
+  }
+
+  @items[@position_of(id)].sighting = sighting
+}
+
+pub fn Equipment.annotate(edit self, id: Int, note: Str) { @items[@position_of(id)].note = note }
+
+// An item can be gone because another tab has deleted it.
+fn Equipment.position_of(self, id: Int) -> Size {
+  @items.find_where(item => item.id == id) else fail Refusal.gone
+}
+
+// If one part were listed twice, it could be removed once under each listing.
+fn Equipment.free_name(self, typed: Str, own_id: Int) -> Text {
+  name = unicode.trim(typed)
+  if name.is_empty() { fail Refusal.unnamed }
+
+  wanted = unicode.name_key(name)
+  if @items.any(item => item.id != own_id and unicode.name_key(item.name) == wanted) {
+    fail Refusal.name_taken(name)
+  }
+
+  name
+}
