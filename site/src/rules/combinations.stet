@@ -35,8 +35,9 @@ pub fn Puzzle.solve(self, limit: Size) -> Matches {
 pub spec fn Puzzle.is_answer(self, found: Match) -> Bool {
   1 <= found.picks.size <= 3
     and @are_different_loads(found.picks)
-    and found.leftover == @leftover(found.picks)
-    and @scales.could_hide(found.leftover)
+    and found.leftover.weight == @gap.weight - found.picks.sum(pick => @loads[pick].weight)
+    and found.leftover.moment == @gap.moment - found.picks.sum(pick => @loads[pick].moment)
+    and @scales.is_within_tolerance(found.leftover)
 }
 
 spec fn Puzzle.are_different_loads(self, picks: [Size]) -> Bool {

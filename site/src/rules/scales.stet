@@ -36,9 +36,16 @@ pub fn Scales.strain(self, load: Load) -> Product {
 
 // Whether scale error alone could account for a load, in both weight and balance.
 pub fn Scales.could_hide(self, load: Load) -> Bool {
+  claim result == @is_within_tolerance(load)
   claim if result { load.weight.abs() <= @tolerance * 3 }
 
   @strain(load) <= times(@tolerance * 2, (@main_arm - @single_arm).abs())
+}
+
+pub spec fn Scales.is_within_tolerance(self, load: Load) -> Bool {
+  limit = @tolerance.units * (@main_arm.units - @single_arm.units).abs()
+  (load.moment.units - load.weight.units * @main_arm.units).abs() <= limit
+    and (load.moment.units - load.weight.units * @single_arm.units).abs() <= 2 * limit
 }
 
 // A load passes exactly when its share on each scale is within that scale's tolerance.
