@@ -1,0 +1,106 @@
+// All that the mechanic has entered about one aircraft. Everything else is worked out from it.
+import json { Json }
+import time { Date }
+import ./equipment { Equipment }
+import ./ledger { Ledger }
+import ./scales { Scales }
+import ./weighing { FreshWeighing, LastWeighing, Wheel }
+
+// Units are only labels. The arithmetic is the same in each, and nothing is converted.
+pub table Units         | label: Str                  | weight: Str | arm: Str {
+  pounds_inches         | "Pounds and inches"         | "lb"        | "in"
+  kilograms_centimeters | "Kilograms and centimeters" | "kg"        | "cm"
+  kilograms_millimeters | "Kilograms and millimeters" | "kg"        | "mm"
+}
+
+pub data Job {
+  aircraft: Text = "",
+  units: Units = :pounds_inches,
+  last: LastWeighing,
+  fresh: FreshWeighing,
+  equipment: Equipment,
+  mechanic: Text = "",
+  remarks: Text = "",
+}
+
+pub Job is Json
+
+// Something that has to be put right before the weighings can be compared.
+pub type Problem =
+  | no_last_date
+  | no_last_weight
+  | no_last_balance
+  | no_fresh_date
+  | no_reading(Wheel)
+  | tare_too_large(Wheel)
+  | no_arms
+  | same_arms
+  | no_tolerance
+  | weighings_out_of_order
+  | entry_out_of_period(item: Text, date: Date)
+
+pub data Comparison { ledger: Ledger, scales: Scales }
+
+pub fn Job.new(today: Date) -> Job {
+  Job { last: LastWeighing {}, fresh: FreshWeighing { date: today }, equipment: Equipment() }
+}
+
+// An earlier change is already in the last weighing, and a later one wasn't on the scales today.
+pub fn Job.is_in_period(self, date: Date) -> Bool {
+  (@last.date else date) <= date <= (@fresh.date else date)
+}
+
+pub fn Job.compare(self) -> Comparison? {
+  if not @problems().is_empty() { return none }
+  Comparison {
+    ledger: Ledger(try @last.load(), @equipment.items, try @fresh.load()),
+    scales: try @fresh.scales(),
+  }
+}
+
+pub fn Job.problems(self) -> List<Problem> {
+  last_problems(@last) + fresh_problems(@fresh) + @date_problems()
+}
+
+fn last_problems(last: LastWeighing) -> List<Problem> {
+  var problems = List<Problem>()
+  if last.date is none { problems.push(:no_last_date) }
+  if (last.weight else 0) == 0 { problems.push(:no_last_weight) }
+  if last.balance is :unknown { problems.push(:no_last_balance) }
+  problems
+}
+
+fn fresh_problems(fresh: FreshWeighing) -> List<Problem> {
+  var problems = List<Problem>()
+  if fresh.date is none { problems.push(:no_fresh_date) }
+  if fresh.tolerance is none { problems.push(:no_tolerance) }
+  if fresh.single_arm is none or fresh.main_arm is none {
+    problems.push(:no_arms)
+  } else if fresh.single_arm == fresh.main_arm {
+    problems.push(:same_arms)
+  }
+
+  for wheel in Wheel.all {
+    match fresh.reading(wheel).net() {
+      none => problems.push(:no_reading(wheel))
+      some(net) => if net < 0 { problems.push(:tare_too_large(wheel)) }
+    }
+  }
+
+  problems
+}
+
+fn Job.date_problems(self) -> List<Problem> {
+  if @last.date is some(date) and not @is_in_period(date) { return [:weighings_out_of_order] }
+
+  var problems = List<Problem>()
+  for item in @equipment.items {
+    for entry in item.history.entries {
+      if not @is_in_period(entry.date) {
+        problems.push(:entry_out_of_period(item.name, entry.date))
+      }
+    }
+  }
+
+  problems
+}

@@ -1,0 +1,49 @@
+// The two weighings, as far as they've been filled in. A figure that's blank is none, and never 0.
+import time { Date }
+import ./load { Arm, Figure, Load, Product, Weight }
+import ./scales { Scales }
+
+pub type EmptyMoment = Product
+  where -10_000_000_000 <= it <= 10_000_000_000, "must be within ten billion of zero"
+
+// A report gives a moment, a center of gravity, or both. Only one is kept, so they can't disagree.
+pub type Balance = unknown | arm(Arm) | moment(EmptyMoment)
+
+pub data LastWeighing { date: Date? = none, weight: Weight? = none, balance: Balance = :unknown }
+
+pub fn LastWeighing.load(self) -> Load? {
+  weight = try @weight
+  match @balance {
+    :unknown => none
+    :arm(arm) => Load.at(weight, arm)
+    :moment(moment) => Load { weight, moment }
+  }
+}
+
+pub type Wheel = single | left | right
+
+// The tare is whatever else stands on the scale, such as chocks.
+pub data Reading { gross: Weight? = none, tare: Weight? = none }
+
+pub fn Reading.net(self) -> Figure? { (try @gross) - (@tare else 0) }
+
+pub data FreshWeighing {
+  date: Date? = none,
+  single_arm: Arm? = none,
+  main_arm: Arm? = none,
+  tolerance: Weight? = none,
+  readings: [Reading; 3] = [Reading {}; 3],
+}
+
+pub fn FreshWeighing.reading(self, wheel: Wheel) -> edit Reading { @readings[Int(wheel)] }
+
+pub fn FreshWeighing.scales(self) -> Scales? {
+  (single_arm, main_arm) = (try @single_arm, try @main_arm)
+  if single_arm == main_arm { return none }
+  Scales { single_arm, main_arm, tolerance: try @tolerance }
+}
+
+pub fn FreshWeighing.load(self) -> Load? {
+  mains = (try @reading(:left).net()) + (try @reading(:right).net())
+  (try @scales()).load_of(try @reading(:single).net(), mains)
+}
