@@ -1,0 +1,20 @@
+// Fields for weights, arms and moments, each with its unit beside it.
+import ../desk
+import ../rules/load { Arm, Weight }
+
+pub view WeightField(label: Str, weight: Weight?, on.change: Weight?) {
+  <WithUnit label={label} unit={desk.units.weight}>
+    <input aria-label={label} inputmode="decimal" value={weight} on.change={on.change(value)}/>
+  </WithUnit>
+}
+
+// This asks for no number pad, since a phone's has no minus sign for an arm ahead of the datum.
+pub view ArmField(label: Str, arm: Arm?, on.change: Arm?) {
+  <WithUnit label={label} unit={desk.units.arm}>
+    <input aria-label={label} value={arm} on.change={on.change(value)}/>
+  </WithUnit>
+}
+
+pub view WithUnit(label: Str, unit: Str, children: view()) {
+  <label>{label} <span class="input">children() <span class="muted">{unit}</span></span></label>
+}

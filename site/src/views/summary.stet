@@ -1,0 +1,52 @@
+// The answer so far: how the records and the scales compare.
+import ../desk
+import ../rules/job { Comparison }
+import ../rules/ledger
+import ../rules/load { Load }
+import ../wording { exact, signed }
+
+pub view Summary() {
+  <section class="summary dark" aria-label="Summary">
+    if desk.comparison is some(comparison) {
+      <Totals comparison={comparison}/>
+    } else {
+      <Problems/>
+    }
+  </section>
+}
+
+view Totals(comparison: Comparison) {
+  live account = comparison.ledger
+
+  <dl class="totals">
+    <Total label="On the scales" amount={@account.weighed}/>
+    <Total label="On paper" amount={@account.on_paper()}/>
+    <Difference label="Confirmed" amount={ledger.total(@account.confirmed)}/>
+    <Difference label="Unexplained" amount={@account.unexplained}/>
+  </dl>
+}
+
+view Total(label: Str, amount: Load) {
+  <div>
+    <dt>{label}</dt>
+    <dd>"{exact(amount.weight)} {desk.units.weight}"</dd>
+    if amount.arm() is some(arm) { <dd>"CG {exact(arm)} {desk.units.arm}"</dd> }
+  </div>
+}
+
+view Difference(label: Str, amount: Load) {
+  <div>
+    <dt>{label}</dt>
+    <dd>"{signed(amount.weight)} {desk.units.weight}"</dd>
+    <dd>"{signed(amount.moment)} {wording.moment_unit(desk.units)}"</dd>
+  </div>
+}
+
+view Problems() {
+  <h2>"The weighings can't be compared yet"</h2>
+  <ul class="problems">
+    for i, problem in desk.open_job.problems() key i {
+      <li>{wording.problem_text(problem, desk.open_job.fresh)}</li>
+    }
+  </ul>
+}

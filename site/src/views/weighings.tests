@@ -1,0 +1,52 @@
+import test_tabs { css }
+import ../steps { enter, open_blank_job, open_weighed_job, unexplained }
+
+with test_tabs
+
+test "the wheels' net loads are compared with the last weighing" {
+  tab = open_weighed_job()
+  expect tab.texts(css("output")) == ["Net 273.00 lb", "Net 372.00 lb", "Net 369.00 lb"]
+  expect tab.texts(css(".totals dd"))[..4]
+    == ["1,014.00 lb", "CG 41.15 in", "1,000.00 lb", "CG 40.40 in"]
+  expect unexplained(tab) == ["+14.00 lb", "+1,330.00 lb·in"]
+}
+
+test "a moment takes the place of a center of gravity" {
+  tab = open_weighed_job()
+  expect tab.attribute("Moment", "placeholder") == "40,400.00"
+  enter(tab, "Moment", "40500.125")
+  expect tab.value("Center of gravity") == ""
+  expect tab.attribute("Center of gravity", "placeholder") == "40.50"
+  expect unexplained(tab) == ["+14.00 lb", "+1,229.875 lb·in"]
+}
+
+test "a half-filled form says what it lacks, and survives a reload" {
+  tab = open_weighed_job()
+  enter(tab, "Left main reading", "")
+  enter(tab, "Nose tare", "300")
+  tab.reload()
+  expect tab.texts(css(".problems li"))
+    == ["The nose tare is more than its reading.", "Enter the left main reading."]
+  expect unexplained(tab) == []
+}
+
+test "a blank job shows no figures" {
+  tab = open_blank_job()
+  expect tab.count(css(".problems li")) == 8 and unexplained(tab) == []
+}
+
+test "an entry that isn't a weight changes nothing" {
+  tab = open_weighed_job()
+  for typo in ["27x", "-275", "275.001", "99999999999999999999"] {
+    enter(tab, "Nose reading", typo)
+    expect unexplained(tab) == ["+14.00 lb", "+1,330.00 lb·in"]
+  }
+}
+
+test "the labels follow the units and the kind of gear" {
+  tab = open_weighed_job()
+  tab.type("Units", "Kilograms and centimeters")
+  expect unexplained(tab) == ["+14.00 kg", "+1,330.00 kg·cm"]
+  enter(tab, "Nose or tail wheel arm", "250")
+  expect tab.value("Tail reading") == "275"
+}

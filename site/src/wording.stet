@@ -1,0 +1,49 @@
+// How figures and the rules' answers are put into words.
+import ./rules/job { Problem, Units }
+import ./rules/weighing { FreshWeighing, Wheel }
+
+// Nothing is rounded. A figure gets two decimal places, and more if it has them.
+pub fn exact<D: Decimal>(value: D) -> Text {
+  one = 10.pow(D.places)
+  size = value.units.abs()
+  var fraction = (size % one).zero_pad(D.places)
+  while fraction.size > 2 and fraction.ends_with("0") { fraction.truncate(fraction.size - 1) }
+
+  sign = if value.units < 0 { "−" } else { "" }
+  "{sign}{(size / one).with_commas()}.{fraction}"
+}
+
+pub fn signed<D: Decimal>(value: D) -> Text {
+  if value.units > 0 { "+{exact(value)}" } else { exact(value) }
+}
+
+pub fn moment_unit(units: Units) -> Text { "{units.weight}·{units.arm}" }
+
+pub fn wheel_name(wheel: Wheel, fresh: FreshWeighing) -> Text {
+  match wheel {
+    :left => "Left main"
+    :right => "Right main"
+    :single => match (fresh.single_arm, fresh.main_arm) {
+      (some(single), some(mains)) => if single > mains { "Tail" } else { "Nose" }
+      else => "Nose or tail"
+    }
+  }
+}
+
+pub fn problem_text(problem: Problem, fresh: FreshWeighing) -> Text {
+  match problem {
+    :no_last_date => "Enter the date of the last weighing."
+    :no_last_weight => "Enter the last empty weight."
+    :no_last_balance => "Enter the last moment or center of gravity."
+    :no_fresh_date => "Enter the date of today's weighing."
+    :no_reading(wheel) => "Enter the {wheel_name(wheel, fresh).lower_ascii()} reading."
+    :tare_too_large(wheel) =>
+      "The {wheel_name(wheel, fresh).lower_ascii()} tare is more than its reading."
+    :no_arms => "Enter the arms of the wheels."
+    :same_arms => "The nose or tail wheel can't have the same arm as the main wheels."
+    :no_tolerance => "Enter the scale tolerance."
+    :weighings_out_of_order => "The last weighing is dated after today's."
+    :entry_out_of_period(item, date) =>
+      "The logbook entry of {date} for “{item}” isn't between the two weighings."
+  }
+}
