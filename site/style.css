@@ -58,3 +58,16 @@ body {
   align-items: start;
   gap: 0.75rem 1rem;
 }
+
+.section-heading {
+  display: flex;
+  flex-wrap: wrap;
+  align-items: start;
+  gap: 0.5rem;
+}
+
+.section-heading hgroup { flex: 1 1 18rem }
+.section-heading p { max-width: 46rem }
+
+/* A form's Delete button keeps its distance from Save. */
+.apart { margin-inline-end: auto }

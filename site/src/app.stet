@@ -1,15 +1,38 @@
 import icons { Icon }
+import widgets/tabs
+import ./views/equipment_list { EquipmentList }
 import ./views/summary { Summary }
 import ./views/weighings { Weighings }
+
+table Step  | label: Str {
+  weighings | "Weighings"
+  equipment | "Equipment"
+}
+
+var step = Step.weighings
 
 view Page() {
   <div class="app">
     <header class="masthead">
       <h1><Icon name={icons.plane}/>"The Aircraft Gained Weight"</h1>
     </header>
-    <main class="bench">
-      <Summary/>
-      <Weighings/>
+    <main>
+      <tabs.Tabs
+        id="steps"
+        class="steps"
+        aria-label="Steps"
+        items={Step.all}
+        selected={@step}
+        on.select={@step = value}
+      >
+        view label(tab) { {tab.label} }
+      </tabs.Tabs>
+      <tabs.Panel id="steps">
+        match @step {
+          :weighings => <div class="bench"><Summary/><Weighings/></div>
+          :equipment => <EquipmentList/>
+        }
+      </tabs.Panel>
     </main>
   </div>
 }

@@ -1,6 +1,8 @@
 // The job that's open, which is saved in the browser at every change.
 import locale
 import storage
+import ./rules/equipment { Listing }
+import ./rules/item { Sighting }
 import ./rules/job { Job }
 
 var blank = Job(locale.local_date(Clock.now()) else panic("the clock is out of range"))
@@ -8,6 +10,17 @@ live store = storage.slot("job", @blank, area: :unsent)
 
 pub live open_job = @store.value
 pub live units = @open_job.units
+pub live items = @open_job.equipment.items
 pub live comparison = @open_job.compare()
 
 pub fn change<E>(make_change: pure fn(edit Job) fails E) fails E { @store.change(make_change) }
+
+// With no `known_id`, this adds an item.
+pub fn save_item(known_id: Int?, listing: Listing, sighting: Sighting, note: Str) {
+  change(it => {
+    if known_id is some(id) { it.equipment.relist(id, listing) }
+    id = known_id else it.equipment.add(listing)
+    it.equipment.inspect(id, sighting)
+    it.equipment.annotate(id, note)
+  })
+}

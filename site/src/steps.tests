@@ -1,5 +1,5 @@
 // What the page tests have in common.
-import test_tabs { BrowserTab, css, open_tab }
+import test_tabs { BrowserTab, css, open_tab, role }
 
 pub fn enter(tab: BrowserTab, field: Str, text: Str) {
   tab.type(field, text)
@@ -32,3 +32,21 @@ pub fn open_weighed_job() -> BrowserTab {
 
 // The weight and the moment that the summary leaves unexplained.
 pub fn unexplained(tab: BrowserTab) -> List<Text> { tab.texts(css(".totals > :last-child dd")) }
+
+pub fn add_item(tab: BrowserTab, name: Str, weight: Str, arm: Str, was_aboard: Bool = false) {
+  tab.click(role(:tab, "Equipment"))
+  tab.click("Add item")
+  tab.type("Name", name)
+  tab.type("Weight", weight)
+  tab.type("Arm", arm)
+  if was_aboard { tab.click("It was aboard at the last weighing") }
+  tab.click("Save")
+}
+
+// A table's rows, each as the cells that aren't blank, with bars between them.
+pub fn rows(tab: BrowserTab, label: Str) -> List<Text> {
+  row = "table[aria-label=\"{label}\"] tbody tr"
+  List.filled_by(Size(tab.count(css(row))), i => {
+    tab.texts(css("{row}:nth-of-type({i + 1}) > *")).filter(cell => not cell.is_empty()).join(" | ")
+  })
+}

@@ -1,0 +1,53 @@
+import test_tabs { role }
+import ../steps { add_item, open_blank_job, open_weighed_job, rows, unexplained }
+
+with test_tabs
+
+test "items are added, edited and deleted" {
+  tab = open_blank_job()
+  add_item(tab, "Battery", "23.5", "-4", was_aboard: true)
+  add_item(tab, "Oxygen", "14", "95")
+  expect rows(tab, "Equipment list")
+    == ["Battery | 23.50 | −4.00 | Aboard", "Oxygen | 14.00 | 95.00 | Not aboard"]
+
+  tab.click("Edit Oxygen")
+  tab.type("Weight", "14.25")
+  tab.click("Save")
+  tab.click("Edit Battery")
+  tab.click("Delete")
+  expect rows(tab, "Equipment list") == ["Oxygen | 14.25 | 95.00 | Not aboard"]
+}
+
+test "a name that's taken is refused, and a canceled form leaves nothing behind" {
+  tab = open_blank_job()
+  add_item(tab, "Battery", "23.5", "-4")
+  add_item(tab, "battery ", "20", "110")
+  expect tab.has_text(role(:alert), "“battery” is already listed")
+
+  tab.click("Cancel")
+  expect rows(tab, "Equipment list").size == 1
+  tab.click("Add item")
+  expect tab.value("Name") == ""
+}
+
+test "an item with no weight isn't saved as weighing nothing" {
+  tab = open_blank_job()
+  add_item(tab, "Battery", "", "-4")
+  tab.click("Cancel")
+  expect tab.is_visible("Nothing is listed yet.")
+}
+
+test "an item counts only once it has been seen aboard" {
+  tab = open_weighed_job()
+  add_item(tab, "Oxygen", "10", "95")
+  tab.click("Weighings")
+  expect unexplained(tab) == ["+14.00 lb", "+1,330.00 lb·in"]
+
+  tab.click("Equipment")
+  tab.click("Edit Oxygen")
+  tab.type("On inspection", "It's aboard")
+  tab.click("Save")
+  expect rows(tab, "Equipment list") == ["Oxygen | 10.00 | 95.00 | Not aboard | Found aboard"]
+  tab.click("Weighings")
+  expect unexplained(tab) == ["+4.00 lb", "+380.00 lb·in"]
+}

@@ -1,0 +1,84 @@
+// The form that adds an item to the equipment list, or edits one.
+import widgets/dialog
+import ../desk
+import ../rules/equipment { Listing }
+import ../rules/item { Item, Sighting }
+import ../rules/load { Arm, Weight }
+import ../wording
+import ./figure_fields { WithUnit }
+
+pub view ItemDialog(saved: Item?, on.close) {
+  var name: Text = saved?.name else ""
+  var weight: Weight? = saved?.weight
+  var arm: Arm? = saved?.arm
+  var was_aboard = saved?.history.was_aboard else false
+  var sighting = saved?.sighting else Sighting.unchecked
+  var note: Text = saved?.note else ""
+  var problem: Text? = none
+  live entry_count = saved?.history.entries.size else 0
+  live title = if saved is none { "Add an item" } else { "Edit item" }
+
+  fn save() {
+    listing = Listing {
+      name: @name,
+      weight: @weight else return,
+      arm: @arm else return,
+      was_aboard: @was_aboard,
+    }
+
+    desk.save_item(saved?.id, listing, @sighting, @note.trim()) catch refusal {
+      @problem = wording.listing_refusal_text(refusal)
+      return
+    }
+
+    on.close()
+  }
+
+  fn delete(id: Int) {
+    on.close()
+    desk.change(it => it.equipment.delete(id))
+  }
+
+  <dialog.AlertDialog aria-label={@title} on.close={on.close()}>
+    <form on.submit={save()}>
+      <h2>{@title}</h2>
+      <label>"Name" <input required autocomplete="off" value={edit @name}/></label>
+      <div class="fields">
+        <WithUnit label="Weight" unit={desk.units.weight}>
+          <input required aria-label="Weight" inputmode="decimal" value={edit @weight}/>
+        </WithUnit>
+        <WithUnit label="Arm" unit={desk.units.arm}>
+          <input required aria-label="Arm" value={edit @arm}/>
+        </WithUnit>
+      </div>
+      <label>
+        <input type="checkbox" disabled={@entry_count > 0} checked={edit @was_aboard}/>
+        "It was aboard at the last weighing"
+      </label>
+      if @entry_count > 0 {
+        <small class="muted">
+          "That's fixed by {@entry_count.with_noun("logbook entry", "logbook entries")}, which would be deleted with the item."
+        </small>
+      }
+      <div class="fields">
+        <label>
+          "On inspection"
+          <select value={edit @sighting}>
+            <option value="unchecked">"Not checked"</option>
+            <option value="present">"It's aboard"</option>
+            <option value="absent">"It isn't aboard"</option>
+          </select>
+        </label>
+        <label>"Inspection note" <input value={edit @note}/></label>
+      </div>
+      if @problem is some(problem) { <p class="alert danger" role="alert">{problem}</p> }
+      <footer>
+        if saved?.id is some(id) {
+          <button type="button" class="ghost danger apart" on.click={delete(id)}>"Delete"</button>
+        }
+        <button type="button" on.click={on.close()}>"Cancel"</button>
+        <button class="primary">"Save"</button>
+      </footer>
+    </form>
+  </dialog.AlertDialog>
+}
