@@ -1,12 +1,14 @@
 import icons { Icon }
 import widgets/tabs
 import ./views/equipment_list { EquipmentList }
+import ./views/logbook { Logbook }
 import ./views/summary { Summary }
 import ./views/weighings { Weighings }
 
 table Step  | label: Str {
   weighings | "Weighings"
   equipment | "Equipment"
+  logbook   | "Logbook"
 }
 
 var step = Step.weighings
@@ -31,6 +33,7 @@ view Page() {
         match @step {
           :weighings => <div class="bench"><Summary/><Weighings/></div>
           :equipment => <EquipmentList/>
+          :logbook => <Logbook/>
         }
       </tabs.Panel>
     </main>

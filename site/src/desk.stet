@@ -1,7 +1,9 @@
 // The job that's open, which is saved in the browser at every change.
 import locale
 import storage
+import time { Date }
 import ./rules/equipment { Listing }
+import ./rules/history { Entry }
 import ./rules/item { Sighting }
 import ./rules/job { Job }
 
@@ -24,3 +26,18 @@ pub fn save_item(known_id: Int?, listing: Listing, sighting: Sighting, note: Str
     it.equipment.annotate(id, note)
   })
 }
+
+pub fn record(id: Int, entry: Entry) { change(it => it.equipment.record(id, entry)) }
+
+pub fn list_and_record(listing: Listing, entry: Entry) {
+  change(it => {
+    id = it.equipment.add(listing)
+    it.equipment.record(id, entry)
+  })
+}
+
+pub fn amend_entry(id: Int, index: Size, date: Date, reference: Str) {
+  change(it => it.equipment.amend(id, index, date, reference))
+}
+
+pub fn delete_latest_entry(id: Int) { change(it => it.equipment.delete_latest_entry(id)) }

@@ -1,5 +1,4 @@
 // How figures and the rules' answers are put into words.
-import ./rules/equipment
 import ./rules/item { Item }
 import ./rules/job { Problem, Units }
 import ./rules/weighing { FreshWeighing, Wheel }
@@ -47,16 +46,6 @@ pub fn problem_text(problem: Problem, fresh: FreshWeighing) -> Text {
     :weighings_out_of_order => "The last weighing is dated after today's."
     :entry_out_of_period(item, date) =>
       "The logbook entry of {date} for “{item}” isn't between the two weighings."
-  }
-}
-
-pub fn listing_refusal_text(refusal: equipment.Refusal) -> Text {
-  match refusal {
-    :unnamed => "Give the item a name."
-    :name_taken(name) =>
-      "“{name}” is already listed. If this is another one, add its place or serial number."
-    :has_entries => "The item has logbook entries, so delete those first."
-    :gone => "That's no longer in the records."
   }
 }
 

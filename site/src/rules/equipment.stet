@@ -17,9 +17,27 @@ pub data Listing { name: Text, weight: Weight, arm: Arm, was_aboard: Bool }
 
 pub type Refusal = unnamed | name_taken(Text) | has_entries | gone
 
+pub Refusal is Shown {
+  fn text(self) -> LogLine {
+    match self {
+      :unnamed => "Give the item a name."
+      :name_taken(name) =>
+        "“{name}” is already listed. If this is another one, add its place or serial number."
+      :has_entries => "The item has logbook entries, so delete those first."
+      :gone => "That's no longer in the records."
+    }
+  }
+}
+
 pub fn Equipment.new() -> Equipment { Equipment { items: [], next_id: 1 } }
 
 pub fn Equipment.get(self, id: Int) -> Item? { @items.first_where(item => item.id == id) }
+
+// Case and spacing don't matter.
+pub fn Equipment.named(self, name: Str) -> Item? {
+  wanted = unicode.name_key(unicode.trim(name))
+  @items.first_where(item => unicode.name_key(item.name) == wanted)
+}
 
 // Returns the new item's id.
 pub fn Equipment.add(edit self, listing: Listing) -> ignorable Int {
@@ -86,11 +104,6 @@ fn Equipment.position_of(self, id: Int) -> Size {
 fn Equipment.free_name(self, typed: Str, own_id: Int) -> Text {
   name = unicode.trim(typed)
   if name.is_empty() { fail Refusal.unnamed }
-
-  wanted = unicode.name_key(name)
-  if @items.any(item => item.id != own_id and unicode.name_key(item.name) == wanted) {
-    fail Refusal.name_taken(name)
-  }
-
+  if @named(name) is some(other) and other.id != own_id { fail Refusal.name_taken(name) }
   name
 }

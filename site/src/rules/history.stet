@@ -25,6 +25,22 @@ pub type Refusal =
   | precedes(Entry)
   | follows(Entry)
 
+pub Refusal is Shown {
+  fn text(self) -> LogLine {
+    match self {
+      :not_aboard(some(date)) =>
+        "It was removed on {date}, and can't be removed again until it's reinstalled."
+      :not_aboard(none) => "It wasn't aboard at the last weighing, and hasn't been installed since."
+      :already_aboard(some(date)) => "It was installed on {date}, and hasn't been removed since."
+      :already_aboard(none) => "It was aboard at the last weighing, and hasn't been removed since."
+      :precedes(other) =>
+        "It was {other.change.name} on {other.date}, and this entry can't be earlier than that."
+      :follows(other) =>
+        "It was {other.change.name} on {other.date}, and this entry can't be later than that."
+    }
+  }
+}
+
 pub fn History.new(was_aboard: Bool) -> History { History { was_aboard, entries: [] } }
 
 // Whether the records have the item aboard today.

@@ -15,6 +15,18 @@ pub view ArmField(label: Str, arm: Arm?, on.change: Arm?) {
   </WithUnit>
 }
 
+// An item's two figures, for a form that needs them both.
+pub view WeightAndArm(edit weight: Weight?, edit arm: Arm?) {
+  <div class="fields">
+    <WithUnit label="Weight" unit={desk.units.weight}>
+      <input required aria-label="Weight" inputmode="decimal" value={edit @weight}/>
+    </WithUnit>
+    <WithUnit label="Arm" unit={desk.units.arm}>
+      <input required aria-label="Arm" value={edit @arm}/>
+    </WithUnit>
+  </div>
+}
+
 pub view WithUnit(label: Str, unit: Str, children: view()) {
   <label>{label} <span class="input">children() <span class="muted">{unit}</span></span></label>
 }

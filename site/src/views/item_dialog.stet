@@ -4,8 +4,7 @@ import ../desk
 import ../rules/equipment { Listing }
 import ../rules/item { Item, Sighting }
 import ../rules/load { Arm, Weight }
-import ../wording
-import ./figure_fields { WithUnit }
+import ./figure_fields { WeightAndArm }
 
 pub view ItemDialog(saved: Item?, on.close) {
   var name: Text = saved?.name else ""
@@ -27,7 +26,7 @@ pub view ItemDialog(saved: Item?, on.close) {
     }
 
     desk.save_item(saved?.id, listing, @sighting, @note.trim()) catch refusal {
-      @problem = wording.listing_refusal_text(refusal)
+      @problem = "{refusal}"
       return
     }
 
@@ -43,14 +42,7 @@ pub view ItemDialog(saved: Item?, on.close) {
     <form on.submit={save()}>
       <h2>{@title}</h2>
       <label>"Name" <input required autocomplete="off" value={edit @name}/></label>
-      <div class="fields">
-        <WithUnit label="Weight" unit={desk.units.weight}>
-          <input required aria-label="Weight" inputmode="decimal" value={edit @weight}/>
-        </WithUnit>
-        <WithUnit label="Arm" unit={desk.units.arm}>
-          <input required aria-label="Arm" value={edit @arm}/>
-        </WithUnit>
-      </div>
+      <WeightAndArm weight={edit @weight} arm={edit @arm}/>
       <label>
         <input type="checkbox" disabled={@entry_count > 0} checked={edit @was_aboard}/>
         "It was aboard at the last weighing"

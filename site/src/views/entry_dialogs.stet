@@ -1,0 +1,152 @@
+// The forms that add a logbook entry, and correct one.
+import text_search
+import time { Date }
+import widgets/combobox
+import widgets/dialog
+import ../desk
+import ../rules/equipment { Listing }
+import ../rules/history { Change, Entry }
+import ../rules/item { Item }
+import ../rules/job { Units }
+import ../rules/load { Arm, Weight }
+import ../wording { exact }
+import ./figure_fields { WeightAndArm }
+
+pub view NewEntryDialog(on.close) {
+  var name = ""
+  var weight: Weight? = none
+  var arm: Arm? = none
+  var change = Change.installed
+  var date: Date? = none
+  var reference = ""
+  var problem: Text? = none
+  live listed = desk.open_job.equipment.named(@name)
+
+  fn save() {
+    entry = Entry { date: @date else return, change: @change, reference: @reference.trim() }
+    if @listed?.id is some(id) {
+      desk.record(id, entry)
+    } else {
+      was_aboard = @change == :removed
+      listing = Listing {
+        name: @name,
+        weight: @weight else return,
+        arm: @arm else return,
+        was_aboard,
+      }
+
+      desk.list_and_record(listing, entry)
+    }
+
+    on.close()
+  }
+
+  <dialog.AlertDialog aria-label="Add a logbook entry" on.close={on.close()}>
+    <form on.submit={save() catch refusal { @problem = "{refusal}" }}>
+      <h2>"Add a logbook entry"</h2>
+      <ItemPicker name={edit @name}/>
+      if @listed is some(listed) {
+        <small class="muted">{describe(listed, desk.units)}</small>
+      } else if not @name.is_blank() {
+        <small class="muted">"That isn't on the equipment list yet, so it will be added."</small>
+        <WeightAndArm weight={edit @weight} arm={edit @arm}/>
+      }
+      <label>
+        "Change"
+        <select value={edit @change}>
+          for choice in Change.all { <option value={choice.name}>{choice.label}</option> }
+        </select>
+      </label>
+      <DateAndReference date={edit @date} reference={edit @reference}/>
+      if @problem is some(problem) { <p class="alert danger" role="alert">{problem}</p> }
+      <footer>
+        <button type="button" on.click={on.close()}>"Cancel"</button>
+        <button class="primary">"Save"</button>
+      </footer>
+    </form>
+  </dialog.AlertDialog>
+}
+
+pub view AmendEntryDialog(owner: Item, index: Size, entry: Entry, on.close) {
+  var date: Date? = entry.date
+  var reference: Text = entry.reference
+  var problem: Text? = none
+  live is_latest = index == owner.history.entries.size - 1
+
+  fn save() {
+    desk.amend_entry(owner.id, index, @date else return, @reference.trim())
+    on.close()
+  }
+
+  fn delete() {
+    on.close()
+    desk.delete_latest_entry(owner.id)
+  }
+
+  <dialog.AlertDialog aria-label="Edit entry" on.close={on.close()}>
+    <form on.submit={save() catch refusal { @problem = "{refusal}" }}>
+      <h2>"{entry.change.label}: {owner.name}"</h2>
+      <DateAndReference date={edit @date} reference={edit @reference}/>
+      if not @is_latest {
+        <small class="muted">
+          "This item's later entries depend on this one, so they'd have to be deleted first."
+        </small>
+      }
+      if @problem is some(problem) { <p class="alert danger" role="alert">{problem}</p> }
+      <footer>
+        <button
+          type="button"
+          class="ghost danger apart"
+          disabled={not @is_latest}
+          on.click={delete()}
+        >
+          "Delete"
+        </button>
+        <button type="button" on.click={on.close()}>"Cancel"</button>
+        <button class="primary">"Save"</button>
+      </footer>
+    </form>
+  </dialog.AlertDialog>
+}
+
+view ItemPicker(edit name: Text) {
+  live options =
+    desk.items.map(listed => listed.name).filter(option => text_search.contains(option, @name))
+
+  <label>
+    "Item"
+    <combobox.Combobox
+      required
+      aria-label="Item"
+      placeholder="Pick one, or name a new one"
+      text={@name}
+      options={@options}
+      on.input={@name = value}
+      on.pick={@name = value}
+    >
+      view row(option) { {option} }
+    </combobox.Combobox>
+  </label>
+}
+
+// The date has to be between the two weighings.
+view DateAndReference(edit date: Date?, edit reference: Text) {
+  <div class="fields">
+    <label>
+      "Date"
+      <input
+        type="date"
+        required
+        min={desk.open_job.last.date}
+        max={desk.open_job.fresh.date}
+        value={edit @date}
+      />
+    </label>
+    <label>"Reference" <input placeholder="Work order or form" value={edit @reference}/></label>
+  </div>
+}
+
+fn describe(listed: Item, units: Units) -> Text {
+  state = if listed.history.is_aboard() { "aboard" } else { "not aboard" }
+  "{exact(listed.weight)} {units.weight} at {exact(listed.arm)} {units.arm}, and {state} on paper."
+}

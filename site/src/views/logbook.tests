@@ -1,0 +1,85 @@
+import test_tabs { BrowserTab, role }
+import ../steps { add_item, enter, open_weighed_job, rows, unexplained }
+
+with test_tabs
+
+fn begin_entry(tab: BrowserTab, name: Str, change: Str, date: Str) {
+  tab.click(role(:tab, "Logbook"))
+  tab.click("Add entry")
+  tab.type(role(:field, "Item"), name)
+  tab.type(role(:field, "Date"), date)
+  tab.type(role(:field, "Change"), change)
+}
+
+fn log_seat(tab: BrowserTab, change: Str, date: Str) {
+  begin_entry(tab, "seat", change, date)
+  tab.click("Save")
+}
+
+fn open_with_seat_removed() -> BrowserTab {
+  tab = open_weighed_job()
+  add_item(tab, "Seat", "20", "80", was_aboard: true)
+  log_seat(tab, "Removed", "2012-05-01")
+  tab
+}
+
+test "an item can't be removed twice without being reinstalled" {
+  tab = open_with_seat_removed()
+  log_seat(tab, "Removed", "2014-05-01")
+  expect tab.texts(role(:alert))
+    == ["It was removed on 2012-05-01, and can't be removed again until it's reinstalled."]
+  tab.click("Cancel")
+
+  log_seat(tab, "Installed", "2013-05-01")
+  log_seat(tab, "Removed", "2014-05-01")
+  expect rows(tab, "Logbook") == [
+    "2012-05-01 | Removed | Seat | −20.00 | 80.00 | −1,600.00",
+    "2013-05-01 | Installed | Seat | +20.00 | 80.00 | +1,600.00",
+    "2014-05-01 | Removed | Seat | −20.00 | 80.00 | −1,600.00",
+  ]
+  tab.click("Weighings")
+  expect unexplained(tab) == ["+34.00 lb", "+2,930.00 lb·in"]
+}
+
+test "an entry that a later one depends on can be corrected, but not deleted or moved past it" {
+  tab = open_with_seat_removed()
+  log_seat(tab, "Installed", "2013-05-01")
+  tab.click("Edit Seat, removed 2012-05-01")
+  expect tab.is_disabled("Delete")
+  tab.type(role(:field, "Date"), "2013-05-02")
+  tab.click("Save")
+  expect tab.has_text(role(:alert), "can't be later")
+  tab.type(role(:field, "Date"), "2011-01-01")
+  tab.type(role(:field, "Reference"), "WO 12")
+  tab.click("Save")
+
+  tab.click("Edit Seat, installed 2013-05-01")
+  tab.click("Delete")
+  expect rows(tab, "Logbook")
+    == ["2011-01-01 | Removed | Seat | −20.00 | 80.00 | −1,600.00 | WO 12"]
+}
+
+test "an entry for something new puts it on the equipment list" {
+  tab = open_with_seat_removed()
+  begin_entry(tab, "Loran", "Removed", "2011-01-01")
+  tab.type("Weight", "4.5")
+  tab.type("Arm", "15")
+  tab.click("Save")
+  expect rows(tab, "Logbook")[0] == "2011-01-01 | Removed | Loran | −4.50 | 15.00 | −67.50"
+  tab.click("Equipment")
+  expect rows(tab, "Equipment list")[1] == "Loran | 4.50 | 15.00 | Not aboard"
+}
+
+test "an entry from outside the two weighings is never counted" {
+  tab = open_with_seat_removed()
+  log_seat(tab, "Installed", "2020-01-02")
+  tab.click("Cancel")
+  expect rows(tab, "Logbook").size == 1
+
+  tab.click("Weighings")
+  enter(tab, "Last weighed on", "2015-01-01")
+  expect unexplained(tab) == []
+  expect tab.is_visible(
+    "The logbook entry of 2012-05-01 for “Seat” isn't between the two weighings."
+  )
+}
