@@ -71,3 +71,6 @@ body {
 
 /* A form's Delete button keeps its distance from Save. */
 .apart { margin-inline-end: auto }
+
+.installed { color: var(--installed) }
+.removed { color: var(--removed) }

@@ -1,14 +1,16 @@
 import icons { Icon }
 import widgets/tabs
 import ./views/equipment_list { EquipmentList }
+import ./views/inspection { Inspection }
 import ./views/logbook { Logbook }
 import ./views/summary { Summary }
 import ./views/weighings { Weighings }
 
-table Step  | label: Str {
-  weighings | "Weighings"
-  equipment | "Equipment"
-  logbook   | "Logbook"
+table Step   | label: Str {
+  weighings  | "Weighings"
+  equipment  | "Equipment"
+  logbook    | "Logbook"
+  inspection | "Inspection"
 }
 
 var step = Step.weighings
@@ -34,6 +36,7 @@ view Page() {
           :weighings => <div class="bench"><Summary/><Weighings/></div>
           :equipment => <EquipmentList/>
           :logbook => <Logbook/>
+          :inspection => <div class="bench"><Summary/><Inspection/></div>
         }
       </tabs.Panel>
     </main>

@@ -41,3 +41,7 @@ pub fn amend_entry(id: Int, index: Size, date: Date, reference: Str) {
 }
 
 pub fn delete_latest_entry(id: Int) { change(it => it.equipment.delete_latest_entry(id)) }
+
+pub fn inspect(id: Int, sighting: Sighting) { change(it => it.equipment.inspect(id, sighting)) }
+
+pub fn annotate(id: Int, note: Str) { change(it => it.equipment.annotate(id, note)) }

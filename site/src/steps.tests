@@ -50,3 +50,16 @@ pub fn rows(tab: BrowserTab, label: Str) -> List<Text> {
     tab.texts(css("{row}:nth-of-type({i + 1}) > *")).filter(cell => not cell.is_empty()).join(" | ")
   })
 }
+
+// The oxygen fits, and so does the change of seats. The heater has only the weight right, and the
+// ballast only the moment.
+pub fn open_mystery() -> BrowserTab {
+  tab = open_weighed_job()
+  add_item(tab, "Oxygen", "13.3", "100")
+  add_item(tab, "Heater", "14", "10")
+  add_item(tab, "Ballast", "5.32", "250")
+  add_item(tab, "Old seat", "20", "78", was_aboard: true)
+  add_item(tab, "New seat", "35", "84")
+  tab.click(role(:tab, "Inspection"))
+  tab
+}

@@ -1,6 +1,7 @@
 // How figures and the rules' answers are put into words.
 import ./rules/item { Item }
 import ./rules/job { Problem, Units }
+import ./rules/load { Figure, Load }
 import ./rules/weighing { FreshWeighing, Wheel }
 
 // Nothing is rounded. A figure gets two decimal places, and more if it has them.
@@ -56,4 +57,12 @@ pub fn finding_text(item: Item) -> Text {
     :present => "Found aboard"
     :absent => "Found missing"
   }
+}
+
+pub fn weight_at_arm(weight: Figure, arm: Figure, units: Units) -> Text {
+  "{signed(weight)} {units.weight} at {exact(arm)} {units.arm}"
+}
+
+pub fn weight_and_moment(amount: Load, units: Units) -> Text {
+  "{signed(amount.weight)} {units.weight} and {signed(amount.moment)} {moment_unit(units)}"
 }

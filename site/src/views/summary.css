@@ -25,3 +25,7 @@
 .totals :is(dt, dd) { margin: 0; color: var(--blueprint-line); font-size: 0.85rem }
 .totals dt + dd { color: var(--blueprint-ink); font-size: 1.2rem; font-weight: 600 }
 .totals > :last-child :is(dt, dd) { color: var(--unexplained) }
+
+.verdict h2 { color: var(--unexplained); font-size: clamp(1.4rem, 2.6vw, 2.1rem); line-height: 1.15 }
+.verdict.settled h2 { color: var(--blueprint-ink) }
+.verdict p { margin-top: 0.4rem; color: var(--blueprint-ink) }

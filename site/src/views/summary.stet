@@ -3,11 +3,17 @@ import ../desk
 import ../rules/job { Comparison }
 import ../rules/ledger
 import ../rules/load { Load }
+import ../verdict { Verdict }
 import ../wording { exact, signed }
 
 pub view Summary() {
   <section class="summary dark" aria-label="Summary">
     if desk.comparison is some(comparison) {
+      outcome = Verdict(comparison, desk.units)
+      <div class="verdict" class.settled={outcome.is_settled} role="status">
+        <h2>{outcome.headline}</h2>
+        <p>{outcome.detail}</p>
+      </div>
       <Totals comparison={comparison}/>
     } else {
       <Problems/>

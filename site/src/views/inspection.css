@@ -1,0 +1,10 @@
+.inspection { gap: 1.75rem; outline: none }
+section { gap: 0.75rem }
+
+.advice { color: var(--muted-foreground) }
+.advice strong { color: var(--foreground) }
+
+.findings { display: grid; gap: 1rem; margin: 0; padding: 1rem }
+.findings li { display: grid; grid-template-columns: 1fr auto; align-items: center; gap: 0.35rem; margin: 0 }
+.findings div { display: grid; overflow-wrap: anywhere }
+.findings input { grid-column: 1 / -1 }

@@ -1,0 +1,92 @@
+// What to look for on the aircraft, and what has been seen so far.
+import ../desk
+import ../inquiry
+import ../rules/item { Item }
+import ../rules/scales { Scales }
+import ../rules/suggestions { Suggestions }
+import ../wording
+import ./suggestion_card { SuggestionCard }
+
+pub view Inspection() {
+  live inspected = desk.items
+    .filter(listed => listed.sighting != :unchecked)
+    .sorted_by(listed => listed.is_ruled_out())
+
+  // A button goes away when it's pressed, and this takes the focus in its place.
+  <div class="stack inspection" tabindex="-1">
+    <section class="stack">
+      <h2>"What to look for"</h2>
+      if desk.comparison is some(comparison) and inquiry.found is some(found) {
+        if comparison.scales.could_hide(comparison.ledger.unexplained) {
+          <p class="advice">
+            "Nothing more. What's left is too small for these scales to tell from their own error, and stays on the worksheet as unexplained."
+          </p>
+        } else if found.total == 0 {
+          <p class="advice">
+            "No one, two or three of the unchecked items fit. Look over the aircraft, and put whatever you find on the equipment list. Check the leveling, fuel and tare too, and remember paint and repairs."
+          </p>
+        } else {
+          <SuggestionList found={found} hangar_scales={comparison.scales}/>
+        }
+      } else {
+        <p class="advice">"Suggestions appear once the weighings can be compared."</p>
+      }
+    </section>
+    if not @inspected.is_empty() {
+      <section class="stack">
+        <h2>"Inspected"</h2>
+        <ul class="card findings">
+          for listed in @inspected { <Finding listed={listed}/> }
+        </ul>
+      </section>
+    }
+  </div>
+}
+
+view SuggestionList(found: Suggestions, hangar_scales: Scales) {
+  <p class="advice">
+    "{found.total.with_noun("explanation fits", "explanations fit")} both the weight and the balance."
+    if found.lead is some(lead) {
+      " Check "
+      <strong>{lead.item.name}</strong>
+      " first: it's in {lead.mentions.with_commas()} of them."
+    }
+  </p>
+  for index, offered in found.best key index {
+    <SuggestionCard number={index + 1} offered={offered} hangar_scales={hangar_scales}/>
+  }
+  if found.total > found.best.size {
+    <button on.click={inquiry.show_more()}>"Show more"</button>
+  }
+}
+
+view Finding(listed: Item) {
+  <li>
+    <div>
+      <strong>{listed.name}</strong>
+      <small
+        class.installed={listed.is_confirmed() and listed.sighting == :present}
+        class.removed={listed.is_confirmed() and listed.sighting == :absent}
+      >
+        if listed.is_confirmed() {
+          "{wording.finding_text(listed)}: {wording.weight_at_arm(listed.correction().weight, listed.arm, desk.units)}"
+        } else {
+          "Ruled out: it's as recorded"
+        }
+      </small>
+    </div>
+    <button
+      class="ghost small"
+      aria-label="Reopen {listed.name}"
+      on.click={if event.click_count < 2 { desk.inspect(listed.id, :unchecked) }}
+    >
+      "Reopen"
+    </button>
+    <input
+      aria-label="Note on {listed.name}"
+      placeholder="Note for the worksheet"
+      value={listed.note}
+      on.change={desk.annotate(listed.id, value.trim())}
+    />
+  </li>
+}

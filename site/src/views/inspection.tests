@@ -1,0 +1,93 @@
+import test_tabs { BrowserTab, css, role }
+import ../steps { add_item, enter, open_mystery, open_weighed_job, unexplained }
+
+with test_tabs
+
+fn suspects(tab: BrowserTab) -> List<Text> { tab.texts(css(".suggestion strong")) }
+
+fn verdict_shown(tab: BrowserTab) -> List<Text> { tab.texts(css(".verdict > *")) }
+
+test "only what fits both the weight and the balance is suggested" {
+  tab = open_mystery()
+  expect verdict_shown(tab) == [
+    "14.00 lb gained, and unexplained",
+    "It balances at 95.00 in, or anywhere from 84.71 to 110.91 in allowing for the scales.",
+  ]
+  expect tab.texts(css(".advice")) == ["2 explanations fit both the weight and the balance."]
+  expect suspects(tab) == ["Oxygen", "Old seat", "New seat"]
+  expect tab.texts(css(".suggestion li small")) == [
+    "Installed? +13.30 lb at 100.00 in",
+    "Removed? −20.00 lb at 78.00 in",
+    "Installed? +35.00 lb at 84.00 in",
+  ]
+  expect tab.texts(css(".suggestion header small"))
+    == ["Leaves +0.70 lb and 0.00 lb·in", "Leaves −1.00 lb and −50.00 lb·in"]
+  expect tab.texts(css(".gauge"))[..2] == ["Nose +0.60 of ±1.00 lb", "Mains +0.10 of ±2.00 lb"]
+  expect tab.count(css(`.needle[style*="80%"]`)) == 1
+}
+
+test "a confirmed item keeps its listed weight, and the rest stays unexplained" {
+  tab = open_mystery()
+  tab.click("Confirm Oxygen")
+  expect unexplained(tab) == ["+0.70 lb", "0.00 lb·in"]
+  expect verdict_shown(tab) == [
+    "The findings account for the difference",
+    "+0.70 lb and 0.00 lb·in remain unexplained, which is within the scales' tolerance.",
+  ]
+  expect tab.texts(css(".findings small")) == ["Found aboard: +13.30 lb at 100.00 in"]
+  expect suspects(tab) == []
+}
+
+test "confirming half of a swap leaves the other half to find" {
+  tab = open_mystery()
+  tab.click("Confirm New seat")
+  expect verdict_shown(tab)[0] == "21.00 lb lost, and unexplained"
+  expect suspects(tab) == ["Old seat"]
+  tab.click("Confirm Old seat")
+  expect unexplained(tab) == ["−1.00 lb", "−50.00 lb·in"]
+}
+
+test "ruling everything out explains nothing, and an item can be reopened" {
+  tab = open_mystery()
+  tab.click("Rule out Oxygen")
+  tab.click("Rule out Old seat")
+  expect tab.has_text(css(".advice"), "No one, two or three")
+  expect unexplained(tab) == ["+14.00 lb", "+1,330.00 lb·in"]
+  tab.click("Reopen Oxygen")
+  expect suspects(tab) == ["Oxygen"]
+}
+
+test "better scales drop a suggestion that no longer fits" {
+  tab = open_mystery()
+  tab.click("Weighings")
+  enter(tab, "Tolerance per scale, ±", "0.59")
+  tab.click(role(:tab, "Inspection"))
+  expect suspects(tab) == ["Old seat", "New seat"]
+}
+
+test "a shift of balance with no change of weight isn't called agreement" {
+  tab = open_weighed_job()
+  enter(tab, "Nose reading", "261")
+  expect verdict_shown(tab)[0] == "The weight agrees, but the balance doesn't"
+  expect unexplained(tab) == ["0.00 lb", "+1,470.00 lb·in"]
+}
+
+test "a long list is counted in full, and shown a few at a time" {
+  tab = open_weighed_job()
+  add_item(tab, "Tank", "10", "95")
+  for number in 1..=6 { add_item(tab, "Pump {number}", "3.5", "95") }
+  tab.click(role(:tab, "Inspection"))
+  expect tab.texts(css(".advice"))
+    == ["6 explanations fit both the weight and the balance. Check Tank first: it's in 6 of them."]
+  expect tab.count(css(".suggestion")) == 5
+  tab.click("Show more")
+  expect tab.count(css(".suggestion")) == 6
+}
+
+test "a double click rules out only the item that was pointed at" {
+  tab = open_mystery()
+  pointed_at = tab.bounding_box("Rule out Oxygen")
+  tab.double_click("Rule out Oxygen")
+  expect tab.bounding_box("Rule out Old seat").overlaps(pointed_at)
+  expect tab.texts(css(".findings strong")) == ["Oxygen"]
+}

@@ -1,0 +1,74 @@
+// One explanation, with buttons to confirm or rule out each of its items.
+import ../desk
+import ../rules/item { Item, Sighting }
+import ../rules/ledger
+import ../rules/load { Figure }
+import ../rules/scales { Scales }
+import ../rules/suggestions { Suggestion }
+import ../wording { exact, signed }
+
+pub view SuggestionCard(number: Int, offered: Suggestion, hangar_scales: Scales, ...article) {
+  live shares = hangar_scales.shares_of(offered.leftover)
+
+  <article class="card suggestion" aria-label="Explanation {number}" ...>
+    <header>
+      <h3>"Explanation {number}"</h3>
+      <small class="muted">
+        "Leaves {wording.weight_and_moment(offered.leftover, desk.units)}"
+      </small>
+    </header>
+    <ul>
+      for suspect in offered.items { <Suspect suspect={suspect}/> }
+    </ul>
+    <footer>
+      <Gauge
+        label={wording.wheel_name(:single, desk.open_job.fresh)}
+        error={@shares.0}
+        tolerance={hangar_scales.tolerance}
+      />
+      <Gauge label="Mains" error={@shares.1} tolerance={hangar_scales.tolerance * 2}/>
+    </footer>
+  </article>
+}
+
+view Suspect(suspect: Item) {
+  live line = ledger.missing_line(suspect)
+
+  // The first click of a double click brings another item under the pointer, which nobody has seen.
+  fn report(sighting: Sighting, click_count: Int) {
+    if click_count < 2 { desk.inspect(suspect.id, sighting) }
+  }
+
+  <li>
+    <div>
+      <strong>{suspect.name}</strong>
+      <small class={@line.change.name}>
+        "{@line.change.label}? {wording.weight_at_arm(@line.load.weight, @line.arm, desk.units)}"
+      </small>
+    </div>
+    <button
+      class="small"
+      aria-label="Confirm {suspect.name}"
+      on.click={report(suspect.contrary_sighting(), event.click_count)}
+    >
+      "Confirm"
+    </button>
+    <button
+      class="ghost small"
+      aria-label="Rule out {suspect.name}"
+      on.click={report(suspect.expected_sighting(), event.click_count)}
+    >
+      "Rule out"
+    </button>
+  </li>
+}
+
+// How much of a scale's tolerance the explanation uses up. The ends of the bar are the limits.
+view Gauge(label: Str, error: Figure, tolerance: Figure) {
+  live percent = if tolerance == 0 { 50 } else { 50 + 50 * error.units / tolerance.units }
+
+  <div class="gauge">
+    <small>"{label} {signed(error)} of ±{exact(tolerance)} {desk.units.weight}"</small>
+    <div class="bar"><span class="needle" style.left="{@percent}%"></span></div>
+  </div>
+}
