@@ -78,7 +78,7 @@ view Finding(listed: Item) {
     <button
       class="ghost small"
       aria-label="Reopen {listed.name}"
-      on.click={if event.click_count < 2 { desk.inspect(listed.id, :unchecked) }}
+      on.click={desk.inspect(listed.id, :unchecked)}
     >
       "Reopen"
     </button>

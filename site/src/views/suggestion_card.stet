@@ -34,11 +34,6 @@ pub view SuggestionCard(number: Int, offered: Suggestion, hangar_scales: Scales,
 view Suspect(suspect: Item) {
   live line = ledger.missing_line(suspect)
 
-  // The first click of a double click brings another item under the pointer, which nobody has seen.
-  fn report(sighting: Sighting, click_count: Int) {
-    if click_count < 2 { desk.inspect(suspect.id, sighting) }
-  }
-
   <li>
     <div>
       <strong>{suspect.name}</strong>
@@ -49,14 +44,14 @@ view Suspect(suspect: Item) {
     <button
       class="small"
       aria-label="Confirm {suspect.name}"
-      on.click={report(suspect.contrary_sighting(), event.click_count)}
+      on.click={desk.inspect(suspect.id, suspect.contrary_sighting())}
     >
       "Confirm"
     </button>
     <button
       class="ghost small"
       aria-label="Rule out {suspect.name}"
-      on.click={report(suspect.expected_sighting(), event.click_count)}
+      on.click={desk.inspect(suspect.id, suspect.expected_sighting())}
     >
       "Rule out"
     </button>
