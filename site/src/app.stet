@@ -13,7 +13,7 @@ table Step   | label: Str {
   inspection | "Inspection"
 }
 
-var step = Step.weighings
+var step = Step.inspection
 
 view Page() {
   <div class="app">

@@ -1,14 +1,13 @@
 // The job that's open, which is saved in the browser at every change.
-import locale
 import storage
 import time { Date }
+import ./examples
 import ./rules/equipment { Listing }
 import ./rules/history { Entry }
 import ./rules/item { Sighting }
 import ./rules/job { Job }
 
-var blank = Job(locale.local_date(Clock.now()) else panic("the clock is out of range"))
-live store = storage.slot("job", @blank, area: :unsent)
+live store = storage.slot("job", examples.heavy_four_seater(), area: :unsent)
 
 pub live open_job = @store.value
 pub live units = @open_job.units

@@ -1,12 +1,25 @@
 // What the page tests have in common.
+import json
 import test_tabs { BrowserTab, css, open_tab, role }
+import time { Date }
+import ./rules/job { Job }
 
 pub fn enter(tab: BrowserTab, field: Str, text: Str) {
   tab.type(field, text)
   tab.press("enter")
 }
 
-pub fn open_blank_job() -> BrowserTab { open_tab("/") }
+pub fn open_saved(saved: Job) -> BrowserTab {
+  tab = open_tab("/")
+  tab.store(:unsent, "job", json.encode(saved))
+  tab
+}
+
+pub fn open_blank_job() -> BrowserTab {
+  tab = open_saved(Job(Date { year: 2024, month: 6, day: 1 }))
+  tab.click("Weighings")
+  tab
+}
 
 // The scales show 1,014 lb and 41,730 lb·in, which is the last weighing plus 14 lb at 95 in.
 pub fn open_weighed_job() -> BrowserTab {
