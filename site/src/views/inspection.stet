@@ -53,7 +53,14 @@ view SuggestionList(found: Suggestions, hangar_scales: Scales) {
     }
   </p>
   for index, offered in found.best key index {
-    <SuggestionCard number={index + 1} offered={offered} hangar_scales={hangar_scales}/>
+    <SuggestionCard
+      number={index + 1}
+      offered={offered}
+      hangar_scales={hangar_scales}
+      class.drawn={index == inquiry.drawn_index}
+      on.pointerenter={inquiry.point_at(index)}
+      on.focusin={inquiry.point_at(index)}
+    />
   }
   if found.total > found.best.size {
     <button on.click={inquiry.show_more()}>"Show more"</button>

@@ -3,6 +3,7 @@
   gap: 1rem;
   padding: clamp(1rem, 2.5vw, 1.75rem);
   border-radius: 14px;
+  overflow: clip;
   color: var(--blueprint-ink);
   background:
     linear-gradient(#ffffff09 1px, transparent 1px) 0 0 / 24px 24px,

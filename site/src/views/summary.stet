@@ -5,6 +5,7 @@ import ../rules/ledger
 import ../rules/load { Load }
 import ../verdict { Verdict }
 import ../wording { exact, signed }
+import ./side_view { SideView }
 
 pub view Summary() {
   <section class="summary dark" aria-label="Summary">
@@ -14,6 +15,7 @@ pub view Summary() {
         <h2>{outcome.headline}</h2>
         <p>{outcome.detail}</p>
       </div>
+      <SideView comparison={comparison}/>
       <Totals comparison={comparison}/>
     } else {
       <Problems/>

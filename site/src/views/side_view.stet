@@ -1,0 +1,112 @@
+// The aircraft from the side, with the unexplained load and the items that may account for it.
+import ../desk
+import ../inquiry
+import ../ruler { Ruler, left_edge, right_edge }
+import ../rules/job { Comparison }
+import ../rules/ledger { Line }
+import ../rules/load { Figure }
+import ../rules/scales { Span }
+import ../wording { signed }
+import ./airframe { Airframe }
+
+const middle = 400.0
+const fuselage_y = 168
+const ruler_y = 284
+const first_label_y = 342
+const label_height = 27
+
+pub view SideView(comparison: Comparison) {
+  live axis = Ruler(comparison.scales)
+  live gap = comparison.ledger.unexplained
+  live confirmed = comparison.ledger.confirmed
+  live height = first_label_y + label_height * (@confirmed.size + inquiry.drawn_lines.size) - 14
+
+  <svg
+    viewBox="0 0 800 {@height}"
+    role="img"
+    aria-label="The aircraft from the side, with the unexplained weight at its station"
+  >
+    <Airframe axis={@axis} has_tailwheel={comparison.scales.has_tailwheel()}/>
+    <Stations axis={@axis}/>
+    if @gap.arm() is some(arm) and comparison.scales.locate(@gap) is some(span) {
+      <Burden axis={@axis} weight={@gap.weight} arm={arm} span={span}/>
+    } else if not comparison.scales.could_hide(@gap) {
+      <Shift is_aft={@gap.moment_about(comparison.scales.main_arm) > 0}/>
+    }
+    for row, line in @confirmed + inquiry.drawn_lines key row {
+      <Pin axis={@axis} line={line} row={row} is_confirmed={row < @confirmed.size}/>
+    }
+  </svg>
+}
+
+view Stations(axis: Ruler) {
+  <g class="stations">
+    <line x1={left_edge} x2={right_edge} y1={ruler_y} y2={ruler_y}/>
+    for station in axis.ticks() {
+      x = axis.x_of(Figure(station))
+      <line x1={x} x2={x} y1={ruler_y - 4} y2={ruler_y + 6}/>
+      <text x={x} y={ruler_y + 26}>{station.with_commas().replace("-", "−")}</text>
+    }
+    if axis.shows(0) {
+      <line class="datum" x1={axis.x_of(0)} x2={axis.x_of(0)} y1="84" y2={ruler_y}/>
+      <text x={axis.x_of(0)} y="76">"Datum"</text>
+    }
+  </g>
+}
+
+// A gain presses down on the aircraft, and a loss lifts it. The band is where else it could be.
+view Burden(axis: Ruler, weight: Figure, arm: Figure, span: Span) {
+  live x = axis.x_of(arm)
+  live label = "{signed(weight)} {desk.units.weight}"
+
+  <g class="burden">
+    <rect
+      x={axis.x_of(span.forward)}
+      y="44"
+      width={axis.x_of(span.aft) - axis.x_of(span.forward)}
+      height={ruler_y - 44}
+    />
+    if axis.shows(arm) {
+      <path
+        d="M-4-38H4V14H14L0 38-14 14H-4Z"
+        transform="translate({@x} 92) rotate({if weight > 0 { 0 } else { 180 }})"
+      />
+      <line x1={@x} x2={@x} y1="130" y2={ruler_y}/>
+      <text x={@x.clamp(90.0, 710.0)} y="32" text-anchor="middle">{@label}</text>
+    } else if @x < middle {
+      <text x={@x} y="32">"← {@label}, ahead of the nose"</text>
+    } else {
+      <text x={@x} y="32" text-anchor="end">"{@label}, behind the tail →"</text>
+    }
+  </g>
+}
+
+view Shift(is_aft: Bool) {
+  <g class="burden">
+    <path
+      d="M-80-4H56V-14L80 0 56 14V4H-80Z"
+      transform="translate({middle} 60) rotate({if is_aft { 0 } else { 180 }})"
+    />
+    <text x={middle} y="32" text-anchor="middle">
+      if is_aft { "The balance has moved aft" } else { "The balance has moved forward" }
+    </text>
+  </g>
+}
+
+// Each item's name has a row to itself, so that neighbors' names never overlap.
+view Pin(axis: Ruler, line: Line, row: Int, is_confirmed: Bool) {
+  live x = axis.x_of(line.arm)
+  live label_y = first_label_y + label_height * row
+  live side = if @x < middle { 1.0 } else { -1.0 }
+
+  <g class="pin {line.change.name}" class.confirmed={is_confirmed}>
+    <line x1={@x} x2={@x} y1={fuselage_y} y2={@label_y + 3}/>
+    <circle cx={@x} cy={fuselage_y} r="11"/>
+    <path d="M{@x - 5.0} {fuselage_y}h10"/>
+    if line.change == :installed { <path d="M{@x} {fuselage_y - 5}v10"/> }
+    <text x={@x + 8.0 * @side} y={@label_y} text-anchor={if @side > 0.0 { "start" } else { "end" }}>
+      "{line.name}{if is_confirmed { " ✓" } else { "?" }}"
+      if not axis.shows(line.arm) { " (off the drawing)" }
+    </text>
+  </g>
+}

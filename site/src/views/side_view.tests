@@ -1,0 +1,43 @@
+// In these jobs, an inch is two pixels and the datum is at 152.
+import test_tabs { css }
+import ../steps { enter, open_mystery, open_weighed_job }
+
+with test_tabs
+
+test "the unexplained weight is drawn at its station, in a band as wide as the doubt" {
+  tab = open_weighed_job()
+  expect tab.texts(css(".burden text")) == ["+14.00 lb"]
+  expect tab.attribute(css(".datum"), "x1") == "152"
+  expect tab.attribute(css(".burden path"), "transform") == "translate(342 92) rotate(0)"
+  expect tab.attribute(css(".burden rect"), "x") == "321"
+  expect tab.attribute(css(".burden rect"), "width") == "53"
+}
+
+test "the explanation under the pointer is pinned on the aircraft, beside what's confirmed" {
+  tab = open_mystery()
+  expect tab.texts(css(".pin")) == ["Oxygen?"]
+  expect tab.attribute(css(".pin.installed circle"), "cx") == "352"
+
+  tab.hover("Confirm New seat")
+  expect tab.texts(css(".pin")) == ["Old seat?", "New seat?"]
+  expect tab.attribute(css(".pin.removed circle"), "cx") == "308"
+
+  tab.click("Confirm New seat")
+  expect tab.texts(css(".pin")) == ["New seat ✓", "Old seat?"]
+  expect tab.attribute(css(".burden path"), "transform") == "translate(305 92) rotate(180)"
+}
+
+test "a load that balances outside the aircraft isn't drawn inside it" {
+  tab = open_weighed_job()
+  enter(tab, "Nose reading", "265")
+  expect tab.texts(css(".burden text")) == ["+4.00 lb, behind the tail →"]
+  expect tab.count(css(".burden path")) == 0
+}
+
+test "a move is drawn as a direction" {
+  tab = open_weighed_job()
+  enter(tab, "Nose reading", "261")
+  expect tab.texts(css(".burden text")) == ["The balance has moved aft"]
+  enter(tab, "Center of gravity", "43")
+  expect tab.texts(css(".burden text")) == ["The balance has moved forward"]
+}
