@@ -4,6 +4,7 @@
 
 :root {
   --radius: 8px;
+  --font-size: 0.9375rem;
   --blueprint: #0f2c4c;
   --blueprint-ink: #e9f2fc;
   --blueprint-line: #9dbfe4;
@@ -15,6 +16,7 @@
 }
 
 body {
+  min-height: 100dvh;
   background: light-dark(#f1f4f8, #0c1118);
   font-variant-numeric: tabular-nums;
 }
@@ -39,6 +41,8 @@ body {
   gap: 0.5rem;
   font-size: clamp(1rem, 3.6vw, 1.35rem);
 }
+
+.steps { margin-bottom: 1.25rem; gap: clamp(0.6rem, 2.6vw, 2rem); font-size: clamp(0.8rem, 3.4vw, 1rem) }
 
 /* The summary stays in sight beside whatever is being worked on. */
 .bench {

@@ -34,8 +34,8 @@ view Page() {
       <tabs.Panel id="steps">
         match @step {
           :weighings => <div class="bench"><Summary/><Weighings/></div>
-          :equipment => <EquipmentList/>
-          :logbook => <Logbook/>
+          :equipment => <div><EquipmentList/></div>
+          :logbook => <div><Logbook/></div>
           :inspection => <div class="bench"><Summary/><Inspection/></div>
         }
       </tabs.Panel>

@@ -19,7 +19,8 @@ pub view SideView(comparison: Comparison) {
   live axis = Ruler(comparison.scales)
   live gap = comparison.ledger.unexplained
   live confirmed = comparison.ledger.confirmed
-  live height = first_label_y + label_height * (@confirmed.size + inquiry.drawn_lines.size) - 14
+  live pinned = (@confirmed + inquiry.drawn_lines).sorted_by(line => line.arm)
+  live height = first_label_y + label_height * @pinned.size - 14
 
   <svg
     viewBox="0 0 800 {@height}"
@@ -33,8 +34,8 @@ pub view SideView(comparison: Comparison) {
     } else if not comparison.scales.could_hide(@gap) {
       <Shift is_aft={@gap.moment_about(comparison.scales.main_arm) > 0}/>
     }
-    for row, line in @confirmed + inquiry.drawn_lines key row {
-      <Pin axis={@axis} line={line} row={row} is_confirmed={row < @confirmed.size}/>
+    for i, line in @pinned key i {
+      <Pin axis={@axis} line={line} row={@pinned.size - 1 - i} is_confirmed={@confirmed.has(line)}/>
     }
   </svg>
 }
@@ -93,11 +94,12 @@ view Shift(is_aft: Bool) {
   </g>
 }
 
-// Each item's name has a row to itself, so that neighbors' names never overlap.
+// Each name has a row to itself. They run aft where there's room, and the aftmost is on top, so
+// they seldom cross another's line.
 view Pin(axis: Ruler, line: Line, row: Int, is_confirmed: Bool) {
   live x = axis.x_of(line.arm)
   live label_y = first_label_y + label_height * row
-  live side = if @x < middle { 1.0 } else { -1.0 }
+  live side = if @x < 500.0 { 1.0 } else { -1.0 }
 
   <g class="pin {line.change.name}" class.confirmed={is_confirmed}>
     <line x1={@x} x2={@x} y1={fuselage_y} y2={@label_y + 3}/>

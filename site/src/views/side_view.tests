@@ -23,7 +23,7 @@ test "the explanation under the pointer is pinned on the aircraft, beside what's
   expect tab.attribute(css(".pin.removed circle"), "cx") == "308"
 
   tab.click("Confirm New seat")
-  expect tab.texts(css(".pin")) == ["New seat ✓", "Old seat?"]
+  expect tab.texts(css(".pin")) == ["Old seat?", "New seat ✓"]
   expect tab.attribute(css(".burden path"), "transform") == "translate(305 92) rotate(180)"
 }
 

@@ -1,13 +1,13 @@
 .suggestion { display: grid; gap: 0.6rem; padding: 0.9rem 1rem 1rem }
 
 header { display: flex; flex-wrap: wrap; align-items: baseline; justify-content: space-between; column-gap: 1rem }
-h3 { color: var(--muted-foreground); font-size: 0.75rem; letter-spacing: 0.06em; text-transform: uppercase }
+h3 { margin: 0; color: var(--muted-foreground); font-size: 0.75rem; letter-spacing: 0.06em; text-transform: uppercase }
 
 ul { display: grid; gap: 0.5rem; margin: 0; padding: 0 }
 li { display: flex; align-items: center; gap: 0.25rem; margin: 0 }
 li > div { display: grid; flex: 1; overflow-wrap: anywhere }
 
-footer { display: grid; grid-template-columns: 1fr 1fr; gap: 1.25rem; color: var(--muted-foreground) }
+footer { margin: 0; display: grid; grid-template-columns: 1fr 1fr; gap: 1.25rem; color: var(--muted-foreground) }
 
 .bar {
   position: relative;

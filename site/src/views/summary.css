@@ -19,6 +19,7 @@
   display: grid;
   grid-template-columns: repeat(auto-fit, minmax(7.5rem, 1fr));
   gap: 0.75rem;
+  margin: 0;
   border-top: 1px solid #ffffff30;
   padding-top: 1rem;
 }
@@ -27,6 +28,8 @@
 .totals dt + dd { color: var(--blueprint-ink); font-size: 1.2rem; font-weight: 600 }
 .totals > :last-child :is(dt, dd) { color: var(--unexplained) }
 
-.verdict h2 { color: var(--unexplained); font-size: clamp(1.4rem, 2.6vw, 2.1rem); line-height: 1.15 }
+.aircraft { margin: 0 0 -0.6rem; color: var(--blueprint-line); font-size: 0.8rem; letter-spacing: 0.08em; text-transform: uppercase }
+
+.verdict h2 { margin: 0; color: var(--unexplained); font-size: clamp(1.4rem, 2.6vw, 2.1rem); line-height: 1.15 }
 .verdict.settled h2 { color: var(--blueprint-ink) }
-.verdict p { margin-top: 0.4rem; color: var(--blueprint-ink) }
+.verdict p { margin: 0.4rem 0 0; color: var(--blueprint-ink) }

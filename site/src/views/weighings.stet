@@ -97,6 +97,11 @@ view FreshWeighing() {
           on.change={desk.change(it => it.fresh.date = value)}
         />
       </label>
+      <WeightField
+        label="Tolerance per scale, ±"
+        weight={@fresh.tolerance}
+        on.change={desk.change(it => it.fresh.tolerance = value)}
+      />
       <ArmField
         label="Nose or tail wheel arm"
         arm={@fresh.single_arm}
@@ -106,11 +111,6 @@ view FreshWeighing() {
         label="Main wheel arm"
         arm={@fresh.main_arm}
         on.change={desk.change(it => it.fresh.main_arm = value)}
-      />
-      <WeightField
-        label="Tolerance per scale, ±"
-        weight={@fresh.tolerance}
-        on.change={desk.change(it => it.fresh.tolerance = value)}
       />
     </div>
     for wheel in Wheel.all { <WheelReading wheel={wheel}/> }
