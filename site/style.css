@@ -78,3 +78,9 @@ body {
 
 .installed { color: var(--installed) }
 .removed { color: var(--removed) }
+
+@media print {
+  body { min-height: 0; background: none }
+  .app { padding: 0 }
+  .masthead, .steps { display: none }
+}

@@ -3,6 +3,7 @@ import widgets/tabs
 import ./views/equipment_list { EquipmentList }
 import ./views/inspection { Inspection }
 import ./views/logbook { Logbook }
+import ./views/paper { Worksheet }
 import ./views/summary { Summary }
 import ./views/weighings { Weighings }
 
@@ -11,6 +12,7 @@ table Step   | label: Str {
   equipment  | "Equipment"
   logbook    | "Logbook"
   inspection | "Inspection"
+  worksheet  | "Worksheet"
 }
 
 var step = Step.inspection
@@ -37,6 +39,7 @@ view Page() {
           :equipment => <div><EquipmentList/></div>
           :logbook => <div><Logbook/></div>
           :inspection => <div class="bench"><Summary/><Inspection/></div>
+          :worksheet => <Worksheet/>
         }
       </tabs.Panel>
     </main>

@@ -1,0 +1,137 @@
+// The worksheet as a reviewer gets it, on the screen or printed.
+import icons { Icon }
+import extra/data_table
+import ../desk
+import ../inquiry
+import ../rules/item { Item }
+import ../rules/job { Comparison }
+import ../verdict { Verdict }
+import ../wording { exact }
+import ../worksheet { Row }
+import ./summary { Summary }
+
+pub view Worksheet() {
+  if desk.comparison is some(comparison) {
+    <div class="review">
+      <Sheet comparison={comparison}/>
+      <Controls/>
+    </div>
+  } else {
+    <div><Summary/></div>
+  }
+}
+
+view Controls() {
+  <aside class="card stack">
+    <label>
+      "Prepared by"
+      <input
+        value={desk.open_job.mechanic}
+        on.change={desk.change(it => it.mechanic = value.trim())}
+      />
+    </label>
+    <label>
+      "Remarks"
+      <textarea
+        rows="3"
+        value={desk.open_job.remarks}
+        on.change={desk.change(it => it.remarks = value.trim())}
+      ></textarea>
+    </label>
+    <button class="primary" on.click={Window.print()}>
+      <Icon name={icons.printer}/>"Print or save as PDF"
+    </button>
+  </aside>
+}
+
+view Sheet(comparison: Comparison) {
+  live outcome = Verdict(comparison, desk.units)
+  live open_count = inquiry.found?.total else 0
+  live ruled_out = desk.items.filter(listed => listed.is_ruled_out())
+
+  <article class="paper light">
+    <header>
+      <h2>"Weight and balance reconciliation"</h2>
+      <p>{desk.open_job.aircraft}</p>
+    </header>
+    <p class="outcome" class.settled={@outcome.is_settled}>
+      <strong>"{@outcome.headline}. "</strong>
+      {@outcome.detail}
+      if @open_count > 0 {
+        " {@open_count.with_noun("explanation awaits", "explanations await")} inspection."
+      }
+    </p>
+    <h3>"Scale readings, each ±{exact(comparison.scales.tolerance)} {desk.units.weight}"</h3>
+    <Figures
+      label="Scale readings"
+      heading="Wheel"
+      rows={worksheet.wheel_rows(desk.open_job.fresh, comparison.scales)}
+    />
+    <h3>"From the last weighing to this one"</h3>
+    <Figures
+      label="Reconciliation"
+      heading="Entry"
+      rows={worksheet.ledger_rows(desk.open_job, comparison.ledger)}
+    />
+    if not @ruled_out.is_empty() {
+      <h3>"Inspected, and as recorded"</h3>
+      <ul class="ruled-out">
+        for listed in @ruled_out { <li>{describe(listed)}</li> }
+      </ul>
+    }
+    if not desk.open_job.remarks.is_empty() {
+      <h3>"Mechanic's remarks"</h3>
+      <p class="remarks">{desk.open_job.remarks}</p>
+    }
+    <footer>
+      <p class="signature">"Mechanic and date " <strong>{desk.open_job.mechanic}</strong></p>
+      <p class="signature">"Reviewer and date"</p>
+      <small>
+        "This worksheet is for review, and isn't an approved weight and balance record. Weights and moments are exact. An arm that's worked out from them is rounded."
+      </small>
+    </footer>
+  </article>
+}
+
+fn describe(listed: Item) -> Text {
+  seen = if listed.sighting == :present { "is aboard" } else { "isn't aboard" }
+  "{listed.name} {seen}. {listed.note}"
+}
+
+// The rows are a sum that's read from top to bottom, so they can't be sorted or split into pages.
+view Figures(label: Str, heading: Str, rows: List<Row>) {
+  live columns = [
+    data_table.column("title", heading, sortable: false, cell_class: "wrap"),
+    data_table.column("weight", "Weight, {desk.units.weight}", sortable: false, numeric: true),
+    data_table.column("arm", "Arm, {desk.units.arm}", sortable: false, numeric: true),
+    data_table.column(
+      "moment",
+      "Moment, {wording.moment_unit(desk.units)}",
+      sortable: false,
+      numeric: true,
+    ),
+  ]
+  live table = data_table.table(rows, row => "{row.number}", @columns, is_paged: false)
+
+  <data_table.Table table={@table} label={label}>
+    // The table's own body would draw only the rows that are in view.
+    view body() {
+      for index in 0..rows.size {
+        if @table.row_at(index) is some(row) {
+          <data_table.TableRow table={@table} index={index} row={row} cell={Cell}/>
+        }
+      }
+    }
+  </data_table.Table>
+}
+
+view Cell(row: Row, field: Text) {
+  <span class="row-{row.kind.name}">
+    match field {
+      "weight" => "{row.weight}"
+      "arm" => "{row.arm}"
+      "moment" => "{row.moment}"
+      else => { "{row.title} " <small>{row.detail}</small> }
+    }
+  </span>
+}

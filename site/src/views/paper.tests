@@ -1,0 +1,75 @@
+import test_tabs { css }
+import time { Date }
+import ../examples
+import ../rules/history { Entry }
+import ../steps { enter, open_blank_job, open_mystery, open_saved, open_weighed_job, rows }
+
+with test_tabs
+
+test "the worksheet runs from the last weighing to the scales, line by line" {
+  tab = open_saved(examples.tail_heavy_taildragger())
+  tab.click("Confirm Battery, on the firewall")
+  tab.click("Confirm Battery, behind the baggage")
+  enter(tab, "Note on Battery, on the firewall", "Empty tray")
+  tab.click("Worksheet")
+  expect rows(tab, "Scale readings") == [
+    "Tail Read 92.00, less 21.00 tare | 71.00 | 200.00 | 14,200.00",
+    "Left main Read 498.00, less 0.00 tare | 498.00 | 2.50 | 1,245.00",
+    "Right main Read 501.50, less 0.00 tare | 501.50 | 2.50 | 1,253.75",
+  ]
+  unlogged = "Not in the logbook; confirmed by inspection"
+  expect rows(tab, "Reconciliation") == [
+    "Last weighing 2004-03-22 | 1,046.00 | 13.40 | 14,016.40",
+    "Removed: Standard tires 2009-05-30 · Form 337 | −18.00 | 2.50 | −45.00",
+    "Installed: Tundra tires 2009-05-30 · Form 337 | +46.00 | 2.50 | +115.00",
+    "Removed: Generator 2015-02-11 · WO 118 | −11.00 | −46.00 | +506.00",
+    "Installed: Alternator 2015-02-11 · WO 118 | +6.50 | −46.00 | −299.00",
+    "On paper today | 1,069.50 | 13.36 | 14,293.40",
+    "Removed: Battery, on the firewall {unlogged} · Empty tray | −22.00 | −24.00 | +528.00",
+    "Installed: Battery, behind the baggage {unlogged} | +22.60 | 84.00 | +1,898.40",
+    "Unexplained | +0.40 | −52.63 | −21.05",
+    "On the scales 2026-09-17 | 1,070.50 | 15.60 | 16,698.75",
+  ]
+}
+
+test "a reviewer sees what was ruled out, what's still open, and who says so" {
+  tab = open_mystery()
+  tab.click("Rule out Oxygen")
+  enter(tab, "Note on Oxygen", "No brackets.")
+  tab.click("Worksheet")
+  tab.type("Remarks", "Repainted in 2015.")
+  enter(tab, "Prepared by", "R. Okafor")
+  expect tab.texts(css(".ruled-out li, .remarks, .signature strong"))
+    == ["Oxygen isn't aboard. No brackets.", "Repainted in 2015.", "R. Okafor"]
+  expect tab.has_text(css(".outcome"), " 1 explanation awaits inspection.")
+  expect rows(tab, "Reconciliation")[2] == "Unexplained | +14.00 | 95.00 | +1,330.00"
+}
+
+test "the unexplained row shows the smallest remainder, and stays when there's none" {
+  (moment, shown) = each(("41729.9999", "+0.0001"), ("41730", "0.00"))
+  tab = open_weighed_job()
+  enter(tab, "Empty weight", "1014")
+  enter(tab, "Moment", moment)
+  tab.click("Worksheet")
+  expect rows(tab, "Reconciliation")[2] == "Unexplained | 0.00 | None | {shown}"
+}
+
+test "a long logbook is shown whole" {
+  var long = examples.tail_heavy_taildragger()
+  seat = long.equipment.named("Rear seat")?.id else panic("it's listed")
+  date = Date { year: 2020, month: 1, day: 1 }
+  for _ in 0..60 {
+    long.equipment.record(seat, Entry { date, change: :removed })
+    long.equipment.record(seat, Entry { date, change: :installed })
+  }
+
+  tab = open_saved(long)
+  tab.click("Worksheet")
+  expect tab.count(css(`table[aria-label="Reconciliation"] tbody tr`)) == 128
+}
+
+test "there's no worksheet until the weighings can be compared" {
+  tab = open_blank_job()
+  tab.click("Worksheet")
+  expect tab.count(css(".paper")) == 0 and tab.is_visible("Enter the scale tolerance.")
+}

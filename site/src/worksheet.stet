@@ -1,0 +1,96 @@
+// The rows of the reconciliation worksheet, which run from the last weighing down to today's.
+import fields
+import time { Date }
+import ./rules/job { Job }
+import ./rules/ledger { Ledger, Line }
+import ./rules/load { Load }
+import ./rules/scales { Scales }
+import ./rules/weighing { FreshWeighing, Wheel }
+import ./wording { exact, signed }
+
+pub type Kind = total | recorded | confirmed | unexplained
+
+pub data Row {
+  number: Int = 0,
+  kind: Kind,
+  title: Text,
+  detail: Text,
+  weight: Text,
+  arm: Text,
+  moment: Text,
+}
+
+pub Row is fields.Fields
+
+pub fn ledger_rows(entered: Job, account: Ledger) -> List<Row> {
+  var rows: List<Row> = [total_row("Last weighing", date_text(entered.last.date), account.last)]
+  rows += account.recorded.map(line => line_row(line, :recorded, date_text(line.date)))
+  rows.push(total_row("On paper today", "", account.on_paper()))
+  rows += account.confirmed.map(
+    line => line_row(line, :confirmed, "Not in the logbook; confirmed by inspection")
+  )
+  rows.push(unexplained_row(account.unexplained))
+  rows.push(total_row("On the scales", date_text(entered.fresh.date), account.weighed))
+  numbered(rows)
+}
+
+pub fn wheel_rows(fresh: FreshWeighing, gear: Scales) -> List<Row> {
+  numbered(Wheel.all.filter_map(wheel => wheel_row(wheel, fresh, gear)))
+}
+
+fn wheel_row(wheel: Wheel, fresh: FreshWeighing, gear: Scales) -> Row? {
+  reading = fresh.reading(wheel)
+  arm = if wheel == :single { gear.single_arm } else { gear.main_arm }
+  net = Load.at(try reading.net(), arm)
+  Row {
+    kind: :recorded,
+    title: wording.wheel_name(wheel, fresh),
+    detail: "Read {exact(try reading.gross)}, less {exact(reading.tare else 0)} tare",
+    weight: exact(net.weight),
+    arm: exact(arm),
+    moment: exact(net.moment),
+  }
+}
+
+fn total_row(title: Str, detail: Str, amount: Load) -> Row {
+  Row {
+    kind: :total,
+    title,
+    detail,
+    weight: exact(amount.weight),
+    arm: arm_text(amount),
+    moment: exact(amount.moment),
+  }
+}
+
+fn line_row(line: Line, kind: Kind, source: Str) -> Row {
+  Row {
+    kind,
+    title: "{line.change.label}: {line.name}",
+    detail: if line.note.is_empty() { source } else { "{source} · {line.note}" },
+    weight: signed(line.load.weight),
+    arm: exact(line.arm),
+    moment: signed(line.load.moment),
+  }
+}
+
+// This row is always there, however small its figures are.
+fn unexplained_row(gap: Load) -> Row {
+  Row {
+    kind: :unexplained,
+    title: "Unexplained",
+    detail: "",
+    weight: signed(gap.weight),
+    arm: arm_text(gap),
+    moment: signed(gap.moment),
+  }
+}
+
+fn numbered(take rows: List<Row>) -> List<Row> {
+  for i in 0..rows.size { rows[i].number = i + 1 }
+  rows
+}
+
+fn arm_text(amount: Load) -> Text { amount.arm().map(arm => exact(arm)) else "None" }
+
+fn date_text(date: Date?) -> Text { date.map(day => "{day}") else "" }
