@@ -27,21 +27,6 @@ body {
   padding: 0 clamp(0.75rem, 2.5vw, 2rem) 3rem;
 }
 
-.masthead {
-  display: flex;
-  align-items: center;
-  gap: 0.25rem;
-  padding-block: 1rem 0.5rem;
-}
-
-.masthead h1 {
-  display: flex;
-  flex: 1;
-  align-items: center;
-  gap: 0.5rem;
-  font-size: clamp(1rem, 3.6vw, 1.35rem);
-}
-
 .steps { margin-bottom: 1.25rem; gap: clamp(0.6rem, 2.6vw, 2rem); font-size: clamp(0.8rem, 3.4vw, 1rem) }
 
 /* The summary stays in sight beside whatever is being worked on. */
@@ -82,5 +67,5 @@ body {
 @media print {
   body { min-height: 0; background: none }
   .app { padding: 0 }
-  .masthead, .steps { display: none }
+  .steps { display: none }
 }

@@ -1,8 +1,12 @@
-import icons { Icon }
+import widgets/dialog
+import widgets/shortcuts
 import widgets/tabs
+import widgets/toasts
+import ./desk
 import ./views/equipment_list { EquipmentList }
 import ./views/inspection { Inspection }
 import ./views/logbook { Logbook }
+import ./views/masthead { Masthead }
 import ./views/paper { Worksheet }
 import ./views/summary { Summary }
 import ./views/weighings { Weighings }
@@ -15,13 +19,30 @@ table Step   | label: Str {
   worksheet  | "Worksheet"
 }
 
+type Command = undo | redo
+
+const commands: List<shortcuts.Command<Command>> = [
+  shortcuts.Command { id: Command.undo, label: "Undo", keys: "mod+z" },
+  shortcuts.Command { id: Command.redo, label: "Redo", keys: "mod+shift+z" },
+]
+
 var step = Step.inspection
 
+fn run(command: Command) {
+  match command {
+    :undo => desk.undo_change()
+    :redo => desk.redo_change()
+  }
+}
+
 view Page() {
-  <div class="app">
-    <header class="masthead">
-      <h1><Icon name={icons.plane}/>"The Aircraft Gained Weight"</h1>
-    </header>
+  var listener = shortcuts.Listener()
+
+  <div
+    class="app"
+    on.keydown={if @listener.press(event, commands) is some(command) { run(command) }}
+  >
+    <Masthead on.replace={@step = if desk.comparison is none { :weighings } else { :inspection }}/>
     <main>
       <tabs.Tabs
         id="steps"
@@ -43,5 +64,7 @@ view Page() {
         }
       </tabs.Panel>
     </main>
+    <dialog.ConfirmDialog/>
+    <toasts.ToastList/>
   </div>
 }

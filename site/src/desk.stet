@@ -1,20 +1,47 @@
 // The job that's open, which is saved in the browser at every change.
 import storage
 import time { Date }
+import extra/undo
 import ./examples
 import ./rules/equipment { Listing }
 import ./rules/history { Entry }
 import ./rules/item { Sighting }
 import ./rules/job { Job }
 
-live store = storage.slot("job", examples.heavy_four_seater(), area: :unsent)
+var versions = undo.History<Job>.new(max_steps: 200)
+
+live store = storage.slot(
+  "job",
+  examples.heavy_four_seater(),
+  area: :unsent,
+  on.outside_change: @versions.clear(),
+)
 
 pub live open_job = @store.value
 pub live units = @open_job.units
 pub live items = @open_job.equipment.items
 pub live comparison = @open_job.compare()
+pub live can_undo = @versions.can_undo()
+pub live can_redo = @versions.can_redo()
+pub live is_unreadable = @store.is_unreadable
 
-pub fn change<E>(make_change: pure fn(edit Job) fails E) fails E { @store.change(make_change) }
+pub fn change<E>(make_change: pure fn(edit Job) fails E) fails E {
+  before = copy @open_job
+  @store.change(make_change)
+  if @open_job != before { @versions.record(before) }
+}
+
+pub fn replace_job(next: Job) { change(it => it = next) }
+
+pub fn undo_change() {
+  var shown = copy @open_job
+  if @versions.undo(edit shown) { @store.set(shown) }
+}
+
+pub fn redo_change() {
+  var shown = copy @open_job
+  if @versions.redo(edit shown) { @store.set(shown) }
+}
 
 // With no `known_id`, this adds an item.
 pub fn save_item(known_id: Int?, listing: Listing, sighting: Sighting, note: Str) {

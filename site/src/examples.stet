@@ -6,6 +6,8 @@ import ./rules/job { Job }
 import ./rules/load { Arm, Weight }
 import ./rules/weighing { FreshWeighing, LastWeighing, Reading }
 
+pub const all: List<Job> = [heavy_four_seater(), tail_heavy_taildragger()]
+
 // It has oxygen and an extended baggage floor that nobody logged, and its ADF receiver is long
 // gone.
 pub fn heavy_four_seater() -> Job {

@@ -1,0 +1,74 @@
+import test_tabs { BrowserTab, css, open_tab }
+import ../steps { open_mystery, unexplained }
+
+with test_tabs
+
+fn choose_file(tab: BrowserTab, text: Str) {
+  tab.add_file("job.json", "application/json", text.bytes)
+  tab.type(css("input[type=file]"), "job.json")
+}
+
+fn pick_from_menu(tab: BrowserTab, choice: Str) {
+  tab.click("Job")
+  tab.click(choice)
+}
+
+test "a finding can be undone and redone, by the buttons or the keys" {
+  tab = open_tab("/")
+  expect tab.is_disabled("Undo")
+  tab.click("Confirm ADF receiver")
+  tab.press("ctrl+z")
+  expect unexplained(tab)[0] == "+19.00 lb"
+  tab.click("Redo")
+  expect unexplained(tab)[0] == "+25.90 lb"
+}
+
+test "an untouched example gives way to a new job at once" {
+  tab = open_tab("/")
+  tab.click("start your own")
+  expect tab.value("Empty weight") == "" and not tab.is_visible("start your own")
+}
+
+test "work is replaced only after a yes, and Undo brings it back" {
+  tab = open_mystery()
+  pick_from_menu(tab, "New job")
+  tab.click("Cancel")
+  expect unexplained(tab)[0] == "+14.00 lb"
+  pick_from_menu(tab, "Try N018PX, a made-up taildragger")
+  tab.click("Replace")
+  expect unexplained(tab)[0] == "+1.00 lb"
+  tab.click("Undo")
+  expect unexplained(tab)[0] == "+14.00 lb"
+}
+
+test "a saved file opens in another browser, with its findings" {
+  tab = open_mystery()
+  tab.click("Confirm Oxygen")
+  pick_from_menu(tab, "Save to a file")
+
+  reviewer = open_tab("/", browser: "office")
+  choose_file(reviewer, tab.downloads()[0].text())
+  expect unexplained(reviewer) == ["+0.70 lb", "0.00 lb·in"]
+}
+
+test "a file that was edited to remove an item twice isn't opened" {
+  tab = open_mystery()
+  honest = json.encode(examples.heavy_four_seater())
+  choose_file(tab, honest.replace(`"installed","reference":"Annual"`, `"removed"`))
+  expect tab.has_text(css(".toast"), "contradict themselves")
+  expect unexplained(tab)[0] == "+14.00 lb"
+}
+
+test "two tabs' findings both count, and Undo can't erase the other's" {
+  (first, second) = (open_tab("/"), open_tab("/"))
+  first.click("Confirm ADF receiver")
+  second.click(css(`[aria-label="Explanation 1"] [aria-label="Confirm Oxygen bottle"]`))
+  expect unexplained(first)[0] == "+11.70 lb" and first.is_disabled("Undo")
+}
+
+test "a damaged save is reported, and not passed off as the example" {
+  tab = open_tab("/")
+  tab.store(:unsent, "job", "\{")
+  tab.reload()
+  expect tab.has_text(css(".alert"), "can't be read")
+}
