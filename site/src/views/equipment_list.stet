@@ -7,6 +7,7 @@ import ../rules/item { Item }
 import ../rules/load { Figure }
 import ../wording { exact }
 import ./item_dialog { ItemDialog }
+import ./paste_dialog { PasteDialog }
 
 data Row { id: Int, name: Text, weight: Figure, arm: Figure, on_paper: Text, inspection: Text }
 Row is fields.Fields
@@ -22,7 +23,7 @@ fn row_for(item: Item) -> Row {
   }
 }
 
-type Editing = nothing | new_item | listed_item(Int)
+type Editing = nothing | pasting | new_item | listed_item(Int)
 
 pub view EquipmentList() {
   var editing = Editing.nothing
@@ -44,6 +45,7 @@ pub view EquipmentList() {
           "List what was aboard at the last weighing, and whatever could have gone in since: options, kits, parts on old invoices. Only listed items can be suggested."
         </p>
       </hgroup>
+      <button on.click={@editing = :pasting}>"Paste a list"</button>
       <button class="primary" on.click={@editing = :new_item}>
         <Icon name={icons.plus}/>"Add item"
       </button>
@@ -72,6 +74,7 @@ pub view EquipmentList() {
   </section>
   match @editing {
     :nothing => {}
+    :pasting => <PasteDialog on.close={@editing = :nothing}/>
     :new_item => <ItemDialog key="new" saved={none} on.close={@editing = :nothing}/>
     :listed_item(id) => if desk.open_job.equipment.get(id) is some(saved) {
       <ItemDialog key={id} saved={saved} on.close={@editing = :nothing}/>

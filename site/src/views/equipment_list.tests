@@ -51,3 +51,18 @@ test "an item counts only once it has been seen aboard" {
   tab.click("Weighings")
   expect unexplained(tab) == ["+4.00 lb", "+380.00 lb·in"]
 }
+
+test "a pasted list with a mistake adds nothing until it's mended" {
+  tab = open_blank_job()
+  tab.click("Equipment")
+  tab.click("Paste a list")
+  tab.type("Rows", "Seat, 20, 80, yes\nOxygen, 1x, 95, no")
+  tab.click("Add them")
+  expect tab.is_visible("Nothing was added. Row 2: “1x” isn't a weight such as 12.25.")
+
+  tab.type("Rows", "Seat, 20, 80, yes\nOxygen, 14, 95, no")
+  tab.click("Add them")
+  expect tab.is_visible("Added 2 items.")
+  expect rows(tab, "Equipment list")
+    == ["Seat | 20.00 | 80.00 | Aboard", "Oxygen | 14.00 | 95.00 | Not aboard"]
+}

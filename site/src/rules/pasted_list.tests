@@ -1,0 +1,24 @@
+fn add_to_empty(text: Str) -> List<Text> {
+  var list = Equipment()
+  _ = add_all(edit list, text)
+  list.items.map(item => "{item.name}|{item.weight}|{item.arm}|{item.history.was_aboard}")
+}
+
+test "cells from a spreadsheet are read, without their heading or blank rows" {
+  expect add_to_empty(
+    "Item\tWeight, lb\tArm\tAboard\r\nWheel, 6\" nose\t9.5\t−7\tYes\r\n\t\t\t\r\nELT\t3\t116\tno\r\n"
+  ) == ["Wheel, 6\" nose|9.50|-7.00|true", "ELT|3.00|116.00|false"]
+}
+
+test "typed rows are read" {
+  expect add_to_empty("Oxygen, 14.2, 98, no") == ["Oxygen|14.20|98.00|false"]
+}
+
+test "a row is never rounded, guessed at or taken for a heading" {
+  row = each("A,1.234,5,no", "A,-1,5,no", "A,2 lb,5 in,no", "A,1,5", "A,1,5,5,no", "A,,5,no")
+  expect add_to_empty(row) fails BadRow { number: 1, .. }
+}
+
+test "a name can't come twice" {
+  expect add_to_empty("A,1,5,no\na,2,6,no") fails BadRow { number: 2, .. }
+}
