@@ -35,6 +35,6 @@ pub fn Verdict.new(comparison: Comparison, units: Units) -> Verdict {
 
   Verdict {
     headline: "The weight agrees, but the balance doesn't",
-    detail: "{figures} are unexplained. Something may have been moved, or swapped for a part of about the same weight elsewhere.",
+    detail: "{figures} are unexplained. Something may have been moved or swapped, or a light part put in or taken out.",
   }
 }

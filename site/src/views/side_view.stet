@@ -31,8 +31,9 @@ pub view SideView(comparison: Comparison) {
     <Stations axis={@axis}/>
     if @gap.arm() is some(arm) and comparison.scales.locate(@gap) is some(span) {
       <Burden axis={@axis} weight={@gap.weight} arm={arm} span={span}/>
-    } else if not comparison.scales.could_hide(@gap) {
-      <Shift is_aft={@gap.moment_about(comparison.scales.main_arm) > 0}/>
+    } else if not comparison.scales.could_hide(@gap)
+        and comparison.ledger.weighed.arm() is some(center) {
+      <Shift is_aft={@gap.moment_about(center) > 0}/>
     }
     for i, line in @pinned key i {
       <Pin axis={@axis} line={line} row={@pinned.size - 1 - i} is_confirmed={@confirmed.has(line)}/>

@@ -41,3 +41,10 @@ test "a move is drawn as a direction" {
   enter(tab, "Center of gravity", "43")
   expect tab.texts(css(".burden text")) == ["The balance has moved forward"]
 }
+
+test "a little weight over the main wheels, which are behind the center of gravity, moves it aft" {
+  tab = open_weighed_job()
+  enter(tab, "Empty weight", "1011.5")
+  enter(tab, "Moment", "41580")
+  expect tab.texts(css(".burden text")) == ["The balance has moved aft"]
+}
