@@ -65,7 +65,7 @@ body {
 .removed { color: var(--removed) }
 
 @media print {
-  body { min-height: 0; background: none }
+  html, body { min-height: 0; background: none }
   .app { padding: 0 }
   .steps { display: none }
 }

@@ -59,7 +59,9 @@ view Page() {
           :weighings => <div class="bench"><Summary/><Weighings/></div>
           :equipment => <div><EquipmentList/></div>
           :logbook => <div><Logbook/></div>
-          :inspection => <div class="bench"><Summary/><Inspection/></div>
+          :inspection => <div class="bench">
+            <Summary/><Inspection on.finish={@step = :worksheet}/>
+          </div>
           :worksheet => <Worksheet/>
         }
       </tabs.Panel>

@@ -7,7 +7,7 @@ import ../rules/suggestions { Suggestions }
 import ../wording
 import ./suggestion_card { SuggestionCard }
 
-pub view Inspection() {
+pub view Inspection(on.finish) {
   live inspected = desk.items
     .filter(listed => listed.sighting != :unchecked)
     .sorted_by(listed => listed.is_ruled_out())
@@ -21,6 +21,7 @@ pub view Inspection() {
           <p class="advice">
             "Nothing more. What's left is too small for these scales to tell from their own error, and stays on the worksheet as unexplained."
           </p>
+          <button class="primary" on.click={on.finish()}>"Review the worksheet"</button>
         } else if found.total == 0 {
           <p class="advice">
             "No one, two or three of the unchecked items fit. Look over the aircraft, and put whatever you find on the equipment list. Check the leveling, fuel and tare too, and remember paint and repairs."
@@ -65,6 +66,9 @@ view SuggestionList(found: Suggestions, hangar_scales: Scales) {
   if found.total > found.best.size {
     <button on.click={inquiry.show_more()}>"Show more"</button>
   }
+  <small class="muted">
+    "A fit can be a coincidence, so confirm a change only once you've seen it on the aircraft. The dots show how far off the scales would have to be."
+  </small>
 }
 
 view Finding(listed: Item) {

@@ -36,6 +36,9 @@ test "a confirmed item keeps its listed weight, and the rest stays unexplained" 
   ]
   expect tab.texts(css(".findings small")) == ["Found aboard: +13.30 lb at 100.00 in"]
   expect suspects(tab) == []
+
+  tab.click("Review the worksheet")
+  expect tab.has_text(css(".outcome"), "+0.70 lb and 0.00 lb·in remain unexplained")
 }
 
 test "confirming half of a swap leaves the other half to find" {

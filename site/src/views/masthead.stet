@@ -83,7 +83,7 @@ pub view Masthead(on.replace) {
   }
   if @is_example {
     <p class="welcome">
-      "When an aircraft's paperwork and the scales disagree, this finds what was never written down. Try it on this example, or "
+      "When an aircraft's paperwork and the scales disagree, this suggests what was never written down. Try it on this example, or "
       <button class="link" on.click={switch_to(blank_job())}>"start your own"</button>
       "."
     </p>

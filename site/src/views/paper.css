@@ -15,11 +15,15 @@
 
 h2 { margin: 0; font-size: 1.5rem }
 h3 { margin: 1.75rem 0 0.25rem; break-after: avoid }
-small { color: var(--muted-foreground); font-weight: 400 }
+small { color: var(--muted-foreground); font-size: 0.85em; font-weight: 400 }
+span > small { display: inline-block }
 
 .outcome { margin-top: 1rem; padding: 0.75rem 1rem; border: 1px solid var(--unexplained); background: #fff6e0 }
 .outcome.settled { border-color: var(--border); background: #f1f4f8 }
 .remarks { white-space: pre-wrap }
+
+/* A figure that outgrows its column wraps, since it must never be cut short. */
+.paper :global(td) { white-space: normal; overflow-wrap: break-word }
 
 .row-total, .row-unexplained { font-weight: 700 }
 .row-unexplained { color: var(--unexplained) }

@@ -102,12 +102,19 @@ fn describe(listed: Item) -> Text {
 view Figures(label: Str, heading: Str, rows: List<Row>) {
   live columns = [
     data_table.column("title", heading, sortable: false, cell_class: "wrap"),
-    data_table.column("weight", "Weight, {desk.units.weight}", sortable: false, numeric: true),
-    data_table.column("arm", "Arm, {desk.units.arm}", sortable: false, numeric: true),
+    data_table.column(
+      "weight",
+      "Weight, {desk.units.weight}",
+      sortable: false,
+      width: 110,
+      numeric: true,
+    ),
+    data_table.column("arm", "Arm, {desk.units.arm}", sortable: false, width: 110, numeric: true),
     data_table.column(
       "moment",
       "Moment, {wording.moment_unit(desk.units)}",
       sortable: false,
+      width: 170,
       numeric: true,
     ),
   ]

@@ -28,6 +28,8 @@
 .totals dt + dd { color: var(--blueprint-ink); font-size: 1.2rem; font-weight: 600 }
 .totals > :last-child :is(dt, dd) { color: var(--unexplained) }
 
+.waiting { width: 100%; max-width: 46rem; opacity: 0.45 }
+
 .aircraft { margin: 0 0 -0.6rem; color: var(--blueprint-line); font-size: 0.8rem; letter-spacing: 0.08em; text-transform: uppercase }
 
 .verdict h2 { margin: 0; color: var(--unexplained); font-size: clamp(1.4rem, 2.6vw, 2.1rem); line-height: 1.15 }

@@ -1,10 +1,13 @@
 // The answer so far: how the records and the scales compare.
 import ../desk
+import ../ruler { Ruler }
 import ../rules/job { Comparison }
 import ../rules/ledger
 import ../rules/load { Load }
+import ../rules/scales { Scales }
 import ../verdict { Verdict }
 import ../wording { exact, signed }
+import ./airframe { Airframe }
 import ./side_view { SideView }
 
 pub view Summary() {
@@ -52,7 +55,13 @@ view Difference(label: Str, amount: Load) {
 }
 
 view Problems() {
+  // Until the wheels' arms are known, any nosewheel aircraft will do for the picture.
+  live gear = desk.open_job.fresh.scales() else Scales { single_arm: 0, main_arm: 1, tolerance: 0 }
+
   <h2>"The weighings can't be compared yet"</h2>
+  <svg class="waiting" viewBox="0 30 800 250" aria-hidden="true">
+    <Airframe axis={Ruler(@gear)} has_tailwheel={@gear.has_tailwheel()}/>
+  </svg>
   <ul class="problems">
     for i, problem in desk.open_job.problems() key i {
       <li>{wording.problem_text(problem, desk.open_job.fresh)}</li>

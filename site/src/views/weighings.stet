@@ -7,7 +7,7 @@ import ../wording { exact }
 import ./figure_fields { ArmField, WeightField, WithUnit }
 
 pub view Weighings() {
-  <div class="stack">
+  <div class="stack weighings">
     <Aircraft/>
     <LastWeighing/>
     <FreshWeighing/>
