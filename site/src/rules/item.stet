@@ -24,7 +24,12 @@ pub fn Item.effect(self, is_installed: Bool) -> Load {
 }
 
 // What has to be added to the records if they're wrong about this item.
-pub fn Item.correction(self) -> Load { @effect(not @history.is_aboard()) }
+pub fn Item.correction(self) -> Load {
+  claim result.weight == if @history.is_aboard() { -@weight } else { @weight }
+  claim result.moment.units == result.weight.units * @arm.units
+
+  @effect(not @history.is_aboard())
+}
 
 // What would be seen if the records are right.
 pub fn Item.expected_sighting(self) -> Sighting {

@@ -44,6 +44,19 @@ pub fn FreshWeighing.scales(self) -> Scales? {
 }
 
 pub fn FreshWeighing.load(self) -> Load? {
+  claim if result is some(whole)
+      and @single_arm is some(single_arm)
+      and @main_arm is some(main_arm) {
+    on_single = net_units(@readings[0])
+    on_mains = net_units(@readings[1]) + net_units(@readings[2])
+    whole.weight.units == on_single + on_mains
+      and whole.moment.units == on_single * single_arm.units + on_mains * main_arm.units
+  }
+
   mains = (try @reading(:left).net()) + (try @reading(:right).net())
   (try @scales()).load_of(try @reading(:single).net(), mains)
+}
+
+spec fn net_units(reading: Reading) -> Int {
+  (reading.gross?.units else 0) - (reading.tare?.units else 0)
 }
