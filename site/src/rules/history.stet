@@ -84,5 +84,6 @@ pub proof fn is_never_removed_twice(history: History, first: Size, second: Size)
   require history.entries[first].change == :removed and history.entries[second].change == :removed
   claim any between in first + 1..second { history.entries[between].change == :installed }
 
+  // The reinstallation is the very next entry.
   prove history.entries[first + 1].change == :installed
 }

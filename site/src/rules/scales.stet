@@ -65,10 +65,11 @@ pub proof fn keeps_the_balance(scales: Scales, load: Load, datum: Int) {
 
   claim moment.abs() <= scales.tolerance.units * (single.abs() + 2 * mains.abs())
 
-  // The moment about any point follows from the moments about the two axles.
   spec about_single = load.moment_about(scales.single_arm).units
   spec about_mains = load.moment_about(scales.main_arm).units
   spec limit = scales.tolerance.units * (mains - single).abs()
+
+  // The moment about any point follows from the moments about the two axles.
   prove moment * (mains - single) == about_single * mains - about_mains * single
   proof scale_bound(about_single, 2 * limit, mains)
   proof scale_bound(about_mains, limit, single)
