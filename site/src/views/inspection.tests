@@ -1,4 +1,4 @@
-import test_tabs { BrowserTab, css, role }
+import test_tabs { BrowserTab, css, open_tab, role }
 import ../steps { add_item, enter, open_mystery, open_weighed_job, unexplained }
 
 with test_tabs
@@ -93,4 +93,20 @@ test "a double click rules out only the item that was pointed at" {
   tab.double_click("Rule out Oxygen")
   expect tab.bounding_box("Rule out Old seat").overlaps(pointed_at)
   expect tab.texts(css(".findings strong")) == ["Oxygen"]
+}
+
+test "the summary keeps what was logged apart from what was found" {
+  tab = open_tab("/")
+  tab.click("Confirm ADF receiver")
+  expect tab.texts(css(".totals dd")) == [
+    "1,418.00 lb", "CG 40.96 in", "1,399.00 lb", "CG 39.58 in", "−6.90 lb", "−103.50 lb·in",
+    "+25.90 lb", "+2,823.35 lb·in",
+  ]
+}
+
+test "records that were right all along are said to agree" {
+  tab = open_weighed_job()
+  enter(tab, "Empty weight", "1014")
+  enter(tab, "Moment", "41730")
+  expect verdict_shown(tab) == ["The records agree with the scales", "Nothing is left unexplained."]
 }

@@ -83,3 +83,11 @@ test "an entry from outside the two weighings is never counted" {
     "The logbook entry of 2012-05-01 for “Seat” isn't between the two weighings."
   )
 }
+
+test "an item is picked by typing part of its name, and the form says where it stands" {
+  tab = open_with_seat_removed()
+  tab.click("Add entry")
+  tab.type(role(:field, "Item"), "ea")
+  tab.click(role(:option, "Seat"))
+  expect tab.is_visible("20.00 lb at 80.00 in, and not aboard on paper.")
+}

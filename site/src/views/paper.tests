@@ -30,6 +30,7 @@ test "the worksheet runs from the last weighing to the scales, line by line" {
     "Unexplained | +0.40 | −52.63 | −21.05",
     "On the scales 2026-09-17 | 1,070.50 | 15.60 | 16,698.75",
   ]
+  expect tab.count(css(".ruled-out li")) == 0
 }
 
 test "a reviewer sees what was ruled out, what's still open, and who says so" {
