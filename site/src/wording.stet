@@ -47,6 +47,7 @@ pub fn problem_text(problem: Problem, fresh: FreshWeighing) -> Text {
     :weighings_out_of_order => "The last weighing is dated after today's."
     :entry_out_of_period(item, date) =>
       "The logbook entry of {date} for “{item}” isn't between the two weighings."
+    :listed_twice(item) => "“{item}” is listed twice. Delete one, or give it a name of its own."
   }
 }
 

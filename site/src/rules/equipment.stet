@@ -33,14 +33,39 @@ pub fn Equipment.new() -> Equipment { Equipment { items: [], next_id: 1 } }
 
 pub fn Equipment.get(self, id: Int) -> Item? { @items.first_where(item => item.id == id) }
 
-// Case and spacing don't matter.
+// Case and spacing don't matter. A page shows two spaces as one, so a reader couldn't see them.
+fn name_key(name: Str) -> Text { unicode.words(unicode.name_key(name)).join(" ") }
+
+// If one part were listed twice, it could be removed once under each listing. This isn't a claim of
+// Equipment's, since a job that a browser has already saved that way could then never be mended.
+pub spec fn are_named_apart(items: [Item]) -> Bool {
+  items.all_distinct(item => name_key(item.name))
+}
+
 pub fn Equipment.named(self, name: Str) -> Item? {
-  wanted = unicode.name_key(unicode.trim(name))
-  @items.first_where(item => unicode.name_key(item.name) == wanted)
+  wanted = name_key(name)
+  @items.first_where(item => name_key(item.name) == wanted)
+}
+
+pub fn Equipment.repeated_name(self) -> Text? {
+  claim (result is none) == are_named_apart(@items)
+
+  var seen = Set<Text>()
+  for done, item in @items {
+    invariant every key in seen {
+      any i in 0..done { key == name_key(@items[i].name) }
+    }
+
+    if not seen.add(name_key(item.name)) { return item.name }
+  }
+
+  none
 }
 
 // Returns the new item's id.
 pub fn Equipment.add(edit self, listing: Listing) -> ignorable Int {
+  claim if are_named_apart(old @items) { are_named_apart(@items) }
+
   id = @next_id
   name = @free_name(listing.name, id)
   @items.push(Item {
@@ -57,6 +82,8 @@ pub fn Equipment.add(edit self, listing: Listing) -> ignorable Int {
 
 // An item's entries follow from whether it was aboard, so that can't change while it has any.
 pub fn Equipment.relist(edit self, id: Int, listing: Listing) {
+  claim if are_named_apart(old @items) { are_named_apart(@items) }
+
   name = @free_name(listing.name, id)
   edit item = @items[@position_of(id)]
   if listing.was_aboard != item.history.was_aboard {
@@ -100,7 +127,6 @@ fn Equipment.position_of(self, id: Int) -> Size {
   @items.find_where(item => item.id == id) else fail Refusal.gone
 }
 
-// If one part were listed twice, it could be removed once under each listing.
 fn Equipment.free_name(self, typed: Str, own_id: Int) -> Text {
   name = unicode.trim(typed)
   if name.is_empty() { fail Refusal.unnamed }

@@ -42,3 +42,40 @@ test "a finding stops being a discrepancy once its entry turns up" {
   list.record(id, removal)
   expect list.items[0].is_ruled_out() and not list.items[0].is_confirmed()
 }
+
+// A list as a job's file has it. Each item has been removed once.
+fn saved_list(first: Str, second: Str, second_id: Int = 2, next_id: Int = 3) -> Text {
+  history = `{"was_aboard":true,"entries":[{"date":"2020-01-01","change":"removed"}]}`
+  item = `{"id":ID,"name":"NAME","weight":20.00,"arm":80.00,"history":` + history + "}"
+  items = [(1, first), (second_id, second)].map(
+    ((id, name)) => item.replace("ID", "{id}").replace("NAME", name)
+  )
+  "\{\"items\":[{items.join(",")}],\"next_id\":{next_id}\}"
+}
+
+test "a name is the same in any case, spacing or way of typing an accent" {
+  again = each("CAFÉ SEAT", " Café seat ", "Café  seat", "Café\u{a0}seat", "Cafe\u{301} seat")
+  var list = Equipment()
+  id = list.add(Listing { ..radio, name: "Café seat" })
+  expect list.named(again)?.id == id
+  expect list.add(Listing { ..radio, name: again }) fails :name_taken(_)
+
+  other = list.add(radio)
+  expect list.relist(other, Listing { ..radio, name: again }) fails :name_taken(_)
+  expect json.decode<Equipment>(saved_list("Café seat", again)).repeated_name() == again
+}
+
+test "names that differ by a number or a word are different" {
+  (first, second) = each(("Seat 1", "Seat 2"), ("Seat", "Seat belt"), ("Com 1 2", "Com 12"))
+  expect json.decode<Equipment>(saved_list(first, second)).repeated_name() is none
+}
+
+test "a saved list whose ids could be mixed up isn't read" {
+  expect json.try_decode<Equipment>(saved_list("Seat", "Radio", second_id: 1)) is none
+  expect json.try_decode<Equipment>(saved_list("Seat", "Radio", next_id: 2)) is none
+}
+
+test "a saved weight is never rounded, or let past its limits" {
+  weight = each("20.004", "-20.00", "100000.01")
+  expect json.try_decode<Equipment>(saved_list("Seat", "Radio").replace("20.00", weight)) is none
+}

@@ -1,7 +1,7 @@
 // All that the mechanic has entered about one aircraft. Everything else is worked out from it.
 import json { Json }
 import time { Date }
-import ./equipment { Equipment }
+import ./equipment { Equipment, are_named_apart }
 import ./ledger { Ledger }
 import ./scales { Scales }
 import ./weighing { FreshWeighing, LastWeighing, Wheel }
@@ -38,6 +38,7 @@ pub type Problem =
   | no_tolerance
   | weighings_out_of_order
   | entry_out_of_period(item: Text, date: Date)
+  | listed_twice(item: Text)
 
 pub data Comparison { ledger: Ledger, scales: Scales }
 
@@ -51,6 +52,8 @@ pub fn Job.is_in_period(self, date: Date) -> Bool {
 }
 
 pub fn Job.compare(self) -> Comparison? {
+  claim if result is not none { are_named_apart(@equipment.items) }
+
   if not @problems().is_empty() { return none }
   Comparison {
     ledger: Ledger(try @last.load(), @equipment.items, try @fresh.load()),
@@ -59,7 +62,11 @@ pub fn Job.compare(self) -> Comparison? {
 }
 
 pub fn Job.problems(self) -> List<Problem> {
-  last_problems(@last) + fresh_problems(@fresh) + @date_problems()
+  last_problems(@last) + fresh_problems(@fresh) + @date_problems() + list_problems(@equipment)
+}
+
+fn list_problems(list: Equipment) -> List<Problem> {
+  if list.repeated_name() is some(name) { [:listed_twice(name)] } else { [] }
 }
 
 fn last_problems(last: LastWeighing) -> List<Problem> {

@@ -59,6 +59,35 @@ test "a file that was edited to remove an item twice isn't opened" {
   expect unexplained(tab)[0] == "+14.00 lb"
 }
 
+// The logbook has one removal under each listing.
+fn seat_listed_twice() -> Text {
+  honest = json.encode(examples.tail_heavy_taildragger())
+  honest.replace("Generator", "Seat").replace("Standard tires", "Seat")
+}
+
+test "a file that was edited to list an item twice isn't opened" {
+  tab = open_tab("/")
+  choose_file(tab, seat_listed_twice())
+  expect tab.has_text(css(".toast"), "That file wasn't opened, since it lists “Seat” twice.")
+  expect unexplained(tab)[0] == "+19.00 lb"
+}
+
+test "a job that the browser has kept with an item twice has no worksheet until it's mended" {
+  tab = open_tab("/")
+  tab.store(:unsent, "job", seat_listed_twice())
+  tab.click("Worksheet")
+  expect tab.count(css(".paper")) == 0
+  expect tab.texts(css(".problems li"))
+    == ["“Seat” is listed twice. Delete one, or give it a name of its own."]
+
+  tab.click("Equipment")
+  tab.click(css(`tbody tr:nth-of-type(4) [aria-label="Edit Seat"]`))
+  tab.type("Name", "Standard tires")
+  tab.click("Save")
+  tab.click("Worksheet")
+  expect tab.count(css(".paper")) == 1
+}
+
 test "two tabs' findings both count, and Undo can't erase the other's" {
   (first, second) = (open_tab("/"), open_tab("/"))
   first.click("Confirm ADF receiver")
