@@ -30,14 +30,19 @@ pub fn Load.moment_about(self, point: Figure) -> Product { @moment - times(@weig
 
 // Where the load balances, to the nearest hundredth. One that weighs nothing has no such place.
 pub fn Load.arm(self) -> Figure? {
+  claim (result is none) == (@weight == 0)
+  claim if result is some(arm) {
+    2 * (@moment.units - arm.units * @weight.units).abs() <= @weight.units.abs()
+  }
+
   if @weight == 0 { none } else { divide(@moment, @weight) }
 }
 
 // This is the only rounding in the rules. Its answers are shown, and never added up or compared
 // with a tolerance.
-pub fn divide(moment: Product, divisor: Figure) -> Figure {
+pub fn divide(moment: Product, divisor: Figure, rounding: Round = :half_up) -> Figure {
   require divisor != 0
 
   dividend = if divisor < 0 { -moment } else { moment }
-  Figure.units(dividend.units).div(divisor.units.abs(), :half_up)
+  Figure.units(dividend.units).div(divisor.units.abs(), rounding)
 }

@@ -84,15 +84,136 @@ proof fn scale_bound(value: Int, bound: Int, factor: Int) {
 // Where a load could really sit, given that any scale may be off. If the scales can't even be sure
 // that it weighs anything, it could be anywhere.
 pub fn Scales.locate(self, load: Load) -> Span? {
+  claim (result is none) == (load.weight.abs() <= @tolerance * 3)
+  claim if result is some(span) {
+    every worst in @extremes(load) { worst.is_in(span) }
+  }
+
+  // The range is no wider than it has to be.
+  claim if result is some(span) {
+    (any worst in @extremes(load) { worst.compared_to(span.forward.units + 1) < 0 })
+      and any worst in @extremes(load) { worst.compared_to(span.aft.units - 1) > 0 }
+  }
+
   if load.weight.abs() <= @total_tolerance() { return none }
 
   // An arm is a ratio of two sums of the errors, so its extremes are where the errors' are.
-  var arms = List<Figure>()
-  for single in [-1, 1] {
-    for mains in [-2, 2] {
-      arms.push(try load.plus(@load_of(@tolerance * single, @tolerance * mains)).arm())
-    }
+  (single, mains) = (@tolerance, @tolerance * 2)
+  all_low = span_of(load.plus(@load_of(single, mains)))
+  all_high = span_of(load.plus(@load_of(-single, -mains)))
+  single_low = span_of(load.plus(@load_of(single, -mains)))
+  single_high = span_of(load.plus(@load_of(-single, mains)))
+  all_low.joined(all_high).joined(single_low).joined(single_high)
+}
+
+// The ends are rounded outward, or the load could sit just past one of them.
+fn span_of(load: Load) -> Span {
+  proved require load.weight != 0
+  spec exact = ExactLoad { weight: load.weight.units, moment: load.moment.units }
+  claim exact.is_in(result)
+  claim exact.compared_to(result.forward.units + 1) < 0 < exact.compared_to(result.aft.units - 1)
+
+  Span {
+    forward: divide(load.moment, load.weight, rounding: :floor),
+    aft: divide(load.moment, load.weight, rounding: :ceiling),
+  }
+}
+
+fn Span.joined(self, other: Span) -> Span {
+  claim every load: ExactLoad {
+    if load.is_in(self) or load.is_in(other) { load.is_in(result) }
   }
 
-  Span { forward: try arms.min(), aft: try arms.max() }
+  Span { forward: min(@forward, other.forward), aft: max(@aft, other.aft) }
+}
+
+// However each scale errs within its tolerance, what's really there balances inside the range. The
+// errors are counted in any number of `parts` to a hundredth, so they can be as fine as you like.
+pub proof fn holds_the_true_position(scales: Scales, load: Load, errors: [Int; 3], parts: Int) {
+  require parts > 0
+  require every error in errors { error.abs() <= scales.tolerance.units * parts }
+
+  spec truth = scales.corrected(load, errors[0], errors[1] + errors[2], parts)
+
+  claim if scales.locate(load) returns some(span) { truth.weight != 0 and truth.is_in(span) }
+
+  if scales.locate(load) is some(span) {
+    stays_on_one_side(scales, load, errors[0], errors[1] + errors[2], parts, span.forward.units)
+    stays_on_one_side(scales, load, errors[0], errors[1] + errors[2], parts, span.aft.units)
+  }
+}
+
+// If all four extremes balance on one side of a station, so does everything between them.
+proof fn stays_on_one_side(
+  scales: Scales,
+  load: Load,
+  single: Int,
+  mains: Int,
+  parts: Int,
+  station: Int,
+) {
+  require parts > 0 and load.weight.abs() > scales.tolerance * 3
+  require single.abs() <= scales.tolerance.units * parts
+  require mains.abs() <= 2 * scales.tolerance.units * parts
+
+  spec truth = scales.corrected(load, single, mains, parts)
+
+  claim truth.weight != 0
+  claim if (every worst in scales.extremes(load) { worst.compared_to(station) >= 0 }) {
+    truth.compared_to(station) >= 0
+  }
+
+  claim if (every worst in scales.extremes(load) { worst.compared_to(station) <= 0 }) {
+    truth.compared_to(station) <= 0
+  }
+
+  spec most = scales.tolerance.units
+  spec to_single = scales.single_arm.units - station
+  spec to_mains = scales.main_arm.units - station
+  spec measured = load.moment.units - load.weight.units * station
+  spec reach = most * to_single.abs() + 2 * most * to_mains.abs()
+  spec sign = if load.weight > 0 { 1 } else { -1 }
+  spec worst = scales.extremes(load)
+
+  scale_bound(single, most * parts, to_single)
+  scale_bound(mains, 2 * most * parts, to_mains)
+  prove (truth.weight > 0) == (load.weight > 0)
+  prove (truth.compared_to(station) - sign * measured * parts).abs() <= reach * parts
+  prove worst[0].compared_to(station) == sign * (measured + most * to_single + 2 * most * to_mains)
+  prove worst[1].compared_to(station) == sign * (measured - most * to_single - 2 * most * to_mains)
+  prove worst[2].compared_to(station) == sign * (measured + most * to_single - 2 * most * to_mains)
+  prove worst[3].compared_to(station) == sign * (measured - most * to_single + 2 * most * to_mains)
+  prove if (every it in worst { it.compared_to(station) >= 0 }) { sign * measured >= reach }
+  prove if (every it in worst { it.compared_to(station) <= 0 }) { sign * measured <= -reach }
+}
+
+// A load in whole numbers of any size.
+spec data ExactLoad { weight: Int, moment: Int }
+
+// This is positive if the load balances aft of the station, and negative if it's forward of it.
+spec fn ExactLoad.compared_to(self, station: Int) -> Int {
+  if @weight > 0 { @moment - @weight * station } else { @weight * station - @moment }
+}
+
+spec fn ExactLoad.is_in(self, span: Span) -> Bool {
+  @compared_to(span.forward.units) >= 0 and @compared_to(span.aft.units) <= 0
+}
+
+// What's really there if the scales read low by these amounts, all multiplied by `parts`.
+spec fn Scales.corrected(self, load: Load, single: Int, mains: Int, parts: Int) -> ExactLoad {
+  ExactLoad {
+    weight: load.weight.units * parts + single + mains,
+    moment: load.moment.units * parts + single * @single_arm.units + mains * @main_arm.units,
+  }
+}
+
+// What's really there if every scale is as far off as it may be.
+spec fn Scales.extremes(self, load: Load) -> [ExactLoad] {
+  most = @tolerance.units
+  [
+    @corrected(load, most, 2 * most, 1),
+    @corrected(load, -most, -2 * most, 1),
+    @corrected(load, most, -2 * most, 1),
+    @corrected(load, -most, 2 * most, 1),
+  ]
 }

@@ -11,7 +11,7 @@ test "only what fits both the weight and the balance is suggested" {
   tab = open_mystery()
   expect verdict_shown(tab) == [
     "14.00 lb gained, and unexplained",
-    "It balances at 95.00 in, or anywhere from 84.71 to 110.91 in allowing for the scales.",
+    "It balances at 95.00 in, or anywhere from 84.70 to 110.91 in allowing for the scales.",
   ]
   expect tab.texts(css(".advice")) == ["2 explanations fit both the weight and the balance."]
   expect suspects(tab) == ["Oxygen", "Old seat", "New seat"]
