@@ -1,5 +1,6 @@
 // The account of how the aircraft got from its last weighing to today's.
 import time { Date }
+import ./equipment { are_named_apart }
 import ./history { Change }
 import ./item { Item }
 import ./load { Arm, Figure, Load, Product }
@@ -39,7 +40,9 @@ pub fn Ledger.new(last: Load, items: [Item], weighed: Load) -> Ledger {
     any item in items { is_as_listed(line, item) }
   }
 
-  // No line is dropped or doubled. Each item counts once at most, however often it went in and out.
+  claim result.accounts_for(items)
+
+  // Each item counts once at most, however often it went in and out.
   claim result.unexplained.weight.units
     == weighed.weight.units - last.weight.units - items.sum(net_weight)
   claim result.unexplained.moment.units
@@ -51,18 +54,56 @@ pub fn Ledger.new(last: Load, items: [Item], weighed: Load) -> Ledger {
       == items[..done].sum(net_weight)
     invariant (recorded.sum(moment_of) + confirmed.sum(moment_of)).units
       == items[..done].sum(net_moment)
+    invariant recorded == items[..done].flat_map(logged)
+    invariant confirmed == items[..done].flat_map(found)
+    invariant every line in recorded {
+      any listed in items { is_as_listed(line, listed) }
+    }
+
+    invariant every line in confirmed {
+      any listed in items { is_as_listed(line, listed) }
+    }
 
     recorded.append(recorded_lines(item))
     if item.is_confirmed() { confirmed.push(missing_line(item)) }
   }
 
-  recorded.sort_by(line => line.date?.day_number() else 0)
+  prove if are_named_apart(items) {
+    every item in items {
+      lines_of(item.name, recorded) == logged(item) and is_by_date(logged(item))
+    }
+  } by {
+    prove every i in 0..items.size {
+      lines_of(items[i].name, recorded) == logged(items[i]) and is_by_date(logged(items[i]))
+    } by {
+      has_its_own_lines(items, items[i].name, i)
+      is_logged_by_date(items[i])
+    }
+  }
+
+  recorded = in_date_order(recorded)
   unexplained = weighed.minus(last).minus(total(recorded)).minus(total(confirmed))
   Ledger { last, recorded, confirmed, unexplained, weighed }
 }
 
+// The recorded lines are the logbook's entries, each once, and the confirmed ones are the findings.
+// The entries are in date order, and each item's are in the order in which they happened.
+pub spec fn Ledger.accounts_for(self, items: [Item]) -> Bool {
+  is_permutation(@recorded, items.flat_map(logged))
+    and @confirmed == items.flat_map(found)
+    and is_by_date(@recorded)
+    and if are_named_apart(items) {
+      every item in items { lines_of(item.name, @recorded) == logged(item) }
+    }
+}
+
 // What the aircraft should weigh, going by its records alone.
-pub fn Ledger.on_paper(self) -> Load { @last.plus(total(@recorded)) }
+pub fn Ledger.on_paper(self) -> Load {
+  claim result.weight == @weighed.weight - @confirmed.sum(weight_of) - @unexplained.weight
+  claim result.moment == @weighed.moment - @confirmed.sum(moment_of) - @unexplained.moment
+
+  @last.plus(total(@recorded))
+}
 
 // The entry that the logbook lacks, if it's wrong about this item.
 pub fn missing_line(item: Item) -> Line {
@@ -71,6 +112,7 @@ pub fn missing_line(item: Item) -> Line {
 
 fn recorded_lines(item: Item) -> List<Line> {
   spec history = item.history
+  claim result == logged(item)
   claim adds_up(result, item, history.is_aboard())
   claim every line in result { is_as_listed(line, item) }
 
@@ -88,6 +130,48 @@ fn recorded_lines(item: Item) -> List<Line> {
   lines
 }
 
+// One day's lines stay in order, since an item can come out, go back and come out again in a day.
+// A stable sort would do the same, but the prover can't follow one item's lines through it.
+fn in_date_order(lines: [Line]) -> List<Line> {
+  claim every line in result { lines.has(line) }
+  claim is_permutation(result, lines) and is_by_date(result)
+  claim every name: Text {
+    if is_by_date(lines_of(name, lines)) { lines_of(name, result) == lines_of(name, lines) }
+  }
+
+  var ordered = List<Line>()
+  for done, line in lines {
+    invariant is_permutation(ordered, lines[..done]) and is_by_date(ordered)
+    invariant every name: Text {
+      if is_by_date(lines_of(name, lines[..done])) {
+        lines_of(name, ordered) == lines_of(name, lines[..done])
+      }
+    }
+
+    at = ordered.partition_point(other => day_of(other) <= day_of(line))
+    prove if is_by_date(lines_of(line.name, lines[..done + 1])) {
+      every later in ordered[at..] { later.name != line.name }
+    }
+
+    prove ordered == ordered[..at] + ordered[at..]
+    ordered.insert(at, line)
+  }
+
+  ordered
+}
+
+fn day_of(line: Line) -> Int { line.date?.day_number() else 0 }
+
+spec fn is_by_date(lines: [Line]) -> Bool {
+  every later in 0..lines.size {
+    every earlier in 0..later { day_of(lines[earlier]) <= day_of(lines[later]) }
+  }
+}
+
+pub spec fn lines_of(name: Text, lines: [Line]) -> [Line] {
+  lines.filter(line => line.name == name)
+}
+
 fn line_for(item: Item, change: Change, date: Date?, note: Str) -> Line {
   Line {
     name: item.name,
@@ -97,6 +181,26 @@ fn line_for(item: Item, change: Change, date: Date?, note: Str) -> Line {
     date,
     note,
   }
+}
+
+// An item's entries in the logbook, oldest first.
+pub spec fn logged(item: Item) -> [Line] {
+  item.history.entries.map(entry => listed_line(item, entry.change, entry.date, entry.reference))
+}
+
+// What an inspection has found that the logbook doesn't have.
+pub spec fn found(item: Item) -> [Line] {
+  match (item.sighting, item.history.is_aboard()) {
+    (:present, false) => [listed_line(item, :installed, none, item.note)]
+    (:absent, true) => [listed_line(item, :removed, none, item.note)]
+    else => []
+  }
+}
+
+spec fn listed_line(item: Item, change: Change, date: Date?, note: Text) -> Line {
+  weight = if change == :installed { item.weight.units } else { -item.weight.units }
+  load = Load { weight: Figure.units(weight), moment: Product.units(weight * item.arm.units) }
+  Line { name: item.name, change, arm: item.arm, load, date, note }
 }
 
 spec fn is_as_listed(line: Line, item: Item) -> Bool {
@@ -131,3 +235,37 @@ spec fn gain(was_aboard: Bool, is_aboard: Bool, amount: Int) -> Int {
 spec fn net_weight(item: Item) -> Int { net(item, item.weight.units) }
 
 spec fn net_moment(item: Item) -> Int { net(item, item.weight.units * item.arm.units) }
+
+// Reading down the logbook's lines and then the findings, no name is removed twice without being
+// reinstalled in between, or installed twice without being removed.
+pub proof fn shows_no_change_twice(ledger: Ledger, items: [Item], at: Size) {
+  require ledger.accounts_for(items) and are_named_apart(items) and at < items.size
+
+  spec lines = lines_of(items[at].name, ledger.recorded + ledger.confirmed)
+
+  claim every i in 1..lines.size { lines[i].change != lines[i - 1].change }
+
+  has_its_own_lines(items, items[at].name, at)
+  prove lines == logged(items[at]) + found(items[at])
+}
+
+// Only the item at `at`, if the list reaches that far, has lines under this name.
+proof fn has_its_own_lines(items: [Item], name: Text, at: Size) {
+  require every i in 0..items.size { (items[i].name == name) == (i == at) }
+  claim lines_of(name, items.flat_map(logged))
+    == if at < items.size { logged(items[at]) } else { [] }
+  claim lines_of(name, items.flat_map(found)) == if at < items.size { found(items[at]) } else { [] }
+
+  if items.size > 0 { has_its_own_lines(items[..items.size - 1], name, at) }
+}
+
+proof fn is_logged_by_date(item: Item) {
+  claim is_by_date(logged(item))
+
+  spec entries = item.history.entries
+  prove every i in 1..entries.size {
+    entries[i - 1].date.day_number() <= entries[i].date.day_number()
+  } by {
+    time.epoch_day_is_monotonic(entries[i].date, entries[i - 1].date)
+  }
+}

@@ -22,6 +22,24 @@ test "the logbook's lines are in date order, and add up to the weight on paper" 
   expect ledger.unexplained == Load { weight: 7, moment: 1417 }
 }
 
+test "an item that goes out, in and out on one day is shown in that order" {
+  seat = listed("Seat", 20, 80, true, [2002, 2002, 2002])
+  radio = listed("Radio", 5, 15, false, [2001, 2002, 2003])
+  expect Ledger(last, [seat, radio], last).recorded.map(line => "{line.change.label} {line.name}")
+    == [
+      "Installed Radio", "Removed Seat", "Installed Seat", "Removed Seat", "Removed Radio",
+      "Installed Radio",
+    ]
+}
+
+test "a reinstallation that was found, and not logged, is kept apart from the logged removal" {
+  seat = Item { ..listed("Seat", 20, 80, true, [2001]), sighting: :present }
+  ledger = Ledger(last, [seat], last)
+  expect ledger.recorded.map(line => (line.change, line.date?.year)) == [(:removed, 2001)]
+  expect ledger.confirmed.map(line => (line.change, line.date)) == [(:installed, none)]
+  expect ledger.on_paper() == last.minus(Load.at(20, 80)) and ledger.unexplained == Load {}
+}
+
 test "a confirmed item keeps its listed weight, and the last hundredth stays unexplained" {
   found = Item { ..listed("Oxygen", 12, 100, false), sighting: :present }
   ledger = Ledger(last, [found], last.plus(Load.at(12.01, 100)))
