@@ -2,6 +2,7 @@
 import json { Json }
 import time { Date }
 import ./equipment { Equipment, are_named_apart }
+import ./item { Item }
 import ./ledger { Ledger }
 import ./scales { Scales }
 import ./weighing { FreshWeighing, LastWeighing, Wheel }
@@ -52,7 +53,8 @@ pub fn Job.is_in_period(self, date: Date) -> Bool {
 }
 
 pub fn Job.compare(self) -> Comparison? {
-  claim if result is not none { are_named_apart(@equipment.items) }
+  claim (result is not none) == @is_complete()
+  claim if result is some(comparison) { comparison.follows_from(self) }
 
   if not @problems().is_empty() { return none }
   Comparison {
@@ -61,7 +63,42 @@ pub fn Job.compare(self) -> Comparison? {
   }
 }
 
+// The ledger runs between the two weighings that were entered, by way of the job's own items, and
+// the scales are the ones that were stated. Its lines add up, so that fixes what's unexplained.
+pub spec fn Comparison.follows_from(self, job: Job) -> Bool {
+  job.last.comes_to(@ledger.last)
+    and job.fresh.comes_to(@ledger.weighed)
+    and @ledger.accounts_for(job.equipment.items)
+    and job.fresh.states(@scales)
+}
+
+// Nothing is blank or impossible, no entry is from outside the weighings, and no name is repeated.
+spec fn Job.is_complete(self) -> Bool {
+  @last.date is some(from)
+    and @fresh.date is some(to)
+    and from <= to
+    and (every item in @equipment.items { is_logged_between(item, from, to) })
+    and @last.weight is some(weight)
+    and weight > 0
+    and @last.balance is not :unknown
+    and is_filled_in(@fresh)
+    and are_named_apart(@equipment.items)
+}
+
+spec fn is_filled_in(fresh: FreshWeighing) -> Bool {
+  fresh.date is not none and fresh.has_scales() and every reading in fresh.readings {
+    reading.gross is some(gross) and (reading.tare else 0) <= gross
+  }
+}
+
+spec fn is_logged_between(item: Item, from: Date, to: Date) -> Bool {
+  every entry in item.history.entries { from <= entry.date <= to }
+}
+
 pub fn Job.problems(self) -> List<Problem> {
+  // If there's no comparison, there's a reason to show.
+  claim result.is_empty() == @is_complete()
+
   last_problems(@last) + fresh_problems(@fresh) + @date_problems() + list_problems(@equipment)
 }
 
@@ -78,6 +115,8 @@ fn last_problems(last: LastWeighing) -> List<Problem> {
 }
 
 fn fresh_problems(fresh: FreshWeighing) -> List<Problem> {
+  claim result.is_empty() == is_filled_in(fresh)
+
   var problems = List<Problem>()
   if fresh.date is none { problems.push(:no_fresh_date) }
   if fresh.tolerance is none { problems.push(:no_tolerance) }
@@ -98,6 +137,11 @@ fn fresh_problems(fresh: FreshWeighing) -> List<Problem> {
 }
 
 fn Job.date_problems(self) -> List<Problem> {
+  claim if @last.date is some(from) and @fresh.date is some(to) {
+    result.is_empty()
+      == (from <= to and every item in @equipment.items { is_logged_between(item, from, to) })
+  }
+
   if @last.date is some(date) and not @is_in_period(date) { return [:weighings_out_of_order] }
 
   var problems = List<Problem>()

@@ -12,11 +12,22 @@ pub type Balance = unknown | arm(Arm) | moment(EmptyMoment)
 pub data LastWeighing { date: Date? = none, weight: Weight? = none, balance: Balance = :unknown }
 
 pub fn LastWeighing.load(self) -> Load? {
+  claim (result is none) == (@weight is none or @balance is :unknown)
+  claim if result is some(whole) { @comes_to(whole) }
+
   weight = try @weight
   match @balance {
     :unknown => none
     :arm(arm) => Load.at(weight, arm)
     :moment(moment) => Load { weight, moment }
+  }
+}
+
+pub spec fn LastWeighing.comes_to(self, whole: Load) -> Bool {
+  @weight is some(weight) and whole.weight == weight and match @balance {
+    :unknown => false
+    :arm(arm) => whole.moment.units == weight.units * arm.units
+    :moment(moment) => whole.moment == moment
   }
 }
 
@@ -38,23 +49,41 @@ pub data FreshWeighing {
 pub fn FreshWeighing.reading(self, wheel: Wheel) -> edit Reading { @readings[Int(wheel)] }
 
 pub fn FreshWeighing.scales(self) -> Scales? {
+  claim (result is not none) == @has_scales()
+  claim if result is some(gear) { @states(gear) }
+
   (single_arm, main_arm) = (try @single_arm, try @main_arm)
   if single_arm == main_arm { return none }
   Scales { single_arm, main_arm, tolerance: try @tolerance }
 }
 
+pub spec fn FreshWeighing.has_scales(self) -> Bool {
+  @single_arm is not none
+    and @main_arm is not none
+    and @single_arm != @main_arm
+    and @tolerance is not none
+}
+
+pub spec fn FreshWeighing.states(self, gear: Scales) -> Bool {
+  @single_arm == gear.single_arm and @main_arm == gear.main_arm and @tolerance == gear.tolerance
+}
+
 pub fn FreshWeighing.load(self) -> Load? {
-  claim if result is some(whole)
-      and @single_arm is some(single_arm)
-      and @main_arm is some(main_arm) {
-    on_single = net_units(@readings[0])
-    on_mains = net_units(@readings[1]) + net_units(@readings[2])
-    whole.weight.units == on_single + on_mains
-      and whole.moment.units == on_single * single_arm.units + on_mains * main_arm.units
-  }
+  claim (result is not none)
+    == (@has_scales() and every reading in @readings { reading.gross is not none })
+  claim if result is some(whole) { @comes_to(whole) }
 
   mains = (try @reading(:left).net()) + (try @reading(:right).net())
   (try @scales()).load_of(try @reading(:single).net(), mains)
+}
+
+pub spec fn FreshWeighing.comes_to(self, whole: Load) -> Bool {
+  on_single = net_units(@readings[0])
+  on_mains = net_units(@readings[1]) + net_units(@readings[2])
+  @single_arm is some(single_arm)
+    and @main_arm is some(main_arm)
+    and whole.weight.units == on_single + on_mains
+    and whole.moment.units == on_single * single_arm.units + on_mains * main_arm.units
 }
 
 spec fn net_units(reading: Reading) -> Int {
