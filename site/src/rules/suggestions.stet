@@ -1,5 +1,6 @@
 // The items that are worth a look, because the records being wrong about them would close the gap.
 import ./combinations { Match, Puzzle }
+import ./equipment { are_named_apart }
 import ./item { Item }
 import ./load { Load }
 import ./scales { Scales }
@@ -21,8 +22,16 @@ pub fn suggest(items: [Item], gap: Load, scales: Scales, limit: Size) -> Suggest
     every item in offered.items { items.has(item) and item.sighting == :unchecked }
   }
 
+  // A suggestion has one to three items, and can't take one out twice or put one in twice.
+  claim every offered in result.best { 1 <= offered.items.size <= 3 }
+  claim if are_named_apart(items) {
+    every offered in result.best { are_named_apart(offered.items) }
+  }
+
   suspects =
     items.filter(item => item.sighting == :unchecked).sorted_by(item => item.correction().weight)
+  prove if are_named_apart(items) { are_named_apart(suspects) }
+
   puzzle = Puzzle { loads: suspects.map(item => item.correction()), gap, scales }
   matches = puzzle.solve(limit)
 
@@ -51,6 +60,8 @@ fn name_items(found: Match, puzzle: Puzzle, suspects: [Item]) -> Suggestion {
   proved require puzzle.loads == suspects.map(item => item.correction())
   claim is_fit(result, puzzle.gap, puzzle.scales)
   claim every item in result.items { suspects.has(item) }
+  claim result.items == found.picks.map(pick => suspects[pick])
+  claim if are_named_apart(suspects) { are_named_apart(result.items) }
 
   var items = List<Item>()
   for done, pick in found.picks {
