@@ -43,9 +43,16 @@ pub fn Scales.could_hide(self, load: Load) -> Bool {
 }
 
 pub spec fn Scales.is_within_tolerance(self, load: Load) -> Bool {
+  @allows(load.weight.units, load.moment.units)
+}
+
+// The same, for a weight in hundredths and a moment in ten-thousandths.
+pub spec fn Scales.allows(self, weight: Int, moment: Int) -> Bool {
+  claim if result { weight.abs() <= @tolerance.units * 3 }
+
   limit = @tolerance.units * (@main_arm.units - @single_arm.units).abs()
-  (load.moment.units - load.weight.units * @main_arm.units).abs() <= limit
-    and (load.moment.units - load.weight.units * @single_arm.units).abs() <= 2 * limit
+  (moment - weight * @main_arm.units).abs() <= limit
+    and (moment - weight * @single_arm.units).abs() <= 2 * limit
 }
 
 // A load passes exactly when its share on each scale is within that scale's tolerance.

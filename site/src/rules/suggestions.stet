@@ -1,5 +1,5 @@
 // The items that are worth a look, because the records being wrong about them would close the gap.
-import ./combinations { Match, Puzzle }
+import ./combinations { Match, Matches, Puzzle }
 import ./equipment { are_named_apart }
 import ./item { Item }
 import ./load { Load }
@@ -28,6 +28,18 @@ pub fn suggest(items: [Item], gap: Load, scales: Scales, limit: Size) -> Suggest
     every offered in result.best { are_named_apart(offered.items) }
   }
 
+  // Nothing that fits is missed, unless the gap may be only scale error or the list is cut short.
+  claim result.best.size == min(result.total, limit)
+  claim if scales.is_within_tolerance(gap) {
+    result.total == 0
+  } else {
+    every chosen: List<Item> {
+      if would_explain(chosen, items, gap, scales) {
+        result.total > limit or offers_some_of(result.best, chosen)
+      }
+    }
+  }
+
   suspects =
     items.filter(item => item.sighting == :unchecked).sorted_by(item => item.correction().weight)
   prove if are_named_apart(items) { are_named_apart(suspects) }
@@ -35,10 +47,49 @@ pub fn suggest(items: [Item], gap: Load, scales: Scales, limit: Size) -> Suggest
   puzzle = Puzzle { loads: suspects.map(item => item.correction()), gap, scales }
   matches = puzzle.solve(limit)
 
-  Suggestions {
-    best: matches.best.map(found => name_items(found, puzzle, suspects)),
-    total: matches.total,
-    lead: find_lead(suspects, matches.mentions),
+  best = matches.best.map(found => name_items(found, puzzle, suspects))
+  prove every item in items {
+    if item.sighting == :unchecked { suspects.has(item) }
+  }
+
+  prove if not scales.is_within_tolerance(gap) {
+    every chosen: List<Item> {
+      if would_explain(chosen, items, gap, scales) {
+        matches.total > limit or offers_some_of(best, chosen)
+      }
+    }
+  } by {
+    prove every chosen: List<Item> {
+      if would_explain(chosen, items, gap, scales) {
+        matches.total > limit or offers_some_of(best, chosen)
+      }
+    } by {
+      is_not_missed(chosen, suspects, puzzle, matches, best, limit)
+    }
+  }
+
+  Suggestions { best, total: matches.total, lead: find_lead(suspects, matches.mentions) }
+}
+
+// One to three different items, none inspected, that would close the gap if they were confirmed.
+pub spec fn would_explain(chosen: [Item], items: [Item], gap: Load, scales: Scales) -> Bool {
+  1 <= chosen.size <= 3
+    and chosen.all_distinct(item => item)
+    and (every item in chosen { items.has(item) and item.sighting == :unchecked })
+    and closes(chosen, gap, scales)
+}
+
+spec fn closes(chosen: [Item], gap: Load, scales: Scales) -> Bool {
+  scales.allows(
+    gap.weight.units - chosen.sum(item => item.correction().weight).units,
+    gap.moment.units - chosen.sum(item => item.correction().moment).units,
+  )
+}
+
+// A suggestion may have fewer of the items, if the others are too light to matter.
+pub spec fn offers_some_of(best: [Suggestion], chosen: [Item]) -> Bool {
+  any offered in best {
+    every item in offered.items { chosen.has(item) }
   }
 }
 
@@ -80,4 +131,30 @@ fn find_lead(suspects: [Item], mentions: [Int]) -> Lead? {
   most = try mentions.max()
   if most < 2 { return none }
   Lead { item: suspects[try mentions.find_last_where(count => count == most)], mentions: most }
+}
+
+proof fn is_not_missed(
+  chosen: [Item],
+  suspects: [Item],
+  puzzle: Puzzle,
+  matches: Matches,
+  best: [Suggestion],
+  limit: Size,
+) {
+  require 1 <= chosen.size <= 3 and chosen.all_distinct(item => item)
+  require every item in chosen { suspects.has(item) }
+  require closes(chosen, puzzle.gap, puzzle.scales)
+  require puzzle.loads == suspects.map(item => item.correction())
+  require puzzle.is_covered_by(matches, limit) and best.size == matches.best.size
+  require every i, found in matches.best {
+    puzzle.is_answer(found) and best[i].items == found.picks.map(pick => suspects[pick])
+  }
+
+  claim matches.total > limit or offers_some_of(best, chosen)
+
+  spec picks = chosen.map(item => suspects.find(item) else 0)
+  prove every i in 0..chosen.size { picks[i] < suspects.size and suspects[picks[i]] == chosen[i] }
+  prove every i in 0..chosen.size { puzzle.loads[picks[i]] == chosen[i].correction() }
+  prove puzzle.fits(picks) by { cases chosen.size }
+  combinations.finds_some_of(puzzle, matches, limit, picks)
 }
