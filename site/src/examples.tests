@@ -1,11 +1,10 @@
 import ./rules/load { Load }
-import ./rules/suggestions
 
 // The expected answers were worked out apart from this program, by trying every combination.
 fn solve(example: Job) -> (Load, List<Text>) {
   comparison = example.compare() else panic("an example is incomplete")
   gap = comparison.ledger.unexplained
-  found = suggestions.suggest(example.equipment.items, gap, comparison.scales, 10)
+  found = comparison.suggest(10)
   (gap, found.best.map(offered => offered.items.map(item => item.name).join(" + ")))
 }
 

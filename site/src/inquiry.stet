@@ -1,16 +1,13 @@
 // The suggestions for the open job, and which of them is on the drawing.
 import ./desk
 import ./rules/ledger
-import ./rules/suggestions
 
 const batch_size = 5
 
 var limit: Size = batch_size
 var pointed_at: Size = 0
 
-pub live found = desk.comparison.map(
-  it => suggestions.suggest(desk.items, it.ledger.unexplained, it.scales, @limit)
-)
+pub live found = desk.comparison.map(it => it.suggest(@limit))
 
 pub live drawn_index: Size = if @pointed_at < (@found?.best.size else 0) { @pointed_at } else { 0 }
 pub live drawn_lines = (@found?.best.get(@drawn_index)?.items else []).map(ledger.missing_line)

@@ -6,6 +6,9 @@ import ./wording { exact }
 pub data Verdict { headline: Text, detail: Text, is_settled: Bool = false }
 
 pub fn Verdict.new(comparison: Comparison, units: Units) -> Verdict {
+  // The page never says that the figures agree while more is left than the scales could hide.
+  claim result.is_settled == comparison.scales.is_within_tolerance(comparison.ledger.unexplained)
+
   gap = comparison.ledger.unexplained
   figures = wording.weight_and_moment(gap, units)
 

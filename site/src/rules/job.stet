@@ -5,6 +5,7 @@ import ./equipment { Equipment, are_named_apart }
 import ./item { Item }
 import ./ledger { Ledger }
 import ./scales { Scales }
+import ./suggestions { Suggestions, offers_some_of, would_explain }
 import ./weighing { FreshWeighing, LastWeighing, Wheel }
 
 // Units are only labels. The arithmetic is the same in each, and nothing is converted.
@@ -41,7 +42,9 @@ pub type Problem =
   | entry_out_of_period(item: Text, date: Date)
   | listed_twice(item: Text)
 
-pub data Comparison { ledger: Ledger, scales: Scales }
+// Only `Job.compare` makes one, so the page can't pair a gap with other items or other scales.
+pub type Comparison { pub readonly ledger: Ledger, pub readonly scales: Scales, items: List<Item> }
+  claim are_named_apart(@items) and @ledger.accounts_for(@items)
 
 pub fn Job.new(today: Date) -> Job {
   Job { last: LastWeighing {}, fresh: FreshWeighing { date: today }, equipment: Equipment() }
@@ -60,6 +63,7 @@ pub fn Job.compare(self) -> Comparison? {
   Comparison {
     ledger: Ledger(try @last.load(), @equipment.items, try @fresh.load()),
     scales: try @fresh.scales(),
+    items: @equipment.items,
   }
 }
 
@@ -68,8 +72,27 @@ pub fn Job.compare(self) -> Comparison? {
 pub spec fn Comparison.follows_from(self, job: Job) -> Bool {
   job.last.comes_to(@ledger.last)
     and job.fresh.comes_to(@ledger.weighed)
-    and @ledger.accounts_for(job.equipment.items)
+    and @items == job.equipment.items
     and job.fresh.states(@scales)
+}
+
+pub fn Comparison.suggest(self, limit: Size) -> Suggestions {
+  spec gap = @ledger.unexplained
+
+  claim every offered in result.best {
+    would_explain(offered.items, @items, gap, @scales) and are_named_apart(offered.items)
+  }
+
+  claim result.best.size == min(result.total, limit)
+  claim if not @scales.is_within_tolerance(gap) {
+    every chosen: List<Item> {
+      if would_explain(chosen, @items, gap, @scales) {
+        result.total > limit or offers_some_of(result.best, chosen)
+      }
+    }
+  }
+
+  suggestions.suggest(@items, @ledger.unexplained, @scales, limit)
 }
 
 // Nothing is blank or impossible, no entry is from outside the weighings, and no name is repeated.

@@ -249,6 +249,21 @@ pub proof fn shows_no_change_twice(ledger: Ledger, items: [Item], at: Size) {
   prove lines == logged(items[at]) + found(items[at])
 }
 
+// Confirming an item adds the line that its suggestion showed, and takes just what the search
+// allowed for it out of what's unexplained. Ruling it out changes nothing.
+pub proof fn an_inspection_does_as_it_says(item: Item) {
+  require item.sighting == :unchecked
+
+  spec confirmed = Item { ..item, sighting: item.contrary_sighting() }
+  spec ruled_out = Item { ..item, sighting: item.expected_sighting() }
+
+  claim found(confirmed) == [missing_line(item)] and missing_line(item).load == item.correction()
+  claim net_weight(confirmed) == net_weight(item) + item.correction().weight.units
+  claim net_moment(confirmed) == net_moment(item) + item.correction().moment.units
+  claim found(ruled_out) == []
+  claim net_weight(ruled_out) == net_weight(item) and net_moment(ruled_out) == net_moment(item)
+}
+
 // Only the item at `at`, if the list reaches that far, has lines under this name.
 proof fn has_its_own_lines(items: [Item], name: Text, at: Size) {
   require every i in 0..items.size { (items[i].name == name) == (i == at) }
