@@ -64,6 +64,20 @@ pub fn Equipment.repeated_name(self) -> Text? {
 
 // Returns the new item's id.
 pub fn Equipment.add(edit self, listing: Listing) -> ignorable Int {
+  claim if fails {
+    identical(self, old self)
+  } else {
+    @items.size == old @items.size + 1
+      and @items[..@items.size - 1] == old @items
+      and @items[@items.size - 1] == Item {
+        id: result,
+        name: unicode.trim(listing.name),
+        weight: listing.weight,
+        arm: listing.arm,
+        history: History(listing.was_aboard),
+      }
+  }
+
   claim if are_named_apart(old @items) { are_named_apart(@items) }
 
   id = @next_id
@@ -82,6 +96,24 @@ pub fn Equipment.add(edit self, listing: Listing) -> ignorable Int {
 
 // An item's entries follow from whether it was aboard, so that can't change while it has any.
 pub fn Equipment.relist(edit self, id: Int, listing: Listing) {
+  claim @items.size == old @items.size
+  claim every i, before in old @items {
+    after = @items[i]
+    if succeeds and before.id == id {
+      after == Item {
+        ..before,
+        name: unicode.trim(listing.name),
+        weight: listing.weight,
+        arm: listing.arm,
+        history: after.history,
+      }
+        and after.history.was_aboard == listing.was_aboard
+        and after.history.entries == before.history.entries
+    } else {
+      after == before
+    }
+  }
+
   claim if are_named_apart(old @items) { are_named_apart(@items) }
 
   name = @free_name(listing.name, id)
@@ -94,20 +126,56 @@ pub fn Equipment.relist(edit self, id: Int, listing: Listing) {
   (item.name, item.weight, item.arm) = (name, listing.weight, listing.arm)
 }
 
-pub fn Equipment.delete(edit self, id: Int) { @items.retain(item => item.id != id) }
+pub fn Equipment.delete(edit self, id: Int) {
+  claim every item in old @items { @items.has(item) == (item.id != id) }
+  claim every item in @items { (old @items).has(item) }
+
+  @items.retain(item => item.id != id)
+}
 
 pub fn Equipment.record(edit self, id: Int, entry: Entry) {
+  claim changes_only_entries(old @items, @items, id)
+  claim every i, before in old @items {
+    @items[i].history.entries
+      == before.history.entries + if succeeds and before.id == id { [entry] } else { [] }
+  }
+
   @items[@position_of(id)].history.add(entry)
 }
 
 pub fn Equipment.amend(edit self, id: Int, index: Size, date: Date, reference: Str) {
+  claim changes_only_entries(old @items, @items, id)
+  claim every i, before in old @items {
+    @items[i].history.entries.size == before.history.entries.size
+  }
+
   edit item = @items[@position_of(id)]
   if index >= item.history.entries.size { fail Refusal.gone }
   item.history.amend(index, date, reference)
 }
 
 pub fn Equipment.delete_latest_entry(edit self, id: Int) {
+  claim changes_only_entries(old @items, @items, id)
+  claim every i, before in old @items {
+    entries = before.history.entries
+    if before.id == id {
+      @items[i].history.entries == entries[..max(entries.size - 1, 0)]
+    }
+  }
+
   @items[@position_of(id)].history.delete_latest()
+}
+
+// A change to the logbook leaves every other item alone, and this one's weight, arm and inspection.
+spec fn changes_only_entries(before: [Item], after: [Item], id: Int) -> Bool {
+  after.size == before.size and every i, item in before {
+    if item.id == id {
+      after[i] == Item { ..item, history: after[i].history }
+        and after[i].history.was_aboard == item.history.was_aboard
+    } else {
+      after[i] == item
+    }
+  }
 }
 
 pub fn Equipment.inspect(edit self, id: Int, sighting: Sighting) {
@@ -120,7 +188,14 @@ pub fn Equipment.inspect(edit self, id: Int, sighting: Sighting) {
   @items[@position_of(id)].sighting = sighting
 }
 
-pub fn Equipment.annotate(edit self, id: Int, note: Str) { @items[@position_of(id)].note = note }
+pub fn Equipment.annotate(edit self, id: Int, note: Str) {
+  claim @items.size == old @items.size
+  claim every i, before in old @items {
+    @items[i] == if before.id == id { Item { ..before, note } } else { before }
+  }
+
+  @items[@position_of(id)].note = note
+}
 
 // An item can be gone because another tab has deleted it.
 fn Equipment.position_of(self, id: Int) -> Size {

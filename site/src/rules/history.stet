@@ -45,6 +45,13 @@ pub fn History.new(was_aboard: Bool) -> History { History { was_aboard, entries:
 
 // Whether the records have the item aboard today.
 pub fn History.is_aboard(self) -> Bool {
+  // Each entry turns it the other way.
+  claim result == (@was_aboard == (@entries.size % 2 == 0))
+
+  prove every i in 0..@entries.size {
+    (@entries[i].change == :removed) == (@was_aboard == (i % 2 == 0))
+  }
+
   if @entries.last() is some(latest) { latest.change == :installed } else { @was_aboard }
 }
 
@@ -55,6 +62,7 @@ pub fn History.add(edit self, entry: Entry) {
 
   claim succeeds == (is_possible and is_latest)
   claim @entries == if succeeds { old @entries + [entry] } else { old @entries }
+  claim @was_aboard == old @was_aboard
 
   if @entries.last() is some(latest) and entry.date < latest.date { fail Refusal.precedes(latest) }
 
@@ -70,6 +78,11 @@ pub fn History.add(edit self, entry: Entry) {
 // Corrects an entry's date and reference. It has to stay between its neighbors.
 pub fn History.amend(edit self, index: Size, date: Date, reference: Str) {
   require index < @entries.size
+  claim @was_aboard == old @was_aboard and @entries.size == old @entries.size
+  claim every i, before in old @entries {
+    @entries[i]
+      == if succeeds and i == index { Entry { ..before, date, reference } } else { before }
+  }
 
   if index > 0 and date < @entries[index - 1].date { fail Refusal.precedes(@entries[index - 1]) }
   if @entries.get(index + 1) is some(next) and next.date < date { fail Refusal.follows(next) }

@@ -1,6 +1,6 @@
 // Reads an equipment list that was copied from a spreadsheet, or typed with commas.
 import csv
-import ./equipment { Equipment, Listing }
+import ./equipment { Equipment, Listing, are_named_apart }
 import ./load { Arm, Figure, Weight }
 
 pub data BadRow { number: Int, reason: Text }
@@ -8,6 +8,9 @@ pub data BadRow { number: Int, reason: Text }
 // Adds every row, or none of them.
 pub fn add_all(edit list: Equipment, text: Str) {
   claim if fails { identical(list, old list) }
+  claim list.items.size >= old list.items.size
+    and list.items[..old list.items.size] == old list.items
+  claim if are_named_apart(old list.items) { are_named_apart(list.items) }
 
   var longer = list
   for index, cells in read_rows(text) {
