@@ -1,5 +1,6 @@
 import ./history { History }
-import ./load { Arm, Figure, Weight }
+import ./item { Sighting }
+import ./load { Arm, Figure, Product, Weight }
 
 const hangar_scales = Scales { single_arm: 200, main_arm: 3, tolerance: 1 }
 
@@ -43,4 +44,70 @@ test "the true cause is offered, however the scales err within their tolerance" 
   cause = listed("Cause", 9, Figure(arm), false)
   noise = hangar_scales.load_of(Figure.units(errors[0]), Figure.units(errors[1] + errors[2]))
   expect names(suggest([cause], cause.load().plus(noise), hangar_scales, 5)) == ["Cause"]
+}
+
+// Coarse steps make ties common, and so errors that are exactly at the tolerance.
+type Pounds = Int where 0 <= it <= 6
+type Station = Int where -1 <= it <= 3
+type Tolerance = Int where 0 <= it <= 2
+type Drawn = List<(Pounds, Station, Bool, Sighting)> where it.size <= 8
+
+// The worse of the single wheel's error and the mains' average, times twice the wheelbase. A subset
+// has a bit for each of the changes, which are a weight and a station.
+fn model_error(changes: [(Int, Int)], subset: Int, gap: (Int, Int), axles: (Int, Int)) -> Int {
+  var weight = gap.0, moment = gap.1
+  for i, (pounds, station) in changes {
+    if (subset >> i) & 1 == 0 { continue }
+    weight -= pounds
+    moment -= pounds * station
+  }
+
+  max(2 * (moment - weight * axles.1).abs(), (moment - weight * axles.0).abs())
+}
+
+test "the suggestions, their order, count and lead are those of trying every subset, on any gear" (
+  drawn: Drawn,
+  axles: (Station, Station),
+  tolerance: Tolerance,
+  causes: (Pounds, Station, Pounds, Station),
+) {
+  if axles.0 == axles.1 { return }
+  items = List.filled_by(drawn.size, i => {
+    (pounds, station, is_aboard, sighting) = drawn[i]
+    Item { ..listed("Part {i}", Figure(pounds), Figure(station), is_aboard), id: i, sighting }
+  })
+
+  gap = (2 * causes.0 - causes.2, 2 * causes.0 * causes.1 - causes.2 * causes.3)
+  changes = drawn.map(it => (if it.2 { -it.0 } else { Int(it.0) }, Int(it.1)))
+  inspected = items.sum(item => if item.sighting == :unchecked { 0 } else { 1 << item.id })
+  fitting = List.filled_by(1 << drawn.size, subset => Int(subset)).filter(subset => {
+    subset & inspected == 0
+      and subset.count_ones() <= 3
+      and model_error(changes, subset, gap, axles) <= tolerance * (axles.0 - axles.1).abs()
+  })
+
+  expected = fitting.filter(
+    subset => subset != 0 and not fitting.any(part => part != subset and part & subset == part)
+  )
+
+  gear = Scales {
+    single_arm: Figure(axles.0),
+    main_arm: Figure(axles.1),
+    tolerance: Figure.units(tolerance * 50),
+  }
+
+  found = suggest(items, Load { weight: Figure(gap.0), moment: Product(gap.1) }, gear, 100)
+  subsets = found.best.map(offered => offered.items.sum(item => 1 << item.id))
+  expect subsets.sorted() == expected and found.total == expected.size
+
+  ranks = subsets.map(subset => (subset.count_ones(), model_error(changes, subset, gap, axles)))
+  expect ranks == ranks.sorted()
+
+  mentions = items.map(item => expected.count(subset => (subset >> item.id) & 1 == 1))
+  if found.lead is some(lead) {
+    expect lead.mentions >= 2 and lead.mentions == mentions[lead.item.id]
+    expect mentions.all(count => count <= lead.mentions)
+  } else {
+    expect mentions.all(count => count < 2)
+  }
 }

@@ -1,0 +1,143 @@
+// Edits a job at random, and reads its worksheet back against a plain model that has only Ints.
+import json
+import ./rules/equipment { Equipment, Listing }
+import ./rules/history { Change, Entry }
+import ./rules/item { Sighting }
+import ./rules/load { Arm, Figure, Product, Weight }
+import ./rules/weighing { LastWeighing, Reading }
+
+// With so few parts and days, steps often meet.
+type Part = seat | radio | battery
+type Day = Int where 1 <= it <= 3
+
+type Step =
+  | log(Part, Change, Day)
+  | unlog(Part)
+  | see(Part, Sighting)
+  | remeasure(Part, Weight, Arm)
+  | save_and_open
+
+data ModelPart {
+  weight: Int,
+  arm: Int,
+  was_aboard: Bool,
+  log: List<(Int, Change)> = [],
+  seen: Sighting = :unchecked,
+}
+
+// A row's kind, title, weight in hundredths and moment in ten-thousandths.
+type ModelRow = (Kind, Text, Int, Int)
+
+fn ModelPart.is_aboard(self) -> Bool { @was_aboard == (@log.size % 2 == 0) }
+
+fn ModelPart.row(self, kind: Kind, part: Part, is_installed: Bool) -> ModelRow {
+  (word, weight) = if is_installed { ("Installed", @weight) } else { ("Removed", -@weight) }
+  (kind, "{word}: {part.name}", weight, weight * @arm)
+}
+
+fn model_rows(parts: [ModelPart], last: (Int, Int), weighed: (Int, Int)) -> List<ModelRow> {
+  var rows: List<ModelRow> = [(:total, "Last weighing", last.0, last.1)]
+  for day in 1..=3 {
+    for i, part in parts {
+      for (logged_on, change) in part.log {
+        if logged_on == day {
+          rows.push(part.row(:recorded, Part.all[i], change == :installed))
+        }
+      }
+    }
+  }
+
+  var weight = rows.sum(row => row.2), moment = rows.sum(row => row.3)
+  rows.push((:total, "On paper today", weight, moment))
+  for i, part in parts {
+    if part.seen == :unchecked or (part.seen == :present) == part.is_aboard() { continue }
+    row = part.row(:confirmed, Part.all[i], part.seen == :present)
+    weight += row.2
+    moment += row.3
+    rows.push(row)
+  }
+
+  rows.push((:unexplained, "Unexplained", weighed.0 - weight, weighed.1 - moment))
+  rows.push((:total, "On the scales", weighed.0, weighed.1))
+  rows
+}
+
+fn read_row(row: Row) -> ModelRow {
+  weight = Figure.read(plain(row.weight)) else panic("that's not a weight")
+  moment = Product.read(plain(row.moment)) else panic("that's not a moment")
+  (row.kind, row.title, weight.units, moment.units)
+}
+
+fn plain(printed: Str) -> Text { printed.replace(",", "").replace("−", "-").replace("+", "") }
+
+fn january(day: Int) -> Date { Date.of(2020, 1, day) else panic("that's not in January") }
+
+fn id_of(part: Part) -> Int { Int(part) + 1 }
+
+fn take_step(step: Step, edit entered: Job, edit parts: List<ModelPart>) {
+  match step {
+    :log(part, change, day) => {
+      edit model = parts[Int(part)]
+      entry = Entry { date: january(day), change }
+      if model.is_aboard() == (change == :removed) and model.log.all(earlier => earlier.0 <= day) {
+        entered.equipment.record(id_of(part), entry)
+        model.log.push((day, change))
+      } else {
+        expect entered.equipment.record(id_of(part), entry) fails _
+      }
+    }
+    :unlog(part) => {
+      entered.equipment.delete_latest_entry(id_of(part))
+      parts[Int(part)].log.pop()
+    }
+    :see(part, sighting) => {
+      entered.equipment.inspect(id_of(part), sighting)
+      parts[Int(part)].seen = sighting
+    }
+    :remeasure(part, weight, arm) => {
+      edit model = parts[Int(part)]
+      listing = Listing { name: part.name, weight, arm, was_aboard: model.was_aboard }
+      entered.equipment.relist(id_of(part), listing)
+      (model.weight, model.arm) = (weight.units, arm.units)
+    }
+    :save_and_open => entered = json.decode<Job>(json.encode(entered))
+  }
+}
+
+test "the printed worksheet agrees with a plain model, to the last place, after every edit" (
+  steps: List<Step>,
+  listed: [(Weight, Arm, Bool); 3],
+  gross: [Weight; 3],
+  last_arm: Arm,
+) {
+  var entered = Job {
+    last: LastWeighing { date: january(1), weight: 1000.01, balance: :arm(last_arm) },
+    fresh: FreshWeighing {
+      date: january(3),
+      single_arm: -10.07,
+      main_arm: 60.03,
+      tolerance: 1,
+      readings: [
+        Reading { gross: gross[0] },
+        Reading { gross: gross[1] },
+        Reading { gross: gross[2] },
+      ],
+    },
+    equipment: Equipment(),
+  }
+
+  var parts = List<ModelPart>()
+  for i, (weight, arm, was_aboard) in listed {
+    entered.equipment.add(Listing { name: Part.all[i].name, weight, arm, was_aboard })
+    parts.push(ModelPart { weight: weight.units, arm: arm.units, was_aboard })
+  }
+
+  (nose, mains) = (gross[0].units, gross[1].units + gross[2].units)
+  last = (100_001, 100_001 * last_arm.units)
+  weighed = (nose + mains, nose * -1007 + mains * 6003)
+  for step in steps {
+    take_step(step, edit entered, edit parts)
+    account = entered.compare()?.ledger else panic("it's all filled in")
+    expect ledger_rows(entered, account).map(read_row) == model_rows(parts, last, weighed)
+  }
+}
