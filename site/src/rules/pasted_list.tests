@@ -22,3 +22,12 @@ test "a row is never rounded, guessed at or taken for a heading" {
 test "a name can't come twice" {
   expect add_to_empty("A,1,5,no\na,2,6,no") fails BadRow { number: 2, .. }
 }
+
+test "only the first row can be a heading" {
+  expect add_to_empty("A,1,5,no\nB,weight unknown,5,no") fails BadRow { number: 2, .. }
+}
+
+test "each way of saying yes or no is read as what it says" {
+  (answer, was_aboard) = each(("Y", true), ("TRUE", true), ("n", false), ("False", false))
+  expect add_to_empty("A,1,5,{answer}") == ["A|1.00|5.00|{was_aboard}"]
+}

@@ -24,6 +24,12 @@ pub fn Scales.load_of(self, single: Figure, mains: Figure) -> Load {
 
 // The reverse of `load_of`, rounded for showing.
 pub fn Scales.shares_of(self, load: Load) -> (Figure, Figure) {
+  spec wheelbase = @single_arm.units - @main_arm.units
+  spec about_mains = load.moment.units - load.weight.units * @main_arm.units
+
+  claim result.0 + result.1 == load.weight
+  claim 2 * (about_mains - result.0.units * wheelbase).abs() <= wheelbase.abs()
+
   single = divide(load.moment_about(@main_arm), @single_arm - @main_arm)
   (single, load.weight - single)
 }

@@ -1,5 +1,7 @@
 import test_tabs { role }
-import ../steps { add_item, open_blank_job, open_weighed_job, rows, unexplained }
+import ../steps {
+  add_item, enter, open_blank_job, open_mystery, open_weighed_job, rows, unexplained,
+}
 
 with test_tabs
 
@@ -50,6 +52,23 @@ test "an item counts only once it has been seen aboard" {
   expect rows(tab, "Equipment list") == ["Oxygen | 10.00 | 95.00 | Not aboard | Found aboard"]
   tab.click("Weighings")
   expect unexplained(tab) == ["+4.00 lb", "+380.00 lb·in"]
+}
+
+test "correcting an item's weight keeps what its inspection found" {
+  tab = open_mystery()
+  tab.click("Confirm Old seat")
+  enter(tab, "Note on Old seat", "Empty rails")
+  tab.click("Rule out New seat")
+  tab.click("Equipment")
+  tab.click("Edit Old seat")
+  tab.type("Weight", "21")
+  tab.click("Save")
+  expect rows(tab, "Equipment list")[3..] == [
+    "Old seat | 21.00 | 78.00 | Aboard | Found missing",
+    "New seat | 35.00 | 84.00 | Not aboard | As recorded",
+  ]
+  tab.click(role(:tab, "Inspection"))
+  expect tab.value("Note on Old seat") == "Empty rails"
 }
 
 test "a pasted list with a mistake adds nothing until it's mended" {

@@ -1,5 +1,5 @@
 import test_tabs { BrowserTab, css, open_tab, role }
-import ../steps { add_item, enter, open_mystery, open_weighed_job, unexplained }
+import ../steps { add_item, enter, open_mystery, open_weighed_job, rows, unexplained }
 
 with test_tabs
 
@@ -47,6 +47,8 @@ test "confirming half of a swap leaves the other half to find" {
   expect verdict_shown(tab)[0] == "21.00 lb lost, and unexplained"
   expect suspects(tab) == ["Old seat"]
   tab.click("Confirm Old seat")
+  expect tab.texts(css(".findings small"))
+    == ["Found missing: −20.00 lb at 78.00 in", "Found aboard: +35.00 lb at 84.00 in"]
   expect unexplained(tab) == ["−1.00 lb", "−50.00 lb·in"]
 }
 
@@ -72,7 +74,62 @@ test "a shift of balance with no change of weight isn't called agreement" {
   tab = open_weighed_job()
   enter(tab, "Nose reading", "261")
   expect verdict_shown(tab)[0] == "The weight agrees, but the balance doesn't"
+  expect verdict_shown(tab)[1].starts_with("0.00 lb and +1,470.00 lb·in are unexplained.")
   expect unexplained(tab) == ["0.00 lb", "+1,470.00 lb·in"]
+  expect tab.count(css(".verdict.settled")) == 0
+}
+
+test "a moment that's within the tolerance is still shown, though it has no weight" {
+  tab = open_weighed_job()
+  enter(tab, "Empty weight", "1014")
+  enter(tab, "Moment", "41700")
+  expect verdict_shown(tab) == [
+    "The records agree with the scales",
+    "0.00 lb and +30.00 lb·in remain unexplained, which is within the scales' tolerance.",
+  ]
+  expect tab.count(css(".verdict.settled")) == 1
+}
+
+test "a loss ahead of the datum keeps its signs" {
+  tab = open_weighed_job()
+  enter(tab, "Nose reading", "260")
+  enter(tab, "Left main reading", "353")
+
+  // The ends are 450 / -17 = -26.471 if every scale reads low, and 230 / -23 if they all read high.
+  expect verdict_shown(tab) == [
+    "20.00 lb lost, and unexplained",
+    "It balances at −17.00 in, or anywhere from −26.48 to −10.00 in allowing for the scales.",
+  ]
+}
+
+test "perfect scales take only an exact fit" {
+  tab = open_mystery()
+  add_item(tab, "Raft", "14", "95")
+  tab.click("Weighings")
+  enter(tab, "Tolerance per scale, ±", "0")
+  tab.click(role(:tab, "Inspection"))
+  expect suspects(tab) == ["Raft"]
+  expect tab.texts(css(".gauge")) == ["Nose 0.00 of ±0.00 lb", "Mains 0.00 of ±0.00 lb"]
+}
+
+// The example's Loran was aboard at the last weighing, and the logbook has removed it since.
+test "confirming an item that the logbook has removed puts it back, and doesn't remove it again" {
+  tab = open_tab("/")
+  tab.click("Confirm Loran receiver")
+  expect tab.texts(css(".findings small")) == ["Found aboard: +4.30 lb at 14.00 in"]
+  tab.click("Worksheet")
+  expect rows(tab, "Reconciliation").filter(row => row.contains("Loran")) == [
+    "Removed: Loran receiver 2003-08-19 · WO 2281 | −4.30 | 14.00 | −60.20",
+    "Installed: Loran receiver Not in the logbook; confirmed by inspection | +4.30 | 14.00 | +60.20",
+  ]
+}
+
+test "ruling out an item that the logbook has removed leaves it out" {
+  tab = open_tab("/")
+  tab.click("Rule out Loran receiver")
+  expect unexplained(tab) == ["+19.00 lb", "+2,719.85 lb·in"]
+  tab.click("Worksheet")
+  expect tab.texts(css(".ruled-out li")) == ["Loran receiver isn't aboard."]
 }
 
 test "a long list is counted in full, and shown a few at a time" {
@@ -83,6 +140,9 @@ test "a long list is counted in full, and shown a few at a time" {
   expect tab.texts(css(".advice"))
     == ["6 explanations fit both the weight and the balance. Check Tank first: it's in 6 of them."]
   expect tab.count(css(".suggestion")) == 5
+  tab.click("Worksheet")
+  expect tab.has_text(css(".outcome"), " 6 explanations await inspection.")
+  tab.click(role(:tab, "Inspection"))
   tab.click("Show more")
   expect tab.count(css(".suggestion")) == 6
 }

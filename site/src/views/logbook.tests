@@ -1,4 +1,4 @@
-import test_tabs { BrowserTab, role }
+import test_tabs { BrowserTab, open_tab, role }
 import ../steps { add_item, enter, open_weighed_job, rows, unexplained }
 
 with test_tabs
@@ -68,6 +68,40 @@ test "an entry for something new puts it on the equipment list" {
   expect rows(tab, "Logbook")[0] == "2011-01-01 | Removed | Loran | −4.50 | 15.00 | −67.50"
   tab.click("Equipment")
   expect rows(tab, "Equipment list")[1] == "Loran | 4.50 | 15.00 | Not aboard"
+}
+
+test "the installation of something new adds its weight to the records" {
+  tab = open_weighed_job()
+  begin_entry(tab, "Oxygen", "Installed", "2011-01-01")
+  tab.type("Weight", "10")
+  tab.type("Arm", "95")
+  tab.click("Save")
+  expect rows(tab, "Logbook") == ["2011-01-01 | Installed | Oxygen | +10.00 | 95.00 | +950.00"]
+  tab.click("Weighings")
+  expect unexplained(tab) == ["+4.00 lb", "+380.00 lb·in"]
+}
+
+test "a second removal can't be slipped in by spacing the name differently" {
+  tab = open_weighed_job()
+  add_item(tab, "Rear seat", "20", "80", was_aboard: true)
+  for name in ["Rear seat", "Rear  seat"] {
+    begin_entry(tab, name, "Removed", "2012-05-01")
+    tab.click("Save")
+  }
+
+  expect tab.has_text(role(:alert), "can't be removed again")
+}
+
+test "two tabs can't each remove the same item" {
+  first = open_weighed_job()
+  add_item(first, "Seat", "20", "80", was_aboard: true)
+  second = open_tab("/")
+  begin_entry(first, "Seat", "Removed", "2012-05-01")
+  begin_entry(second, "Seat", "Removed", "2014-05-01")
+  first.click("Save")
+  second.click("Save")
+  expect second.has_text(role(:alert), "can't be removed again")
+  expect rows(first, "Logbook") == ["2012-05-01 | Removed | Seat | −20.00 | 80.00 | −1,600.00"]
 }
 
 test "an entry from outside the two weighings is never counted" {

@@ -12,6 +12,8 @@ test "the worksheet runs from the last weighing to the scales, line by line" {
   tab.click("Confirm Battery, behind the baggage")
   enter(tab, "Note on Battery, on the firewall", "Empty tray")
   tab.click("Worksheet")
+  expect tab.is_visible("Scale readings, each ±0.50 lb")
+  expect tab.count(css(".outcome.settled")) == 1
   expect rows(tab, "Scale readings") == [
     "Tail Read 92.00, less 21.00 tare | 71.00 | 200.00 | 14,200.00",
     "Left main Read 498.00, less 0.00 tare | 498.00 | 2.50 | 1,245.00",
@@ -43,6 +45,7 @@ test "a reviewer sees what was ruled out, what's still open, and who says so" {
   expect tab.texts(css(".ruled-out li, .remarks, .signature strong"))
     == ["Oxygen isn't aboard. No brackets.", "Repainted in 2015.", "R. Okafor"]
   expect tab.has_text(css(".outcome"), " 1 explanation awaits inspection.")
+  expect tab.count(css(".outcome.settled")) == 0
   expect rows(tab, "Reconciliation")[2] == "Unexplained | +14.00 | 95.00 | +1,330.00"
 }
 

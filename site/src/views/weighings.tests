@@ -11,6 +11,14 @@ test "the wheels' net loads are compared with the last weighing" {
   expect unexplained(tab) == ["+14.00 lb", "+1,330.00 lb·in"]
 }
 
+test "each wheel's tare comes off its own reading" {
+  tab = open_weighed_job()
+  enter(tab, "Left main tare", "3")
+  enter(tab, "Right main tare", "5")
+  expect tab.texts(css("output")) == ["Net 273.00 lb", "Net 369.00 lb", "Net 364.00 lb"]
+  expect unexplained(tab) == ["+6.00 lb", "+850.00 lb·in"]
+}
+
 test "a moment takes the place of a center of gravity" {
   tab = open_weighed_job()
   expect tab.attribute("Moment", "placeholder") == "40,400.00"
