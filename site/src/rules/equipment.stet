@@ -130,6 +130,11 @@ pub fn Equipment.delete(edit self, id: Int) {
   claim every item in old @items { @items.has(item) == (item.id != id) }
   claim every item in @items { (old @items).has(item) }
 
+  // The ids stay in order because every two are, and not only neighbors.
+  prove every later in 0..@items.size {
+    every earlier in 0..later { @items[earlier].id < @items[later].id }
+  }
+
   @items.retain(item => item.id != id)
 }
 

@@ -40,6 +40,7 @@ pub fn Ledger.new(last: Load, items: [Item], weighed: Load) -> Ledger {
     any item in items { is_as_listed(line, item) }
   }
 
+  // No line is dropped, doubled or put under the wrong heading.
   claim result.accounts_for(items)
 
   // Each item counts once at most, however often it went in and out.
@@ -57,10 +58,6 @@ pub fn Ledger.new(last: Load, items: [Item], weighed: Load) -> Ledger {
     invariant recorded == items[..done].flat_map(logged)
     invariant confirmed == items[..done].flat_map(found)
     invariant every line in recorded {
-      any listed in items { is_as_listed(line, listed) }
-    }
-
-    invariant every line in confirmed {
       any listed in items { is_as_listed(line, listed) }
     }
 
@@ -271,7 +268,14 @@ proof fn has_its_own_lines(items: [Item], name: Text, at: Size) {
     == if at < items.size { logged(items[at]) } else { [] }
   claim lines_of(name, items.flat_map(found)) == if at < items.size { found(items[at]) } else { [] }
 
-  if items.size > 0 { has_its_own_lines(items[..items.size - 1], name, at) }
+  if items.last() is some(last) {
+    spec rest = items[..items.size - 1]
+    has_its_own_lines(rest, name, at)
+    prove items.flat_map(logged) == rest.flat_map(logged) + logged(last)
+    prove items.flat_map(found) == rest.flat_map(found) + found(last)
+    prove lines_of(name, logged(last)) == if last.name == name { logged(last) } else { [] }
+    prove lines_of(name, found(last)) == if last.name == name { found(last) } else { [] }
+  }
 }
 
 proof fn is_logged_by_date(item: Item) {
