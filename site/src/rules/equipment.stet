@@ -151,7 +151,11 @@ pub fn Equipment.record(edit self, id: Int, entry: Entry) {
 pub fn Equipment.amend(edit self, id: Int, index: Size, date: Date, reference: Str) {
   claim changes_only_entries(old @items, @items, id)
   claim every i, before in old @items {
-    @items[i].history.entries.size == before.history.entries.size
+    after = @items[i].history.entries
+    after.size == before.history.entries.size and every at, entry in before.history.entries {
+      is_amended = succeeds and before.id == id and at == index
+      after[at] == if is_amended { Entry { ..entry, date, reference } } else { entry }
+    }
   }
 
   edit item = @items[@position_of(id)]
