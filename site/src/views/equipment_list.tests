@@ -1,4 +1,4 @@
-import test_tabs { role }
+import test_tabs { css, open_tab, role }
 import ../steps {
   add_item, enter, open_blank_job, open_mystery, open_weighed_job, rows, unexplained,
 }
@@ -84,4 +84,15 @@ test "a pasted list with a mistake adds nothing until it's mended" {
   expect tab.is_visible("Added 2 items.")
   expect rows(tab, "Equipment list")
     == ["Seat | 20.00 | 80.00 | Aboard", "Oxygen | 14.00 | 95.00 | Not aboard"]
+}
+
+test "a form that was left open doesn't erase what another tab has found since" {
+  (office, hangar) = (open_tab("/"), open_tab("/"))
+  office.click("Equipment")
+  office.click("Edit ADF receiver")
+  hangar.click("Confirm ADF receiver")
+  office.type("Weight", "7")
+  office.click("Save")
+  expect hangar.texts(css(".findings small")) == ["Found missing: −6.90 lb at 15.00 in"]
+  expect office.has_text(role(:alert), "another tab") and office.value("Weight") == "7"
 }
