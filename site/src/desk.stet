@@ -5,7 +5,7 @@ import extra/undo
 import ./examples
 import ./rules/equipment { Listing }
 import ./rules/history { Entry }
-import ./rules/item { Sighting }
+import ./rules/item { Item, Sighting }
 import ./rules/job { Job }
 
 var versions = undo.History<Job>.new(max_steps: 200)
@@ -25,6 +25,10 @@ pub live can_undo = @versions.can_undo()
 pub live can_redo = @versions.can_redo()
 pub live is_unreadable = @store.is_unreadable
 
+pub fn item(id: Int) -> Item {
+  @items.first_where(listed => listed.id == id) else panic("only a listed item has a row")
+}
+
 pub fn change<E>(make_change: pure fn(edit Job) fails E) fails E {
   before = copy @open_job
   @store.change(make_change)
@@ -43,15 +47,18 @@ pub fn redo_change() {
   if @versions.redo(edit shown) { @store.set(shown) }
 }
 
-// With no `known_id`, this adds an item.
-pub fn save_item(known_id: Int?, listing: Listing, sighting: Sighting, note: Str) {
+// `shown` is the item as it was when its form was opened. Without one, this adds an item.
+pub fn save_item(shown: Item?, listing: Listing, sighting: Sighting, note: Str) {
   change(it => {
+    known_id = shown.map(listed => it.equipment.id_of(listed))
     if known_id is some(id) { it.equipment.relist(id, listing) }
     id = known_id else it.equipment.add(listing)
     it.equipment.inspect(id, sighting)
     it.equipment.annotate(id, note)
   })
 }
+
+pub fn delete_item(shown: Item) { change(it => it.equipment.delete(it.equipment.id_of(shown))) }
 
 pub fn record(id: Int, entry: Entry) { change(it => it.equipment.record(id, entry)) }
 
@@ -62,11 +69,13 @@ pub fn list_and_record(listing: Listing, entry: Entry) {
   })
 }
 
-pub fn amend_entry(id: Int, index: Size, date: Date, reference: Str) {
-  change(it => it.equipment.amend(id, index, date, reference))
+pub fn amend_entry(shown: Item, index: Size, date: Date, reference: Str) {
+  change(it => it.equipment.amend(it.equipment.id_of(shown), index, date, reference))
 }
 
-pub fn delete_latest_entry(id: Int) { change(it => it.equipment.delete_latest_entry(id)) }
+pub fn delete_latest_entry(shown: Item) {
+  change(it => it.equipment.delete_latest_entry(it.equipment.id_of(shown)))
+}
 
 pub fn inspect(id: Int, sighting: Sighting) { change(it => it.equipment.inspect(id, sighting)) }
 

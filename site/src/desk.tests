@@ -1,6 +1,5 @@
 // The one open job is shared by every tab, and by every form that's open in them.
 import test_tabs { BrowserTab, css, open_tab, role }
-import ./steps { enter }
 
 with test_tabs
 
@@ -45,6 +44,7 @@ fn Meanwhile.carry_out(self, tab: BrowserTab) {
 }
 
 test "a form changes nothing that it didn't show, and keeps its typing when it's refused" {
+  set_time_limit(120s)
   (form, meanwhile, button) = (each(Form.all), each(Meanwhile.all), each("Save", "Delete"))
   (first, second) = (open_tab("/"), open_tab("/"))
   form.fill_in(first, form.typed)

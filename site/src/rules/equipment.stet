@@ -15,7 +15,7 @@ pub Equipment is Json
 // What the list says about an item, apart from its history.
 pub data Listing { name: Text, weight: Weight, arm: Arm, was_aboard: Bool }
 
-pub type Refusal = unnamed | name_taken(Text) | has_entries | gone
+pub type Refusal = unnamed | name_taken(Text) | has_entries | gone | changed
 
 pub Refusal is Shown {
   fn text(self) -> LogLine {
@@ -25,13 +25,22 @@ pub Refusal is Shown {
         "“{name}” is already listed. If this is another one, add its place or serial number."
       :has_entries => "The item has logbook entries, so delete those first."
       :gone => "That's no longer in the records."
+      :changed => "This has been changed in another tab. Cancel, and look at it again."
     }
   }
 }
 
 pub fn Equipment.new() -> Equipment { Equipment { items: [], next_id: 1 } }
 
-pub fn Equipment.get(self, id: Int) -> Item? { @items.first_where(item => item.id == id) }
+// A form may only be saved over the very item that it showed. Since it was opened, another tab may
+// have changed that item, or opened a job in which some other item has its id.
+pub fn Equipment.id_of(self, shown: Item) -> Int {
+  claim succeeds == @items.has(shown)
+  claim if succeeds { result == shown.id }
+
+  if not @items.has(shown) { fail Refusal.changed }
+  shown.id
+}
 
 // Case and spacing don't matter. A page shows two spaces as one, so a reader couldn't see them.
 fn name_key(name: Str) -> Text { unicode.words(unicode.name_key(name)).join(" ") }

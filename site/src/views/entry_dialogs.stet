@@ -74,13 +74,13 @@ pub view AmendEntryDialog(owner: Item, index: Size, entry: Entry, on.close) {
   live is_latest = index == owner.history.entries.size - 1
 
   fn save() {
-    desk.amend_entry(owner.id, index, @date else return, @reference.trim())
+    desk.amend_entry(owner, index, @date else return, @reference.trim())
     on.close()
   }
 
   fn delete() {
+    desk.delete_latest_entry(owner)
     on.close()
-    desk.delete_latest_entry(owner.id)
   }
 
   <dialog.AlertDialog aria-label="Edit entry" on.close={on.close()}>
@@ -98,7 +98,7 @@ pub view AmendEntryDialog(owner: Item, index: Size, entry: Entry, on.close) {
           type="button"
           class="ghost danger apart"
           disabled={not @is_latest}
-          on.click={delete()}
+          on.click={delete() catch refusal { @problem = "{refusal}" }}
         >
           "Delete"
         </button>

@@ -23,7 +23,8 @@ fn row_for(item: Item) -> Row {
   }
 }
 
-type Editing = nothing | pasting | new_item | listed_item(Int)
+// A form keeps its item as it was when it opened, so that it can tell if that's been changed since.
+type Editing = nothing | pasting | new_item | listed_item(Item)
 
 pub view EquipmentList() {
   var editing = Editing.nothing
@@ -62,7 +63,7 @@ pub view EquipmentList() {
           "actions" => <button
             class="ghost icon small"
             aria-label="Edit {row.name}"
-            on.click={@editing = :listed_item(row.id)}
+            on.click={@editing = :listed_item(desk.item(row.id))}
           >
             <Icon name={icons.pencil}/>
           </button>
@@ -76,8 +77,6 @@ pub view EquipmentList() {
     :nothing => {}
     :pasting => <PasteDialog on.close={@editing = :nothing}/>
     :new_item => <ItemDialog key="new" saved={none} on.close={@editing = :nothing}/>
-    :listed_item(id) => if desk.open_job.equipment.get(id) is some(saved) {
-      <ItemDialog key={id} saved={saved} on.close={@editing = :nothing}/>
-    }
+    :listed_item(saved) => <ItemDialog key={saved.id} saved={saved} on.close={@editing = :nothing}/>
   }
 }

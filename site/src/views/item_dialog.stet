@@ -25,21 +25,17 @@ pub view ItemDialog(saved: Item?, on.close) {
       was_aboard: @was_aboard,
     }
 
-    desk.save_item(saved?.id, listing, @sighting, @note.trim()) catch refusal {
-      @problem = "{refusal}"
-      return
-    }
-
+    desk.save_item(saved, listing, @sighting, @note.trim())
     on.close()
   }
 
-  fn delete(id: Int) {
+  fn delete(shown: Item) {
+    desk.delete_item(shown)
     on.close()
-    desk.change(it => it.equipment.delete(id))
   }
 
   <dialog.AlertDialog aria-label={@title} on.close={on.close()}>
-    <form on.submit={save()}>
+    <form on.submit={save() catch refusal { @problem = "{refusal}" }}>
       <h2>{@title}</h2>
       <label>"Name" <input required autocomplete="off" value={edit @name}/></label>
       <WeightAndArm weight={edit @weight} arm={edit @arm}/>
@@ -65,8 +61,14 @@ pub view ItemDialog(saved: Item?, on.close) {
       </div>
       if @problem is some(problem) { <p class="alert danger" role="alert">{problem}</p> }
       <footer>
-        if saved?.id is some(id) {
-          <button type="button" class="ghost danger apart" on.click={delete(id)}>"Delete"</button>
+        if saved is some(shown) {
+          <button
+            type="button"
+            class="ghost danger apart"
+            on.click={delete(shown) catch refusal { @problem = "{refusal}" }}
+          >
+            "Delete"
+          </button>
         }
         <button type="button" on.click={on.close()}>"Cancel"</button>
         <button class="primary">"Save"</button>

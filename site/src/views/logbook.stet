@@ -42,7 +42,7 @@ fn rows_for(item: Item) -> List<Row> {
   })
 }
 
-type Editing = nothing | new_entry | saved_entry(item_id: Int, index: Size)
+type Editing = nothing | new_entry | saved_entry(owner: Item, index: Size)
 
 pub view Logbook() {
   var editing = Editing.nothing
@@ -86,7 +86,7 @@ pub view Logbook() {
           "actions" => <button
             class="ghost icon small"
             aria-label="Edit {row.name}, {row.change.name} {row.date}"
-            on.click={@editing = :saved_entry(row.item_id, row.index)}
+            on.click={@editing = :saved_entry(desk.item(row.item_id), row.index)}
           >
             <Icon name={icons.pencil}/>
           </button>
@@ -99,15 +99,12 @@ pub view Logbook() {
   match @editing {
     :nothing => {}
     :new_entry => <NewEntryDialog on.close={@editing = :nothing}/>
-    :saved_entry(id, index) => if desk.open_job.equipment.get(id) is some(owner)
-        and owner.history.entries.get(index) is some(entry) {
-      <AmendEntryDialog
-        key="{id}/{index}"
-        owner={owner}
-        index={index}
-        entry={entry}
-        on.close={@editing = :nothing}
-      />
-    }
+    :saved_entry(owner, index) => <AmendEntryDialog
+      key="{owner.id}/{index}"
+      owner={owner}
+      index={index}
+      entry={owner.history.entries[index]}
+      on.close={@editing = :nothing}
+    />
   }
 }
