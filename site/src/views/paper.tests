@@ -77,3 +77,15 @@ test "there's no worksheet until the weighings can be compared" {
   tab.click("Worksheet")
   expect tab.count(css(".paper")) == 0 and tab.is_visible("Enter the scale tolerance.")
 }
+
+// A browser prints the sheet as it stands. `set_printing` would take the cursor out of the field.
+test "remarks are on the sheet and kept, though the cursor has never left them" {
+  tab = open_saved(examples.tail_heavy_taildragger())
+  tab.click("Worksheet")
+  tab.type("Remarks", "Repainted in 2015.")
+  expect tab.texts(css(".remarks")) == ["Repainted in 2015."]
+
+  tab.reload()
+  tab.click("Worksheet")
+  expect tab.value("Remarks") == "Repainted in 2015."
+}
