@@ -1,5 +1,6 @@
 // The one open job is shared by every tab, and by every form that's open in them.
 import test_tabs { BrowserTab, css, open_tab, role }
+import ./steps
 
 with test_tabs
 
@@ -67,4 +68,48 @@ test "a form still works when another tab has changed some other item" {
   first.click(button)
   expect first.stored(:unsent, "job") != saved and first.count(css("dialog")) == 0
   expect second.texts(css(".findings strong")) == ["ADF receiver"]
+}
+
+// Fields of each kind, with the buttons that lead to them.
+const fields: List<(List<Text>, Text)> = [
+  (["Weighings"], "Aircraft"),
+  (["Weighings"], "Empty weight"),
+  (["Weighings"], "Center of gravity"),
+  (["Weighings"], "Main wheel arm"),
+  (["Weighings"], "Left main tare"),
+  (["Equipment", "Add item"], "Name"),
+  (["Equipment", "Edit Battery"], "Weight"),
+  (["Equipment", "Paste a list"], "Rows"),
+  (["Logbook", "Add entry"], "Reference"),
+  (["Logbook", "Edit Original starter, removed 2012-06-27"], "Reference"),
+  (["Confirm ADF receiver"], "Note on ADF receiver"),
+  (["Worksheet"], "Prepared by"),
+  (["Worksheet"], "Remarks"),
+]
+
+test "whatever has been typed is either saved or asked about before the page is left" {
+  (buttons, field) = each(fields)
+  tab = open_tab("/")
+  for button in buttons { tab.click(button) }
+  tab.type(role(:field, field), "77.31")
+  tab.reload()
+
+  is_saved = (tab.stored(:unsent, "job") else "").contains("77.31")
+  expect tab.browser_messages() == if is_saved { [] } else { ["Leave site?"] }
+}
+
+test "nothing is asked when there's nothing to lose" {
+  tab = open_tab("/")
+  tab.click("Weighings")
+  steps.enter(tab, "Empty weight", "1400")
+  tab.reload()
+
+  tab.click("Weighings")
+  tab.type("Aircraft", "N1")
+  tab.click("Equipment")
+  tab.click("Add item")
+  tab.click("Cancel")
+  tab.type("Search equipment", "seat")
+  tab.reload()
+  expect tab.browser_messages() == []
 }
