@@ -10,11 +10,14 @@ import ./rules/job { Job }
 
 var versions = undo.History<Job>.new(max_steps: 200)
 
+// Whether the last change was a key in the field that has the cursor.
+var is_typing = false
+
 live store = storage.slot(
   "job",
   examples.heavy_four_seater(),
   area: :unsent,
-  on.outside_change: @versions.clear(),
+  on.outside_change: forget_versions(),
 )
 
 pub live open_job = @store.value
@@ -33,6 +36,23 @@ pub fn change<E>(make_change: pure fn(edit Job) fails E) fails E {
   before = copy @open_job
   @store.change(make_change)
   if @open_job != before { @versions.record(before) }
+  end_typing()
+}
+
+// Saves one key's change to some text. All the keys until `end_typing` are undone together.
+pub fn save_typing(make_change: pure fn(edit Job)) {
+  before = copy @open_job
+  @store.change(make_change)
+  if @is_typing or @open_job == before { return }
+  @versions.record(before)
+  @is_typing = true
+}
+
+pub fn end_typing() { @is_typing = false }
+
+fn forget_versions() {
+  @versions.clear()
+  end_typing()
 }
 
 pub fn replace_job(next: Job) { change(it => it = next) }
@@ -40,11 +60,13 @@ pub fn replace_job(next: Job) { change(it => it = next) }
 pub fn undo_change() {
   var shown = copy @open_job
   if @versions.undo(edit shown) { @store.set(shown) }
+  end_typing()
 }
 
 pub fn redo_change() {
   var shown = copy @open_job
   if @versions.redo(edit shown) { @store.set(shown) }
+  end_typing()
 }
 
 // `shown` is the item as it was when its form was opened. Without one, this adds an item.

@@ -5,6 +5,7 @@ import ../rules/item { Item }
 import ../rules/scales { Scales }
 import ../rules/suggestions { Suggestions }
 import ../wording
+import ./leaving { SavedOnChange }
 import ./suggestion_card { SuggestionCard }
 
 pub view Inspection(on.finish) {
@@ -36,9 +37,11 @@ pub view Inspection(on.finish) {
     if not @inspected.is_empty() {
       <section class="stack">
         <h2>"Inspected"</h2>
-        <ul class="card findings">
-          for listed in @inspected { <Finding listed={listed}/> }
-        </ul>
+        <SavedOnChange>
+          <ul class="card findings">
+            for listed in @inspected { <Finding listed={listed}/> }
+          </ul>
+        </SavedOnChange>
       </section>
     }
   </div>

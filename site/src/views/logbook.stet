@@ -9,6 +9,7 @@ import ../rules/item { Item }
 import ../rules/load { Figure, Product }
 import ../wording { exact, signed }
 import ./entry_dialogs { AmendEntryDialog, NewEntryDialog }
+import ./leaving { AskBeforeLeaving }
 
 data Row {
   item_id: Int,
@@ -96,6 +97,7 @@ pub view Logbook() {
     </data_table.Table>
     <data_table.Footer table={@table}/>
   </section>
+  if @editing is not :nothing { <AskBeforeLeaving/> }
   match @editing {
     :nothing => {}
     :new_entry => <NewEntryDialog on.close={@editing = :nothing}/>

@@ -110,6 +110,6 @@ fn may_replace() -> Bool {
 }
 
 fn save_file() {
-  name = if desk.open_job.aircraft.is_empty() { "aircraft" } else { desk.open_job.aircraft }
+  name = if desk.open_job.aircraft.is_blank() { "aircraft" } else { desk.open_job.aircraft.trim() }
   Files.download(File([json.encode(desk.open_job)], "{name}.json"))
 }

@@ -27,7 +27,7 @@ view Controls() {
       "Prepared by"
       <input
         value={desk.open_job.mechanic}
-        on.change={desk.change(it => it.mechanic = value.trim())}
+        on.input={desk.save_typing(it => it.mechanic = copy value)}
       />
     </label>
     <label>
@@ -35,7 +35,7 @@ view Controls() {
       <textarea
         rows="3"
         value={desk.open_job.remarks}
-        on.change={desk.change(it => it.remarks = value.trim())}
+        on.input={desk.save_typing(it => it.remarks = copy value)}
       ></textarea>
     </label>
     <button class="primary" on.click={Window.print()}>
@@ -79,9 +79,9 @@ view Sheet(comparison: Comparison) {
         for listed in @ruled_out { <li>{describe(listed)}</li> }
       </ul>
     }
-    if not desk.open_job.remarks.is_empty() {
+    if not desk.open_job.remarks.is_blank() {
       <h3>"Mechanic's remarks"</h3>
-      <p class="remarks">{desk.open_job.remarks}</p>
+      <p class="remarks">{desk.open_job.remarks.trim()}</p>
     }
     <footer>
       <p class="signature">"Mechanic and date " <strong>{desk.open_job.mechanic}</strong></p>

@@ -12,7 +12,7 @@ import ./side_view { SideView }
 
 pub view Summary() {
   <section class="summary dark" aria-label="Summary">
-    if not desk.open_job.aircraft.is_empty() { <p class="aircraft">{desk.open_job.aircraft}</p> }
+    if not desk.open_job.aircraft.is_blank() { <p class="aircraft">{desk.open_job.aircraft}</p> }
     if desk.comparison is some(comparison) {
       outcome = Verdict(comparison, desk.units)
       <div class="verdict" class.settled={outcome.is_settled} role="status">

@@ -1,16 +1,16 @@
-// The form for both weighings. Each field is saved as it's left, so the form can stay half filled.
+// The form for both weighings. Each figure is saved as it's left, so the form can stay half filled.
 import ../desk
 import ../rules/job { Units }
 import ../rules/load { Arm }
 import ../rules/weighing { Balance, EmptyMoment, Wheel }
 import ../wording { exact }
 import ./figure_fields { ArmField, WeightField, WithUnit }
+import ./leaving { SavedOnChange }
 
 pub view Weighings() {
   <div class="stack weighings">
     <Aircraft/>
-    <LastWeighing/>
-    <FreshWeighing/>
+    <SavedOnChange class="stack"><LastWeighing/><FreshWeighing/></SavedOnChange>
   </div>
 }
 
@@ -21,7 +21,7 @@ view Aircraft() {
       <input
         placeholder="Registration and type"
         value={desk.open_job.aircraft}
-        on.change={desk.change(it => it.aircraft = value.trim())}
+        on.input={desk.save_typing(it => it.aircraft = copy value)}
       />
     </label>
     <label>
