@@ -101,3 +101,14 @@ test "a damaged save is reported, and not passed off as the example" {
   tab.reload()
   expect tab.has_text(css(".alert"), "can't be read")
 }
+
+test "a job that was saved with an item twice can be opened again, to be mended" {
+  tab = open_tab("/")
+  tab.store(:unsent, "job", seat_listed_twice())
+  pick_from_menu(tab, "Save to a file")
+  pick_from_menu(tab, "New job")
+  tab.click("Replace")
+  choose_file(tab, tab.downloads()[0].text())
+  expect tab.texts(css(".problems li"))
+    == ["“Seat” is listed twice. Delete one, or give it a name of its own."]
+}
