@@ -1,4 +1,5 @@
 import test_tabs { BrowserTab, css, open_tab }
+import ../rules/weighing { FreshWeighing, LastWeighing }
 import ../steps { open_mystery, unexplained }
 
 with test_tabs
@@ -111,4 +112,25 @@ test "a job that was saved with an item twice can be opened again, to be mended"
   choose_file(tab, tab.downloads()[0].text())
   expect tab.texts(css(".problems li"))
     == ["“Seat” is listed twice. Delete one, or give it a name of its own."]
+}
+
+test "any job that the browser can keep comes back whole from its file, whatever is wrong with it" (
+  last: LastWeighing,
+  fresh: FreshWeighing,
+  remarks: Text,
+  has_name_twice: Bool,
+) {
+  example = if has_name_twice {
+    json.decode<Job>(seat_listed_twice())
+  } else {
+    examples.heavy_four_seater()
+  }
+
+  kept = Job { ..example, last, fresh, remarks }
+  tab = steps.open_saved(kept)
+  pick_from_menu(tab, "Save to a file")
+
+  reviewer = open_tab("/", browser: "office")
+  choose_file(reviewer, tab.downloads()[0].text())
+  expect reviewer.stored(:unsent, "job") == json.encode(kept)
 }
