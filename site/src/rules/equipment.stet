@@ -46,7 +46,7 @@ pub fn Equipment.id_of(self, shown: Item) -> Int {
 fn name_key(name: Str) -> Text { unicode.words(unicode.name_key(name)).join(" ") }
 
 // If one part were listed twice, it could be removed once under each listing. This isn't a claim of
-// Equipment's, since a job that a browser has already saved that way could then never be mended.
+// Equipment's, since a job that has already been saved that way could then never be mended.
 pub spec fn are_named_apart(items: [Item]) -> Bool {
   items.all_distinct(item => name_key(item.name))
 }

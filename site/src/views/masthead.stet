@@ -27,11 +27,7 @@ pub view Masthead(on.replace) {
     queue if running
 
     if await Files.read_text(file) is some(text) and json.try_decode<Job>(text) is some(opened) {
-      if opened.equipment.repeated_name() is some(name) {
-        toasts.show("That file wasn't opened, since it lists “{name}” twice.", kind: :error)
-      } else {
-        switch_to(opened)
-      }
+      switch_to(opened)
     } else {
       toasts.show(
         "That file isn't a saved job, or its records contradict themselves.",

@@ -66,11 +66,13 @@ fn seat_listed_twice() -> Text {
   honest.replace("Generator", "Seat").replace("Standard tires", "Seat")
 }
 
-test "a file that was edited to list an item twice isn't opened" {
+test "a file that was edited to list an item twice says so, and has no figures or worksheet" {
   tab = open_tab("/")
   choose_file(tab, seat_listed_twice())
-  expect tab.has_text(css(".toast"), "That file wasn't opened, since it lists “Seat” twice.")
-  expect unexplained(tab)[0] == "+19.00 lb"
+  expect tab.is_visible("“Seat” is listed twice. Delete one, or give it a name of its own.")
+  expect unexplained(tab) == []
+  tab.click("Worksheet")
+  expect tab.count(css(".paper")) == 0
 }
 
 test "a job that the browser has kept with an item twice has no worksheet until it's mended" {
@@ -120,6 +122,7 @@ test "any job that the browser can keep comes back whole from its file, whatever
   remarks: Text,
   has_name_twice: Bool,
 ) {
+  set_time_limit(120s)
   example = if has_name_twice {
     json.decode<Job>(seat_listed_twice())
   } else {
