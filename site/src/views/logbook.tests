@@ -92,6 +92,24 @@ test "a second removal can't be slipped in by spacing the name differently" {
   expect tab.has_text(role(:alert), "can't be removed again")
 }
 
+test "a second removal can't be slipped in by a phone's apostrophe, or a space left out" {
+  (listed, retyped) = each(("Pilot's seat", "Pilot’s seat"), ("Com 1", "COM1"))
+  tab = open_weighed_job()
+  add_item(tab, listed, "20", "80", was_aboard: true)
+  for name in [listed, retyped] {
+    begin_entry(tab, name, "Removed", "2012-05-01")
+    if tab.is_visible(role(:field, "Weight")) {
+      tab.type("Weight", "20")
+      tab.type("Arm", "80")
+    }
+
+    tab.click("Save")
+  }
+
+  expect rows(tab, "Logbook").size == 1
+  expect tab.has_text(role(:alert), "can't be removed again")
+}
+
 test "two tabs can't each remove the same item" {
   first = open_weighed_job()
   add_item(first, "Seat", "20", "80", was_aboard: true)
