@@ -70,6 +70,56 @@ test "names that differ by a number or a word are different" {
   expect json.decode<Equipment>(saved_list(first, second)).repeated_name() is none
 }
 
+// What a reader sees in a name, and the ways in which keyboards and documents write each.
+table Glyph  | spellings: List<Text> {
+  letter     | ["s", "S"]
+  accented   | ["é", "É", "e\u{301}"]
+  digit      | ["1"]
+  slash      | ["/"]
+  apostrophe | ["'", "’", "‘", "\u{2032}"]
+  inches     | ["\"", "”", "“", "\u{2033}"]
+  dash       | ["-", "\u{2010}", "\u{2011}", "–", "—", "−"]
+}
+
+const invisible: List<Text> = ["", "\u{200b}", "\u{ad}", "\u{feff}", "\u{200e}"]
+const spaces: List<Text> = ["", " ", "  ", "\u{a0}", "\t"]
+
+// Each glyph has a number that picks how it's written in one spelling, and another for a second.
+type DrawnName = List<(Glyph, u8, u8)> where 1 <= it.size <= 6
+
+fn spell(glyphs: [(Glyph, u8)]) -> Text {
+  var name = ""
+  for i, (glyph, pick) in glyphs {
+    // A space between two digits makes two numbers of them.
+    is_in_number = glyph == :digit and i > 0 and glyphs[i - 1].0 == :digit
+    if not is_in_number { name += spaces[pick % 5] }
+    name += invisible[pick / 5 % 5] + glyph.spellings[Int(pick) / 25 % glyph.spellings.size]
+  }
+
+  name
+}
+
+test "a name is taken exactly when a listed one reads the same" (
+  drawn: DrawnName,
+  other: DrawnName,
+) {
+  var list = Equipment()
+  id = list.add(Listing { ..radio, name: spell(drawn.map(it => (it.0, it.1))) })
+
+  again = spell(drawn.map(it => (it.0, it.2)))
+  expect list.named(again)?.id == id
+  expect list.add(Listing { ..radio, name: again }) fails :name_taken(_)
+
+  if other.map(it => it.0) != drawn.map(it => it.0) {
+    expect list.add(Listing { ..radio, name: spell(other.map(it => (it.0, it.1))) }) != id
+  }
+}
+
+test "a name that can't be seen is no name" {
+  var list = Equipment()
+  expect list.add(Listing { ..radio, name: each(invisible) + each(spaces) }) fails :unnamed
+}
+
 test "a saved list whose ids could be mixed up isn't read" {
   expect json.try_decode<Equipment>(saved_list("Seat", "Radio", second_id: 1)) is none
   expect json.try_decode<Equipment>(saved_list("Seat", "Radio", next_id: 2)) is none
