@@ -42,8 +42,33 @@ pub fn Equipment.id_of(self, shown: Item) -> Int {
   shown.id
 }
 
-// Case and spacing don't matter. A page shows two spaces as one, so a reader couldn't see them.
-fn name_key(name: Str) -> Text { unicode.words(unicode.name_key(name)).join(" ") }
+// Names that read the same have one key, whatever keyboard or document they came from. A space
+// counts only between two digits, where it makes two numbers of them.
+fn name_key(name: Str) -> Text {
+  var key = "", follows_digit = false, follows_space = false
+  for c in unicode.name_key(name).chars {
+    if unicode.is_default_ignorable(c) { continue }
+    if not c.is_space() {
+      if follows_digit and follows_space and c.is_digit() { key.push(' ') }
+      key.push_char(plain_form(c))
+      follows_digit = c.is_digit()
+    }
+
+    follows_space = c.is_space()
+  }
+
+  key
+}
+
+// Phones and word processors put curly quotes, primes and long dashes in place of these three.
+fn plain_form(c: Char) -> Char {
+  match c {
+    '‘' | '’' | '\u{2032}' => '\''
+    '“' | '”' | '\u{2033}' => '"'
+    '\u{2010}'..='\u{2015}' | '−' => '-'
+    else => c
+  }
+}
 
 // If one part were listed twice, it could be removed once under each listing. This isn't a claim of
 // Equipment's, since a job that has already been saved that way could then never be mended.
@@ -222,7 +247,7 @@ fn Equipment.position_of(self, id: Int) -> Size {
 
 fn Equipment.free_name(self, typed: Str, own_id: Int) -> Text {
   name = unicode.trim(typed)
-  if name.is_empty() { fail Refusal.unnamed }
+  if name_key(name).is_empty() { fail Refusal.unnamed }
   if @named(name) is some(other) and other.id != own_id { fail Refusal.name_taken(name) }
   name
 }
