@@ -31,3 +31,22 @@ test "each way of saying yes or no is read as what it says" {
   (answer, was_aboard) = each(("Y", true), ("TRUE", true), ("n", false), ("False", false))
   expect add_to_empty("A,1,5,{answer}") == ["A|1.00|5.00|{was_aboard}"]
 }
+
+test "a first row whose weight isn't known is refused, and not dropped as a heading" {
+  expect add_to_empty("Ballast,weight unknown,5,no\nB,1,5,no") fails BadRow { number: 1, .. }
+}
+
+test "ditto marks in a column of notes don't swallow the row between them" {
+  expect add_to_empty("A\t3\t20\tno\t\"\nB\t1\t5\tno\t\"\nC\t2\t5\tno") fails BadRow {
+    number: 1,
+    ..,
+  }
+}
+
+test "a column that's headed as moments isn't read as arms" {
+  expect add_to_empty("Item,Weight,Moment,Aboard\nSeat,20,1600,yes") fails BadRow { number: 1, .. }
+}
+
+test "a refusal names the row as it was pasted, counting blank ones" {
+  expect add_to_empty("A,3,20,no\n\n\nB,x,20,no") fails BadRow { number: 4, .. }
+}
