@@ -50,3 +50,47 @@ test "a column that's headed as moments isn't read as arms" {
 test "a refusal names the row as it was pasted, counting blank ones" {
   expect add_to_empty("A,3,20,no\n\n\nB,x,20,no") fails BadRow { number: 4, .. }
 }
+
+// What a line of a spreadsheet may have in it. The last three kinds of line can't be read.
+type Line = blank | plain | noted | wrapped_name | ditto | unweighed | cut_short
+
+fn Line.cells(self, number: Int) -> List<Text> {
+  (name, weight) = (Text("Part {number}"), Text("{number}"))
+  match self {
+    :blank => []
+    :plain => [name, weight, "-5", "yes"]
+    :noted => [name, weight, "-5", "yes", "6\" aft"]
+    :wrapped_name => ["\"Part\n{number}\"", weight, "-5", "yes"]
+    :ditto => [name, weight, "-5", "yes", "\""]
+    :unweighed => [name, "Weight unknown", "-5", "yes"]
+    :cut_short => [name, weight]
+  }
+}
+
+test "every row is added as it was written, or else the first bad one is named" (
+  lines: List<Line>,
+  has_heading: Bool,
+  has_tabs: Bool,
+) {
+  var rows = List<List<Text>>(), expected = List<Text>(), first_bad: Int? = none
+  if has_heading {
+    rows.push(["Item", "\"Weight\n(lb)\"", "Moment arm", "Aboard"])
+  }
+
+  for line in lines {
+    number = rows.size + 1
+    rows.push(line.cells(number))
+    match line {
+      :blank => {}
+      :plain | :noted | :wrapped_name => expected.push("Part {number}|{number}.00|-5.00|true")
+      :ditto | :unweighed | :cut_short => first_bad = first_bad else number
+    }
+  }
+
+  text = rows.map(cells => cells.join(if has_tabs { "\t" } else { "," })).join("\n")
+  if first_bad is some(number) {
+    expect add_to_empty(text) fails BadRow { number: named, .. } and named == number
+  } else {
+    expect add_to_empty(text).map(item => item.replace("\n", " ")) == expected
+  }
+}
