@@ -13,31 +13,58 @@ pub fn add_all(edit list: Equipment, text: Str) {
   claim if are_named_apart(old list.items) { are_named_apart(list.items) }
 
   var longer = list
-  for index, cells in read_rows(text) {
-    if cells.all(cell => cell.is_empty()) or (index == 0 and is_heading(cells)) { continue }
-    listing = read_listing(cells, index + 1)
-    _ = longer.add(listing) catch refusal { fail BadRow { number: index + 1, reason: "{refusal}" } }
-  }
-
+  add_rows(edit longer, text)
   list = longer
 }
 
-// The text is repaired first, since a name such as 6" wheel has a bare quote.
-fn read_rows(text: Str) -> List<List<Text>> {
+// Rows are numbered as they were pasted, counting the heading and blank ones.
+fn add_rows(edit list: Equipment, text: Str) {
+  // The text is repaired first, since a name such as 6" wheel has a bare quote.
   separator = if text.has('\t') { '\t' } else { csv.guess_separator(text) }
-  rows = csv.rows(
-    csv.repair(text, separator, leniency: csv.Leniency { quotes: :allow_bare }),
-    separator,
-  ) catch error {
-    fail BadRow { number: error.line, reason: "Check its quotation marks." }
-  }
+  repaired = csv.repair(text, separator, leniency: csv.Leniency { quotes: :allow_bare })
 
-  rows.map(cells => cells.map(cell => Text(cell.trim())))
+  var reader = csv.reader_with_blank_lines(repaired, separator)
+  var number = 0, is_first = true
+  loop {
+    number += 1
+    bad_quotes = BadRow { number, reason: "Check its quotation marks." }
+    has_row = reader.next() catch _ { fail bad_quotes }
+    if not has_row { return }
+    if holds_several_rows(reader.row, separator) { fail bad_quotes }
+
+    cells = reader.row.map(cell => Text(cell.trim()))
+    if cells.all(cell => cell.is_empty()) { continue }
+    if is_first and is_heading(cells) {
+      if has_moments_for_arms(cells) {
+        fail BadRow { number, reason: "The third column should be the arm, and not the moment." }
+      }
+    } else {
+      listing = read_listing(cells, number)
+      _ = list.add(listing) catch refusal { fail BadRow { number, reason: "{refusal}" } }
+    }
+
+    is_first = false
+  }
 }
 
+// Two stray quotes, such as ditto marks, make one cell of all the rows between them. A cell that's
+// only wrapped doesn't have a whole row on each side of its line break.
+fn holds_several_rows(cells: [Text], separator: csv.Separator) -> Bool {
+  cells.join("{Char(separator)}").lines().count(line => line.split(separator).list().size >= 4) > 1
+}
+
+// A row that gives an arm, or a yes or no, is an item whose weight has been left in words.
 fn is_heading(cells: [Text]) -> Bool {
   [_, weight, ..] = cells else return false
   weight.lower_ascii().starts_with("weight")
+    and read_arm(cells.get(2) else "") is none
+    and read_answer((cells.get(3) else "").lower_ascii()) is none
+}
+
+// "Moment arm" is another name for the arm.
+fn has_moments_for_arms(heading: [Text]) -> Bool {
+  third = (heading.get(2) else "").lower_ascii()
+  third.contains("moment") and not third.contains("arm")
 }
 
 fn read_listing(cells: [Text], number: Int) -> Listing {
