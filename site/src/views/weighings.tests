@@ -58,3 +58,9 @@ test "the labels follow the units and the kind of gear" {
   enter(tab, "Nose or tail wheel arm", "250")
   expect tab.value("Tail reading") == "275"
 }
+
+test "a stray space in the blank moment doesn't erase the center of gravity" {
+  tab = open_weighed_job()
+  enter(tab, "Moment", " ")
+  expect unexplained(tab) == ["+14.00 lb", "+1,330.00 lb·in"]
+}
