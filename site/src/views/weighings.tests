@@ -64,3 +64,16 @@ test "a stray space in the blank moment doesn't erase the center of gravity" {
   enter(tab, "Moment", " ")
   expect unexplained(tab) == ["+14.00 lb", "+1,330.00 lb·in"]
 }
+
+test "blanking a field of the last weighing erases its own figure, and no other" {
+  fields: List<Text> = ["Empty weight", "Moment", "Center of gravity"]
+  (given, blanked) =
+    (each("Moment", "Center of gravity"), each("Empty weight", "Moment", "Center of gravity"))
+  tab = open_weighed_job()
+  enter(tab, given, "41")
+  expected = fields.map(field => field == blanked or tab.value(field).is_blank())
+
+  enter(tab, blanked, " ")
+  expect fields.map(field => tab.value(field).is_blank()) == expected
+  expect unexplained(tab).is_empty() == (blanked == given or blanked == "Empty weight")
+}
