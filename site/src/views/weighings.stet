@@ -39,7 +39,11 @@ view LastWeighing() {
   live given_arm: Arm? = if @last.balance is :arm(arm) { arm } else { none }
   live given_moment: EmptyMoment? = if @last.balance is :moment(moment) { moment } else { none }
 
-  fn set_balance(balance: Balance?) { desk.change(it => it.last.balance = balance else :unknown) }
+  // A blank erases the balance only in the field that gave it.
+  fn set_balance(balance: Balance?, was_given_here: Bool) {
+    if balance is none and not was_given_here { return }
+    desk.change(it => it.last.balance = balance else :unknown)
+  }
 
   <section class="card stack">
     <hgroup>
@@ -63,7 +67,10 @@ view LastWeighing() {
           aria-label="Moment"
           value={@given_moment}
           placeholder={@last.load().map(whole => exact(whole.moment))}
-          on.change={set_balance(value.map(moment => Balance.moment(moment)))}
+          on.change={set_balance(
+            value.map(moment => Balance.moment(moment)),
+            @given_moment is not none,
+          )}
         />
       </WithUnit>
       <WithUnit label="Center of gravity" unit={desk.units.arm}>
@@ -71,7 +78,7 @@ view LastWeighing() {
           aria-label="Center of gravity"
           value={@given_arm}
           placeholder={(@last.load()?.arm()).map(arm => exact(arm))}
-          on.change={set_balance(value.map(arm => Balance.arm(arm)))}
+          on.change={set_balance(value.map(arm => Balance.arm(arm)), @given_arm is not none)}
         />
       </WithUnit>
     </div>
