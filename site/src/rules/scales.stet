@@ -67,6 +67,38 @@ pub proof fn holds_each_scale_to_its_tolerance(scales: Scales, single: Figure, m
     == (single.abs() <= scales.tolerance and mains.abs() <= scales.tolerance * 2)
 }
 
+// A real scale's error needn't be a whole number of hundredths. If errors of any fineness are all
+// that a load consists of, it passes.
+pub proof fn accepts_every_error(scales: Scales, load: Load, errors: [Int; 3], parts: Int) {
+  require parts > 0
+  require every error in errors { error.abs() <= scales.tolerance.units * parts }
+
+  spec truth = scales.corrected(load, errors[0], errors[1] + errors[2], parts)
+
+  claim if truth.weight == 0 and truth.moment == 0 { scales.is_within_tolerance(load) }
+
+  spec most = scales.tolerance.units
+  spec wheelbase = scales.main_arm.units - scales.single_arm.units
+  spec about_mains = load.moment.units - load.weight.units * scales.main_arm.units
+  spec about_single = load.moment.units - load.weight.units * scales.single_arm.units
+
+  // About each axle, only the error at the other has any moment.
+  if truth.weight == 0 and truth.moment == 0 {
+    prove about_mains * parts == errors[0] * wheelbase
+    prove about_single * parts == -(errors[1] + errors[2]) * wheelbase
+    divide_bound(about_mains, errors[0], most, wheelbase, parts)
+    divide_bound(about_single, -(errors[1] + errors[2]), 2 * most, wheelbase, parts)
+  }
+}
+
+proof fn divide_bound(moment: Int, error: Int, most: Int, arm: Int, parts: Int) {
+  require parts > 0 and error.abs() <= most * parts and moment * parts == error * arm
+  claim moment.abs() <= most * arm.abs()
+
+  scale_bound(error, most * parts, arm)
+  prove moment.abs() * parts <= most * arm.abs() * parts
+}
+
 // Wherever the datum is put, a load that passes has no more moment about it than the three scales'
 // errors could have.
 pub proof fn keeps_the_balance(scales: Scales, load: Load, datum: Int) {
