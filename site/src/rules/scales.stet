@@ -94,9 +94,6 @@ pub proof fn accepts_every_error(scales: Scales, load: Load, errors: [Int; 3], p
 proof fn divide_bound(moment: Int, error: Int, most: Int, arm: Int, parts: Int) {
   require parts > 0 and error.abs() <= most * parts and moment * parts == error * arm
   claim moment.abs() <= most * arm.abs()
-
-  scale_bound(error, most * parts, arm)
-  prove moment.abs() * parts <= most * arm.abs() * parts
 }
 
 // Wherever the datum is put, a load that passes has no more moment about it than the three scales'
