@@ -1,5 +1,5 @@
 import test_tabs { css, open_tab, role }
-import ./steps { add_item, enter, open_weighed_job, unexplained }
+import ./steps { add_item, enter, last_tolerance, open_weighed_job, unexplained }
 
 with test_tabs
 
@@ -33,6 +33,12 @@ test "the largest figures that the fields take are still exact" {
   add_item(tab, "Anvil", "100000", "-100000")
   tab.click(role(:tab, "Inspection"))
   expect unexplained(tab) == ["+199,272.98 lb", "+29,972,696,000.0002 lb·in"]
+
+  tab.click("Weighings")
+  for field in ["Tolerance per scale, ±", last_tolerance] { enter(tab, field, "100000") }
+  tab.click("Worksheet")
+  expect tab.has_text(css(".tolerances"), "±200,000.00 together")
+  expect tab.has_text(css(".outcome"), "+199,272.98 lb and +29,972,696,000.0002 lb·in remain")
 }
 
 test "a date can be typed a digit at a time" {

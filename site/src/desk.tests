@@ -75,6 +75,7 @@ const fields: List<(List<Text>, Text)> = [
   (["Weighings"], "Aircraft"),
   (["Weighings"], "Empty weight"),
   (["Weighings"], "Center of gravity"),
+  (["Weighings"], steps.last_tolerance),
   (["Weighings"], "Main wheel arm"),
   (["Weighings"], "Left main tare"),
   (["Equipment", "Add item"], "Name"),

@@ -4,6 +4,8 @@ import test_tabs { BrowserTab, css, open_tab, role }
 import time { Date }
 import ./rules/job { Job }
 
+pub const last_tolerance = "Tolerance per scale then, ±"
+
 pub fn enter(tab: BrowserTab, field: Str, text: Str) {
   tab.type(field, text)
   tab.press("enter")

@@ -3,7 +3,7 @@ import fields
 import time { Date }
 import ./rules/job { Job }
 import ./rules/ledger { Ledger, Line }
-import ./rules/load { Load }
+import ./rules/load { Load, Weight }
 import ./rules/scales { Scales }
 import ./rules/weighing { FreshWeighing, Wheel }
 import ./wording { exact, signed }
@@ -32,6 +32,16 @@ pub fn ledger_rows(entered: Job, account: Ledger) -> List<Row> {
   rows.push(unexplained_row(account.unexplained))
   rows.push(total_row("On the scales", date_text(entered.fresh.date), account.weighed))
   numbered(rows)
+}
+
+pub fn tolerance_text(entered: Job, gear: Scales) -> Text {
+  then = entered.last.tolerance else 0
+  if then == 0 { return "The last weighing is taken as exact." }
+  "Tolerance per scale, in {entered.units.weight}: ±{exact(todays_tolerance(entered))} today, ±{exact(then)} then and ±{exact(gear.tolerance)} together."
+}
+
+pub fn todays_tolerance(entered: Job) -> Weight {
+  entered.fresh.tolerance else panic("a job without one has no worksheet")
 }
 
 pub fn wheel_rows(fresh: FreshWeighing, gear: Scales) -> List<Row> {

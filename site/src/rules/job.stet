@@ -62,9 +62,16 @@ pub fn Job.compare(self) -> Comparison? {
   if not @problems().is_empty() { return none }
   Comparison {
     ledger: Ledger(try @last.load(), @equipment.items, try @fresh.load()),
-    scales: try @fresh.scales(),
+    scales: try @scales(),
     items: @equipment.items,
   }
+}
+
+// An error in either weighing ends up in the gap, so each wheel is allowed both tolerances. The
+// wheels are taken to have stood at the same arms both times.
+fn Job.scales(self) -> Scales? {
+  today = try @fresh.scales()
+  Scales { ..today, tolerance: today.tolerance + (@last.tolerance else 0) }
 }
 
 // The ledger runs between the two weighings that were entered, by way of the job's own items, and
@@ -73,7 +80,14 @@ pub spec fn Comparison.follows_from(self, job: Job) -> Bool {
   job.last.comes_to(@ledger.last)
     and job.fresh.comes_to(@ledger.weighed)
     and @items == job.equipment.items
-    and job.fresh.states(@scales)
+    and job.states(@scales)
+}
+
+spec fn Job.states(self, gear: Scales) -> Bool {
+  @fresh.single_arm == gear.single_arm
+    and @fresh.main_arm == gear.main_arm
+    and @fresh.tolerance is some(today)
+    and gear.tolerance.units == today.units + (@last.tolerance?.units else 0)
 }
 
 pub fn Comparison.suggest(self, limit: Size) -> Suggestions {

@@ -1,6 +1,6 @@
 import ./equipment { Listing }
 import ./history { Entry }
-import ./load { Load }
+import ./load { Figure, Load, Weight }
 import ./weighing { Reading }
 
 fn day(text: Str) -> Date { Date.parse(text) else panic("that's not a date") }
@@ -67,4 +67,17 @@ test "an entry counts on the day of either weighing, but not outside them" {
 test "a job reads back as it was saved, and other JSON isn't a job" {
   expect json.try_decode<Job>(json.encode(filled_in())) == filled_in()
   expect json.try_decode<Job>(`{"name":"something else"}`) is none
+}
+
+test "each wheel is allowed both tolerances, up to the largest, and the ledger stays as it was" {
+  (today, then, together) = each(
+    (Weight(1), Weight(0), Figure(1)),
+    (Weight(0), Weight(0.01), Figure(0.01)),
+    (Weight(100_000), Weight(100_000), Figure(200_000)),
+  )
+  var job = filled_in()
+  (job.fresh.tolerance, job.last.tolerance) = (today, then)
+  comparison = job.compare() else panic("it's all filled in")
+  expect comparison.scales == Scales { single_arm: -10, main_arm: 60, tolerance: together }
+  expect comparison.ledger == filled_in().compare()?.ledger
 }

@@ -4,11 +4,15 @@
 // the same scales, so they can't both be at their worst in any direction at once, and such an
 // allowance would grow with the distance to the datum. So a load is shared out between the wheels,
 // by the law of the lever, and each share is held to the tolerance of the scales beneath it.
-import ./load { Arm, Figure, Load, Product, Weight, divide, times }
+import ./load { Arm, Figure, Load, Product, divide, times }
+
+// This has room for the tolerances of two weighings together.
+pub type Allowance = Figure where 0 <= it <= 200_000
 
 // One scale is under the single wheel, at the nose or the tail, and two are under the main wheels.
-// Each may read up to `tolerance` high or low.
-pub data Scales { single_arm: Arm, main_arm: Arm, tolerance: Weight } where single_arm != main_arm
+// Each may be up to `tolerance` high or low. In a comparison, that covers both weighings.
+pub data Scales { single_arm: Arm, main_arm: Arm, tolerance: Allowance }
+  where single_arm != main_arm
 
 // The stretch of the fuselage in which a load could sit.
 pub data Span { forward: Figure, aft: Figure }

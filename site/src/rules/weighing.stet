@@ -9,7 +9,13 @@ pub type EmptyMoment = Product
 // A report gives a moment, a center of gravity, or both. Only one is kept, so they can't disagree.
 pub type Balance = unknown | arm(Arm) | moment(EmptyMoment)
 
-pub data LastWeighing { date: Date? = none, weight: Weight? = none, balance: Balance = :unknown }
+pub data LastWeighing {
+  date: Date? = none,
+  weight: Weight? = none,
+  balance: Balance = :unknown,
+  // A blank here, as in a tare, does count as zero.
+  tolerance: Weight? = none,
+}
 
 pub fn LastWeighing.load(self) -> Load? {
   claim (result is none) == (@weight is none or @balance is :unknown)

@@ -2,8 +2,8 @@
 import ../desk
 import ../rules/load { Arm, Weight }
 
-pub view WeightField(label: Str, weight: Weight?, on.change: Weight?) {
-  <WithUnit label={label} unit={desk.units.weight}>
+pub view WeightField(label: Str, weight: Weight?, hint: Str = "", on.change: Weight?) {
+  <WithUnit label={label} unit={desk.units.weight} hint={hint}>
     <input aria-label={label} inputmode="decimal" value={weight} on.change={on.change(value)}/>
   </WithUnit>
 }
@@ -27,6 +27,10 @@ pub view WeightAndArm(edit weight: Weight?, edit arm: Arm?) {
   </div>
 }
 
-pub view WithUnit(label: Str, unit: Str, children: view()) {
-  <label>{label} <span class="input">children() <span class="muted">{unit}</span></span></label>
+pub view WithUnit(label: Str, unit: Str, hint: Str = "", children: view()) {
+  <label>
+    {label}
+    <span class="input">children() <span class="muted">{unit}</span></span>
+    if not hint.is_empty() { <small>{hint}</small> }
+  </label>
 }

@@ -1,5 +1,7 @@
 import test_tabs { BrowserTab, css, open_tab, role }
-import ../steps { add_item, enter, open_mystery, open_weighed_job, rows, unexplained }
+import ../steps {
+  add_item, enter, last_tolerance, open_mystery, open_weighed_job, rows, unexplained,
+}
 
 with test_tabs
 
@@ -68,6 +70,53 @@ test "better scales drop a suggestion that no longer fits" {
   enter(tab, "Tolerance per scale, ±", "0.59")
   tab.click(role(:tab, "Inspection"))
   expect suspects(tab) == ["Old seat", "New seat"]
+}
+
+test "the last weighing's tolerance brings back the true explanation, which rounding had lost" {
+  tab = open_tab("/")
+  tab.click("Weighings")
+  enter(tab, "Center of gravity", "38.95")
+  tab.click(role(:tab, "Inspection"))
+  expect tab.has_text(css(".advice"), "3 explanations fit")
+  expect unexplained(tab) == ["+19.00 lb", "+2,649.25 lb·in"]
+
+  tab.click("Weighings")
+  enter(tab, last_tolerance, "1")
+  tab.click(role(:tab, "Inspection"))
+  expect tab.has_text(css(".advice"), "16 explanations fit")
+  expect verdict_shown(tab)[1].contains("from 119.72 to 171.37 in")
+  expect unexplained(tab) == ["+19.00 lb", "+2,649.25 lb·in"]
+
+  for _ in 0..3 { tab.click("Show more") }
+  offered = List.filled_by(16, i => tab.texts(css("[aria-label=\"Explanation {i + 1}\"] strong")))
+  expect offered.has(["ADF receiver", "Extended baggage floor", "Oxygen bottle"])
+}
+
+test "a suggestion may use up both tolerances, and no more" {
+  tab = open_weighed_job()
+  add_item(tab, "Kit A", "14", "102.5")
+  add_item(tab, "Kit B", "14", "102.51")
+  tab.click(role(:tab, "Inspection"))
+  expect suspects(tab) == []
+
+  tab.click("Weighings")
+  enter(tab, last_tolerance, "0.5")
+  tab.click(role(:tab, "Inspection"))
+  expect suspects(tab) == ["Kit A"]
+  expect tab.texts(css(".gauge")) == ["Nose +1.50 of ±1.50 lb", "Mains −1.50 of ±3.00 lb"]
+  expect tab.count(css(`.needle[style*="100%"]`)) == 1
+    and tab.count(css(`.needle[style*="25%"]`)) == 1
+  expect verdict_shown(tab)[1].contains("from 80.81 to 122.64 in")
+}
+
+test "a gap that both tolerances could hide is called agreement, and is still shown in full" {
+  (tolerance, agrees) = each(("9.5", true), ("9.49", false))
+  tab = open_weighed_job()
+  enter(tab, last_tolerance, tolerance)
+  expect (verdict_shown(tab)[0] == "The records agree with the scales") == agrees
+  tab.click("Worksheet")
+  expect tab.has_text(css(".outcome"), "The records agree with the scales") == agrees
+  expect rows(tab, "Reconciliation")[2] == "Unexplained | +14.00 | 95.00 | +1,330.00"
 }
 
 test "a shift of balance with no change of weight isn't called agreement" {

@@ -20,6 +20,7 @@ span > small { display: inline-block }
 
 .outcome { margin-top: 1rem; padding: 0.75rem 1rem; border: 1px solid var(--unexplained); background: #fff6e0 }
 .outcome.settled { border-color: var(--border); background: #f1f4f8 }
+.tolerances { margin: 0 0 0.25rem; break-after: avoid }
 .remarks { white-space: pre-wrap }
 
 /* A figure that outgrows its column wraps, since it must never be cut short. */

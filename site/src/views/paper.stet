@@ -61,13 +61,16 @@ view Sheet(comparison: Comparison) {
         " {@open_count.with_noun("explanation awaits", "explanations await")} inspection."
       }
     </p>
-    <h3>"Scale readings, each ±{exact(comparison.scales.tolerance)} {desk.units.weight}"</h3>
+    <h3>
+      "Scale readings, each ±{exact(worksheet.todays_tolerance(desk.open_job))} {desk.units.weight}"
+    </h3>
     <Figures
       label="Scale readings"
       heading="Wheel"
       rows={worksheet.wheel_rows(desk.open_job.fresh, comparison.scales)}
     />
     <h3>"From the last weighing to this one"</h3>
+    <p class="tolerances">{worksheet.tolerance_text(desk.open_job, comparison.scales)}</p>
     <Figures
       label="Reconciliation"
       heading="Entry"

@@ -2,7 +2,9 @@ import test_tabs { css }
 import time { Date }
 import ../examples
 import ../rules/history { Entry }
-import ../steps { enter, open_blank_job, open_mystery, open_saved, open_weighed_job, rows }
+import ../steps {
+  enter, last_tolerance, open_blank_job, open_mystery, open_saved, open_weighed_job, rows,
+}
 
 with test_tabs
 
@@ -33,6 +35,22 @@ test "the worksheet runs from the last weighing to the scales, line by line" {
     "On the scales 2026-09-17 | 1,070.50 | 15.60 | 16,698.75",
   ]
   expect tab.count(css(".ruled-out li")) == 0
+}
+
+test "the worksheet states each tolerance and their sum, or that the last weighing is exact" {
+  tab = open_saved(examples.heavy_four_seater())
+  for (typed, stated) in [
+    ("1", "Tolerance per scale, in lb: ±0.50 today, ±1.00 then and ±1.50 together."),
+    ("0", "The last weighing is taken as exact."),
+    ("", "The last weighing is taken as exact."),
+  ] {
+    tab.click("Weighings")
+    enter(tab, last_tolerance, typed)
+    tab.reload()
+    tab.click("Worksheet")
+    expect tab.texts(css(".tolerances")) == [stated]
+    expect tab.is_visible("Scale readings, each ±0.50 lb")
+  }
 }
 
 test "a reviewer sees what was ruled out, what's still open, and who says so" {

@@ -1,6 +1,6 @@
 // In these jobs, an inch is two pixels and the datum is at 152.
 import test_tabs { css }
-import ../steps { enter, open_mystery, open_weighed_job }
+import ../steps { enter, last_tolerance, open_mystery, open_weighed_job }
 
 with test_tabs
 
@@ -11,6 +11,15 @@ test "the unexplained weight is drawn at its station, in a band as wide as the d
   expect tab.attribute(css(".burden path"), "transform") == "translate(342 92) rotate(0)"
   expect tab.attribute(css(".burden rect"), "x") == "321"
   expect tab.attribute(css(".burden rect"), "width") == "53"
+}
+
+test "the band widens with the last weighing's tolerance" {
+  tab = open_weighed_job()
+  enter(tab, last_tolerance, "0.5")
+
+  // It runs from 80.81 to 122.64 in.
+  expect tab.attribute(css(".burden rect"), "x") == "314"
+  expect tab.attribute(css(".burden rect"), "width") == "83"
 }
 
 test "the explanation under the pointer is pinned on the aircraft, beside what's confirmed" {

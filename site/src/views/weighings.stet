@@ -81,6 +81,12 @@ view LastWeighing() {
           on.change={set_balance(value.map(arm => Balance.arm(arm)), @given_arm is not none)}
         />
       </WithUnit>
+      <WeightField
+        label="Tolerance per scale then, ±"
+        hint="It should also cover the old report's rounding. Blank means zero."
+        weight={@last.tolerance}
+        on.change={desk.change(it => it.last.tolerance = value)}
+      />
     </div>
   </section>
 }

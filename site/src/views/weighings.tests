@@ -1,5 +1,5 @@
 import test_tabs { css }
-import ../steps { enter, open_blank_job, open_weighed_job, unexplained }
+import ../steps { enter, last_tolerance, open_blank_job, open_weighed_job, unexplained }
 
 with test_tabs
 
@@ -49,6 +49,15 @@ test "an entry that isn't a weight changes nothing" {
     enter(tab, "Nose reading", typo)
     expect unexplained(tab) == ["+14.00 lb", "+1,330.00 lb·in"]
   }
+}
+
+test "the last tolerance takes the same figures as today's, and says what it should cover" {
+  tab = open_weighed_job()
+  expect tab.is_visible("It should also cover the old report's rounding. Blank means zero.")
+  enter(tab, last_tolerance, "0.25")
+  enter(tab, last_tolerance, each("1x", "-1", "0.001", "100000.01"))
+  tab.click("Worksheet")
+  expect tab.has_text(css(".tolerances"), "±0.25 then")
 }
 
 test "the labels follow the units and the kind of gear" {
