@@ -109,6 +109,7 @@ pub fn Equipment.add(edit self, listing: Listing) -> ignorable Int {
         weight: listing.weight,
         arm: listing.arm,
         history: History(listing.was_aboard),
+        first_listed: none,
       }
   }
 
@@ -140,6 +141,7 @@ pub fn Equipment.relist(edit self, id: Int, listing: Listing) {
         weight: listing.weight,
         arm: listing.arm,
         history: after.history,
+        first_listed: after.first_listed,
       }
         and after.history.was_aboard == listing.was_aboard
         and after.history.entries == before.history.entries
@@ -148,6 +150,8 @@ pub fn Equipment.relist(edit self, id: Int, listing: Listing) {
     }
   }
 
+  // No edit can cover its own tracks, or an earlier one's.
+  claim every i, before in old @items { @items[i].first_figures() == before.first_figures() }
   claim if are_named_apart(old @items) { are_named_apart(@items) }
 
   name = @free_name(listing.name, id)
@@ -157,7 +161,9 @@ pub fn Equipment.relist(edit self, id: Int, listing: Listing) {
     item.history = History(listing.was_aboard)
   }
 
+  first = item.first_figures()
   (item.name, item.weight, item.arm) = (name, listing.weight, listing.arm)
+  item.first_listed = if item.figures() == first { none } else { first }
 }
 
 pub fn Equipment.delete(edit self, id: Int) {

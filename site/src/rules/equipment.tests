@@ -1,3 +1,4 @@
+import ./item { Figures }
 import ./load { Load }
 
 const radio = Listing { name: "Radio", weight: 5, arm: 20, was_aboard: true }
@@ -11,6 +12,27 @@ test "an item needs a name of its own" {
 
   list.relist(id, Listing { ..radio, name: "radio", weight: 6 })
   expect list.items.map(item => (item.name, item.load())) == [("radio", Load.at(6, 20))]
+}
+
+test "an item keeps its first figures through every edit, until it's deleted and listed afresh" {
+  var list = Equipment()
+  id = list.add(radio)
+  listed = copy list
+  for edited in [
+    Listing { ..radio, weight: 6 },
+    Listing { ..radio, arm: 21 },
+    Listing { name: "Oxygen", weight: 14, arm: 95, was_aboard: false },
+  ] {
+    list.relist(id, edited)
+    expect list.items[0].first_figures() == Figures { weight: 5, arm: 20 }
+  }
+
+  list.relist(id, radio)
+  expect list == listed
+
+  list.delete(id)
+  list.add(Listing { ..radio, weight: 6 })
+  expect list.items[0].first_figures() == Figures { weight: 6, arm: 20 }
 }
 
 test "a deleted item's id isn't given to another" {

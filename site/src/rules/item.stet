@@ -6,6 +6,8 @@ import ./load { Arm, Load, Weight }
 // missing entry turns up later, the item stops being a discrepancy and isn't counted twice.
 pub type Sighting = unchecked | present | absent
 
+pub data Figures { weight: Weight, arm: Arm }
+
 pub data Item {
   key id: Int,
   name: Text,
@@ -14,7 +16,13 @@ pub data Item {
   history: History,
   sighting: Sighting = :unchecked,
   note: Text = "",
+  // This is none while the item has the figures that it was first listed with.
+  first_listed: Figures? = none,
 }
+
+pub fn Item.figures(self) -> Figures { Figures { weight: @weight, arm: @arm } }
+
+pub fn Item.first_figures(self) -> Figures { @first_listed else @figures() }
 
 pub fn Item.load(self) -> Load { Load.at(@weight, @arm) }
 
