@@ -58,6 +58,23 @@ pub fn add_item(tab: BrowserTab, name: Str, weight: Str, arm: Str, was_aboard: B
   tab.click("Save")
 }
 
+pub fn edit_item(tab: BrowserTab, name: Str, changes: [(Text, Text)]) {
+  tab.click(role(:tab, "Equipment"))
+  tab.click("Edit {name}")
+  for (field, text) in changes { tab.type(field, text) }
+  tab.click("Save")
+}
+
+pub fn choose_file(tab: BrowserTab, text: Str) {
+  tab.add_file("job.json", "application/json", text.bytes)
+  tab.type(css("input[type=file]"), "job.json")
+}
+
+pub fn pick_from_menu(tab: BrowserTab, choice: Str) {
+  tab.click("Job")
+  tab.click(choice)
+}
+
 // A table's rows, each as the cells that aren't blank, with bars between them.
 pub fn rows(tab: BrowserTab, label: Str) -> List<Text> {
   row = "table[aria-label=\"{label}\"] tbody tr"

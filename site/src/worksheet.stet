@@ -15,6 +15,8 @@ pub data Row {
   kind: Kind,
   title: Text,
   detail: Text,
+  // What a reviewer should know before trusting the row.
+  cautions: List<Text> = [],
   weight: Text,
   arm: Text,
   moment: Text,
@@ -24,10 +26,10 @@ pub Row is fields.Fields
 
 pub fn ledger_rows(entered: Job, account: Ledger) -> List<Row> {
   var rows: List<Row> = [total_row("Last weighing", date_text(entered.last.date), account.last)]
-  rows += account.recorded.map(line => line_row(line, :recorded, date_text(line.date)))
+  rows += account.recorded.map(line => line_row(entered, line, :recorded, date_text(line.date)))
   rows.push(total_row("On paper today", "", account.on_paper()))
   rows += account.confirmed.map(
-    line => line_row(line, :confirmed, "Not in the logbook; confirmed by inspection")
+    line => line_row(entered, line, :confirmed, "Not in the logbook; confirmed by inspection")
   )
   rows.push(unexplained_row(account.unexplained))
   rows.push(total_row("On the scales", date_text(entered.fresh.date), account.weighed))
@@ -73,15 +75,28 @@ fn total_row(title: Str, detail: Str, amount: Load) -> Row {
   }
 }
 
-fn line_row(line: Line, kind: Kind, source: Str) -> Row {
+fn line_row(entered: Job, line: Line, kind: Kind, source: Str) -> Row {
   Row {
     kind,
     title: "{line.change.label}: {line.name}",
     detail: if line.note.is_empty() { source } else { "{source} · {line.note}" },
+    cautions: cautions_for(entered, line),
     weight: signed(line.load.weight),
     arm: exact(line.arm),
     moment: signed(line.load.moment),
   }
+}
+
+fn cautions_for(entered: Job, line: Line) -> List<Text> {
+  units = entered.units
+  var cautions = List<Text>()
+  if line.changed_from is some(first) {
+    cautions.push(
+      "First listed as {exact(first.weight)} {units.weight} at {exact(first.arm)} {units.arm}"
+    )
+  }
+
+  cautions
 }
 
 // This row is always there, however small its figures are.

@@ -15,28 +15,38 @@ type Step =
   | unlog(Part)
   | see(Part, Sighting)
   | remeasure(Part, Weight, Arm)
+  | restore_weight(Part)
+  | restore_arm(Part)
   | save_and_open
 
 data ModelPart {
   weight: Int,
   arm: Int,
+  first: (Int, Int),
   was_aboard: Bool,
   log: List<(Int, Change)> = [],
   seen: Sighting = :unchecked,
 }
 
-// A row's kind, title, weight in hundredths and moment in ten-thousandths.
-type ModelRow = (Kind, Text, Int, Int)
+// A row's kind, title, weight in hundredths, moment in ten-thousandths, and cautions.
+type ModelRow = (Kind, Text, Int, Int, List<Text>)
 
 fn ModelPart.is_aboard(self) -> Bool { @was_aboard == (@log.size % 2 == 0) }
 
+fn ModelPart.is_changed(self) -> Bool { (@weight, @arm) != @first }
+
 fn ModelPart.row(self, kind: Kind, part: Part, is_installed: Bool) -> ModelRow {
   (word, weight) = if is_installed { ("Installed", @weight) } else { ("Removed", -@weight) }
-  (kind, "{word}: {part.name}", weight, weight * @arm)
+  var cautions = List<Text>()
+  if @is_changed() {
+    cautions.push("First listed as {Figure.units(@first.0)} lb at {Figure.units(@first.1)} in")
+  }
+
+  (kind, "{word}: {part.name}", weight, weight * @arm, cautions)
 }
 
 fn model_rows(parts: [ModelPart], last: (Int, Int), weighed: (Int, Int)) -> List<ModelRow> {
-  var rows: List<ModelRow> = [(:total, "Last weighing", last.0, last.1)]
+  var rows: List<ModelRow> = [(:total, "Last weighing", last.0, last.1, [])]
   for day in 1..=3 {
     for i, part in parts {
       for (logged_on, change) in part.log {
@@ -48,7 +58,7 @@ fn model_rows(parts: [ModelPart], last: (Int, Int), weighed: (Int, Int)) -> List
   }
 
   var weight = rows.sum(row => row.2), moment = rows.sum(row => row.3)
-  rows.push((:total, "On paper today", weight, moment))
+  rows.push((:total, "On paper today", weight, moment, []))
   for i, part in parts {
     if part.seen == :unchecked or (part.seen == :present) == part.is_aboard() { continue }
     row = part.row(:confirmed, Part.all[i], part.seen == :present)
@@ -57,15 +67,15 @@ fn model_rows(parts: [ModelPart], last: (Int, Int), weighed: (Int, Int)) -> List
     rows.push(row)
   }
 
-  rows.push((:unexplained, "Unexplained", weighed.0 - weight, weighed.1 - moment))
-  rows.push((:total, "On the scales", weighed.0, weighed.1))
+  rows.push((:unexplained, "Unexplained", weighed.0 - weight, weighed.1 - moment, []))
+  rows.push((:total, "On the scales", weighed.0, weighed.1, []))
   rows
 }
 
 fn read_row(row: Row) -> ModelRow {
   weight = Figure.read(plain(row.weight)) else panic("that's not a weight")
   moment = Product.read(plain(row.moment)) else panic("that's not a moment")
-  (row.kind, row.title, weight.units, moment.units)
+  (row.kind, row.title, weight.units, moment.units, row.cautions.map(plain))
 }
 
 fn plain(printed: Str) -> Text { printed.replace(",", "").replace("−", "-").replace("+", "") }
@@ -73,6 +83,17 @@ fn plain(printed: Str) -> Text { printed.replace(",", "").replace("−", "-").re
 fn january(day: Int) -> Date { Date.of(2020, 1, day) else panic("that's not in January") }
 
 fn id_of(part: Part) -> Int { Int(part) + 1 }
+
+fn remeasure(part: Part, weight: Int, arm: Int, edit entered: Job, edit model: ModelPart) {
+  entered.equipment.relist(id_of(part), Listing {
+    name: part.name,
+    weight: Figure.units(weight),
+    arm: Figure.units(arm),
+    was_aboard: model.was_aboard,
+  })
+
+  (model.weight, model.arm) = (weight, arm)
+}
 
 fn take_step(step: Step, edit entered: Job, edit parts: List<ModelPart>) {
   match step {
@@ -94,11 +115,15 @@ fn take_step(step: Step, edit entered: Job, edit parts: List<ModelPart>) {
       entered.equipment.inspect(id_of(part), sighting)
       parts[Int(part)].seen = sighting
     }
-    :remeasure(part, weight, arm) => {
+    :remeasure(part, weight, arm) =>
+      remeasure(part, weight.units, arm.units, edit entered, edit parts[Int(part)])
+    :restore_weight(part) => {
       edit model = parts[Int(part)]
-      listing = Listing { name: part.name, weight, arm, was_aboard: model.was_aboard }
-      entered.equipment.relist(id_of(part), listing)
-      (model.weight, model.arm) = (weight.units, arm.units)
+      remeasure(part, model.first.0, model.arm, edit entered, edit model)
+    }
+    :restore_arm(part) => {
+      edit model = parts[Int(part)]
+      remeasure(part, model.weight, model.first.1, edit entered, edit model)
     }
     :save_and_open => entered = json.decode<Job>(json.encode(entered))
   }
@@ -129,7 +154,12 @@ test "the printed worksheet agrees with a plain model, to the last place, after 
   var parts = List<ModelPart>()
   for i, (weight, arm, was_aboard) in listed {
     entered.equipment.add(Listing { name: Part.all[i].name, weight, arm, was_aboard })
-    parts.push(ModelPart { weight: weight.units, arm: arm.units, was_aboard })
+    parts.push(ModelPart {
+      weight: weight.units,
+      arm: arm.units,
+      first: (weight.units, arm.units),
+      was_aboard,
+    })
   }
 
   (nose, mains) = (gross[0].units, gross[1].units + gross[2].units)
@@ -138,6 +168,10 @@ test "the printed worksheet agrees with a plain model, to the last place, after 
   for step in steps {
     take_step(step, edit entered, edit parts)
     account = entered.compare()?.ledger else panic("it's all filled in")
-    expect ledger_rows(entered, account).map(read_row) == model_rows(parts, last, weighed)
+    expected = model_rows(parts, last, weighed)
+    expect ledger_rows(entered, account).map(read_row) == expected
+    expect ledger.count_changed(entered.equipment.items) == Part.all.count(
+      part => parts[Int(part)].is_changed() and expected.any(row => row.1.ends_with(part.name))
+    )
   }
 }

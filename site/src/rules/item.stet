@@ -24,6 +24,8 @@ pub fn Item.figures(self) -> Figures { Figures { weight: @weight, arm: @arm } }
 
 pub fn Item.first_figures(self) -> Figures { @first_listed else @figures() }
 
+pub fn Item.is_changed(self) -> Bool { @first_figures() != @figures() }
+
 pub fn Item.load(self) -> Load { Load.at(@weight, @arm) }
 
 // What the aircraft gains when the item goes in, or when it comes out.

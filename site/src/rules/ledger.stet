@@ -2,11 +2,20 @@
 import time { Date }
 import ./equipment { are_named_apart }
 import ./history { Change }
-import ./item { Item }
+import ./item { Figures, Item }
 import ./load { Arm, Figure, Load, Product }
 
 // One item going in or coming out. Only those that are in the logbook have a date.
-pub data Line { name: Text, change: Change, arm: Arm, load: Load, date: Date?, note: Text }
+pub data Line {
+  name: Text,
+  change: Change,
+  arm: Arm,
+  load: Load,
+  date: Date?,
+  note: Text,
+  // The item's first figures, if they aren't the ones above.
+  changed_from: Figures?,
+}
 
 pub type Ledger {
   pub readonly last: Load,
@@ -102,6 +111,17 @@ pub fn Ledger.on_paper(self) -> Load {
   @last.plus(total(@recorded))
 }
 
+// How many of the items that have a line no longer have their first figures.
+pub fn count_changed(items: [Item]) -> Size {
+  claim result == items.count(item => {
+    replaced(item) is not none and logged(item).size + found(item).size > 0
+  })
+
+  items.count(
+    item => item.is_changed() and (not item.history.entries.is_empty() or item.is_confirmed())
+  )
+}
+
 // The entry that the logbook lacks, if it's wrong about this item.
 pub fn missing_line(item: Item) -> Line {
   line_for(item, if item.history.is_aboard() { :removed } else { :installed }, none, item.note)
@@ -177,6 +197,7 @@ fn line_for(item: Item, change: Change, date: Date?, note: Str) -> Line {
     load: item.effect(change == :installed),
     date,
     note,
+    changed_from: if item.is_changed() { item.first_figures() } else { none },
   }
 }
 
@@ -197,7 +218,13 @@ pub spec fn found(item: Item) -> [Line] {
 spec fn listed_line(item: Item, change: Change, date: Date?, note: Text) -> Line {
   weight = if change == :installed { item.weight.units } else { -item.weight.units }
   load = Load { weight: Figure.units(weight), moment: Product.units(weight * item.arm.units) }
-  Line { name: item.name, change, arm: item.arm, load, date, note }
+  Line { name: item.name, change, arm: item.arm, load, date, note, changed_from: replaced(item) }
+}
+
+// The figures that an item was first listed with, if either differs from the present one.
+spec fn replaced(item: Item) -> Figures? {
+  first = try item.first_listed
+  if first.weight != item.weight or first.arm != item.arm { first } else { none }
 }
 
 spec fn is_as_listed(line: Line, item: Item) -> Bool {

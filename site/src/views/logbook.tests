@@ -1,5 +1,5 @@
 import test_tabs { BrowserTab, open_tab, role }
-import ../steps { add_item, enter, open_weighed_job, rows, unexplained }
+import ../steps { add_item, edit_item, enter, open_weighed_job, rows, unexplained }
 
 with test_tabs
 
@@ -79,6 +79,12 @@ test "the installation of something new adds its weight to the records" {
   expect rows(tab, "Logbook") == ["2011-01-01 | Installed | Oxygen | +10.00 | 95.00 | +950.00"]
   tab.click("Weighings")
   expect unexplained(tab) == ["+4.00 lb", "+380.00 lb·in"]
+
+  // The figures in that form are the ones that it was first listed with.
+  edit_item(tab, "Oxygen", [("Weight", "14")])
+  tab.click("Worksheet")
+  expect rows(tab, "Reconciliation")[1]
+    == "Installed: Oxygen 2011-01-01 First listed as 10.00 lb at 95.00 in | +14.00 | 95.00 | +1,330.00"
 }
 
 test "a second removal can't be slipped in by spacing the name differently" {

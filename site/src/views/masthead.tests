@@ -1,18 +1,8 @@
-import test_tabs { BrowserTab, css, open_tab }
+import test_tabs { css, open_tab }
 import ../rules/weighing { FreshWeighing, LastWeighing }
-import ../steps { open_mystery, unexplained }
+import ../steps { choose_file, open_mystery, pick_from_menu, unexplained }
 
 with test_tabs
-
-fn choose_file(tab: BrowserTab, text: Str) {
-  tab.add_file("job.json", "application/json", text.bytes)
-  tab.type(css("input[type=file]"), "job.json")
-}
-
-fn pick_from_menu(tab: BrowserTab, choice: Str) {
-  tab.click("Job")
-  tab.click(choice)
-}
 
 test "a finding can be undone and redone, by the buttons or the keys" {
   tab = open_tab("/")

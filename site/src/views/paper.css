@@ -17,6 +17,7 @@ h2 { margin: 0; font-size: 1.5rem }
 h3 { margin: 1.75rem 0 0.25rem; break-after: avoid }
 small { color: var(--muted-foreground); font-size: 0.85em; font-weight: 400 }
 span > small { display: inline-block }
+span > .caution { display: block; color: var(--unexplained); font-weight: 600 }
 
 .outcome { margin-top: 1rem; padding: 0.75rem 1rem; border: 1px solid var(--unexplained); background: #fff6e0 }
 .outcome.settled { border-color: var(--border); background: #f1f4f8 }

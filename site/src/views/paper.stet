@@ -5,6 +5,7 @@ import ../desk
 import ../inquiry
 import ../rules/item { Item }
 import ../rules/job { Comparison }
+import ../rules/ledger
 import ../verdict { Verdict }
 import ../wording { exact }
 import ../worksheet { Row }
@@ -47,6 +48,7 @@ view Controls() {
 view Sheet(comparison: Comparison) {
   live outcome = Verdict(comparison, desk.units)
   live open_count = inquiry.found?.total else 0
+  live changed_count = ledger.count_changed(desk.items)
   live ruled_out = desk.items.filter(listed => listed.is_ruled_out())
 
   <article class="paper light">
@@ -59,6 +61,9 @@ view Sheet(comparison: Comparison) {
       {@outcome.detail}
       if @open_count > 0 {
         " {@open_count.with_noun("explanation awaits", "explanations await")} inspection."
+      }
+      if @changed_count > 0 {
+        <strong>" Figures were changed for {@changed_count.with_noun("item", "items")}."</strong>
       }
     </p>
     <h3>
@@ -141,7 +146,11 @@ view Cell(row: Row, field: Text) {
       "weight" => "{row.weight}"
       "arm" => "{row.arm}"
       "moment" => "{row.moment}"
-      else => { "{row.title} " <small>{row.detail}</small> }
+      else => {
+        "{row.title} "
+        <small>{row.detail}</small>
+        for caution in row.cautions { " " <small class="caution">{caution}</small> }
+      }
     }
   </span>
 }

@@ -1,9 +1,10 @@
-import test_tabs { css }
+import test_tabs { css, open_tab, role }
 import time { Date }
 import ../examples
 import ../rules/history { Entry }
 import ../steps {
-  enter, last_tolerance, open_blank_job, open_mystery, open_saved, open_weighed_job, rows,
+  add_item, choose_file, edit_item, enter, last_tolerance, open_blank_job, open_mystery, open_saved,
+  open_weighed_job, pick_from_menu, rows,
 }
 
 with test_tabs
@@ -65,6 +66,82 @@ test "a reviewer sees what was ruled out, what's still open, and who says so" {
   expect tab.has_text(css(".outcome"), " 1 explanation awaits inspection.")
   expect tab.count(css(".outcome.settled")) == 0
   expect rows(tab, "Reconciliation")[2] == "Unexplained | +14.00 | 95.00 | +1,330.00"
+}
+
+test "an item that was edited to match the gap says so, here and elsewhere, until it's edited back" {
+  tab = open_weighed_job()
+  add_item(tab, "Heater", "9", "10")
+  edit_item(tab, "Heater", [("Weight", "12")])
+  edit_item(tab, "Heater", [("Name", "Oxygen"), ("Weight", "14"), ("Arm", "95")])
+  tab.click(role(:tab, "Inspection"))
+  tab.click("Confirm Oxygen")
+  tab.reload()
+  pick_from_menu(tab, "Save to a file")
+  reviewer = open_tab("/", browser: "office")
+  choose_file(reviewer, tab.downloads()[0].text())
+
+  line = "Installed: Oxygen Not in the logbook; confirmed by inspection"
+  for reader in [tab, reviewer] {
+    reader.click("Worksheet")
+    expect rows(reader, "Reconciliation")[2]
+      == "{line} First listed as 9.00 lb at 10.00 in | +14.00 | 95.00 | +1,330.00"
+    expect reader.has_text(
+      css(".outcome"),
+      "Nothing is left unexplained. Figures were changed for 1 item.",
+    )
+  }
+
+  edit_item(tab, "Oxygen", [("Weight", "9"), ("Arm", "10")])
+  tab.click("Worksheet")
+  expect rows(tab, "Reconciliation")[2..4]
+    == ["{line} | +9.00 | 10.00 | +90.00", "Unexplained | +5.00 | 248.00 | +1,240.00"]
+  expect not tab.has_text(css(".outcome"), "Figures were changed")
+}
+
+test "each of a changed item's lines says so, and the outcome counts the items that have one" {
+  tab = open_saved(examples.heavy_four_seater())
+  edit_item(tab, "Wheel fairings", [("Arm", "47.11"), ("On inspection", "It isn't aboard")])
+  edit_item(tab, "Original starter", [("Weight", "17")])
+  edit_item(tab, "GPS navigator", [("Name", "GPS")])
+  edit_item(tab, "Battery", [("Weight", "30"), ("On inspection", "It's aboard")])
+  edit_item(tab, "Vacuum pump", [("Weight", "4")])
+  tab.click("Worksheet")
+  fairings: Text = "First listed as 17.80 lb at 47.10 in"
+  expect tab.texts(css(".caution"))
+    == [fairings, fairings, "First listed as 17.20 lb at −30.00 in", fairings]
+  expect tab.has_text(css(".outcome"), "Figures were changed for 2 items.")
+}
+
+test "a pasted item remembers its first figures too" {
+  tab = open_weighed_job()
+  tab.click("Equipment")
+  tab.click("Paste a list")
+  tab.type("Rows", "Heater, 9, 10, no")
+  tab.click("Add them")
+  edit_item(tab, "Heater", [("Weight", "14"), ("On inspection", "It's aboard")])
+  tab.click("Worksheet")
+  expect tab.texts(css(".caution")) == ["First listed as 9.00 lb at 10.00 in"]
+}
+
+// This is how a job was saved before it had a last tolerance or first figures.
+const older_job = `{"aircraft":"N1","units":"kilograms_centimeters",`
+  + `"last":{"date":"2010-01-01","weight":1000.00,"balance":{"arm":40.40}},`
+  + `"fresh":{"date":"2020-01-01","single_arm":-10.00,"main_arm":60.00,"tolerance":1.00,`
+  + `"readings":[{"gross":275.00,"tare":2.00},{"gross":372.00},{"gross":369.00}]},`
+  + `"equipment":{"items":[{"id":1,"name":"Oxygen","weight":10.00,"arm":95.00,`
+  + `"history":{"was_aboard":false,"entries":[]},"sighting":"present","note":""}],"next_id":2},`
+  + `"mechanic":"","remarks":""}`
+
+test "an older job opens with no last tolerance, and its figures count as first listed" {
+  tab = open_tab("/")
+  if each(true, false) { tab.store(:unsent, "job", older_job) } else { choose_file(tab, older_job) }
+  tab.click("Worksheet")
+  expect tab.is_visible("The last weighing is taken as exact.") and tab.count(css(".caution")) == 0
+  expect rows(tab, "Reconciliation")[3] == "Unexplained | +4.00 | 95.00 | +380.00"
+
+  edit_item(tab, "Oxygen", [("Weight", "14")])
+  tab.click("Worksheet")
+  expect tab.texts(css(".caution")) == ["First listed as 10.00 kg at 95.00 cm"]
 }
 
 test "the unexplained row shows the smallest remainder, and stays when there's none" {
