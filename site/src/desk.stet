@@ -5,7 +5,7 @@ import extra/undo
 import ./examples
 import ./rules/equipment { Listing }
 import ./rules/history { Entry }
-import ./rules/item { Item, Sighting }
+import ./rules/item { Figures, Item, Sighting }
 import ./rules/job { Job }
 
 var versions = undo.History<Job>.new(max_steps: 200)
@@ -82,13 +82,8 @@ pub fn save_item(shown: Item?, listing: Listing, sighting: Sighting, note: Str) 
 
 pub fn delete_item(shown: Item) { change(it => it.equipment.delete(it.equipment.id_of(shown))) }
 
-pub fn record(id: Int, entry: Entry) { change(it => it.equipment.record(id, entry)) }
-
-pub fn list_and_record(listing: Listing, entry: Entry) {
-  change(it => {
-    id = it.equipment.add(listing)
-    it.equipment.record(id, entry)
-  })
+pub fn log(name: Str, figures: Figures?, entry: Entry) {
+  change(it => it.equipment.log(name, figures, entry))
 }
 
 pub fn amend_entry(shown: Item, index: Size, date: Date, reference: Str) {

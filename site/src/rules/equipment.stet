@@ -3,7 +3,7 @@ import json { Json }
 import time { Date }
 import unicode
 import ./history { Entry, History }
-import ./item { Item, Sighting }
+import ./item { Figures, Item, Sighting }
 import ./load { Arm, Weight }
 
 pub type Equipment { pub readonly items: List<Item>, next_id: Int }
@@ -15,7 +15,7 @@ pub Equipment is Json
 // What the list says about an item, apart from its history.
 pub data Listing { name: Text, weight: Weight, arm: Arm, was_aboard: Bool }
 
-pub type Refusal = unnamed | name_taken(Text) | has_entries | gone | changed
+pub type Refusal = unnamed | name_taken(Text) | unlisted | no_figures | has_entries | gone | changed
 
 pub Refusal is Shown {
   fn text(self) -> LogLine {
@@ -23,6 +23,8 @@ pub Refusal is Shown {
       :unnamed => "Give the item a name."
       :name_taken(name) =>
         "“{name}” is already listed. If this is another one, add its place or serial number."
+      :unlisted => "Only a listed item can be removed. Pick a listed item, or list it first."
+      :no_figures => "Give the new item's weight and arm."
       :has_entries => "The item has logbook entries, so delete those first."
       :gone => "That's no longer in the records."
       :changed => "This has been changed in another tab. Cancel, and look at it again."
@@ -186,6 +188,29 @@ pub fn Equipment.record(edit self, id: Int, entry: Entry) {
   }
 
   @items[@position_of(id)].history.add(entry)
+}
+
+// Records an entry under a name that was typed. Installing a new name lists it, with `figures`.
+pub fn Equipment.log(edit self, name: Str, figures: Figures?, entry: Entry) {
+  spec listed = (old self).named(name)
+
+  // A removal lists nothing, so a misspelling can't take a part out a second time.
+  claim if listed is none and entry.change == :removed { fails and identical(self, old self) }
+  claim if listed is some(item) {
+    changes_only_entries(old @items, @items, item.id)
+  } else {
+    @items.size >= old @items.size and @items[..old @items.size] == old @items
+  }
+
+  claim if are_named_apart(old @items) { are_named_apart(@items) }
+
+  if @named(name)?.id is some(id) { return @record(id, entry) }
+  if name_key(name).is_empty() { fail Refusal.unnamed }
+  if entry.change == :removed { fail Refusal.unlisted }
+
+  given = figures else fail Refusal.no_figures
+  id = @add(Listing { name, weight: given.weight, arm: given.arm, was_aboard: false })
+  @record(id, entry)
 }
 
 pub fn Equipment.amend(edit self, id: Int, index: Size, date: Date, reference: Str) {

@@ -54,6 +54,21 @@ test "an item that was removed can't be relisted as never having been aboard" {
   expect not list.items[0].history.is_aboard()
 }
 
+test "a new name can be installed if it has figures, and can't be removed even then" {
+  var list = Equipment()
+  (figures, installation) =
+    (Figures { weight: 5, arm: 20 }, Entry { ..removal, change: :installed })
+  expect list.log("Radio", figures, removal) fails :unlisted
+  expect list.log("Radio", none, installation) fails :no_figures
+  expect list.log(" ", none, installation) fails :unnamed
+  expect list.items.is_empty()
+
+  list.log("Radio", figures, installation)
+  list.log("RADIO", Figures { weight: 9, arm: 9 }, removal)
+  expect list.items.map(item => (item.figures(), item.history.entries))
+    == [(figures, [installation, removal])]
+}
+
 test "a finding stops being a discrepancy once its entry turns up" {
   var list = Equipment()
   id = list.add(radio)

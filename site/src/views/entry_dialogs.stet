@@ -4,9 +4,8 @@ import time { Date }
 import widgets/combobox
 import widgets/dialog
 import ../desk
-import ../rules/equipment { Listing }
 import ../rules/history { Change, Entry }
-import ../rules/item { Item }
+import ../rules/item { Figures, Item }
 import ../rules/job { Units }
 import ../rules/load { Arm, Weight }
 import ../wording { exact }
@@ -21,23 +20,12 @@ pub view NewEntryDialog(on.close) {
   var reference = ""
   var problem: Text? = none
   live listed = desk.open_job.equipment.named(@name)
+  live figures: Figures? =
+    if @weight is some(weight) and @arm is some(arm) { Figures { weight, arm } } else { none }
 
   fn save() {
     entry = Entry { date: @date else return, change: @change, reference: @reference.trim() }
-    if @listed?.id is some(id) {
-      desk.record(id, entry)
-    } else {
-      was_aboard = @change == :removed
-      listing = Listing {
-        name: @name,
-        weight: @weight else return,
-        arm: @arm else return,
-        was_aboard,
-      }
-
-      desk.list_and_record(listing, entry)
-    }
-
+    desk.log(@name, @figures, entry)
     on.close()
   }
 
@@ -48,8 +36,12 @@ pub view NewEntryDialog(on.close) {
       if @listed is some(listed) {
         <small class="muted">{describe(listed, desk.units)}</small>
       } else if not @name.is_blank() {
-        <small class="muted">"That isn't on the equipment list yet, so it will be added."</small>
-        <WeightAndArm weight={edit @weight} arm={edit @arm}/>
+        if @change == :installed {
+          <small class="muted">"That isn't on the equipment list yet, so it will be added."</small>
+          <WeightAndArm weight={edit @weight} arm={edit @arm}/>
+        } else {
+          <small class="muted">"That isn't on the equipment list."</small>
+        }
       }
       <label>
         "Change"

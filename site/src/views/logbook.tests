@@ -59,15 +59,60 @@ test "an entry that a later one depends on can be corrected, but not deleted or 
     == ["2011-01-01 | Removed | Seat | −20.00 | 80.00 | −1,600.00 | WO 12"]
 }
 
-test "an entry for something new puts it on the equipment list" {
-  tab = open_with_seat_removed()
-  begin_entry(tab, "Loran", "Removed", "2011-01-01")
+test "a misspelled removal is refused, and the installation of something new lists it" {
+  tab = open_weighed_job()
+  add_item(tab, "Rear seat", "20", "80", was_aboard: true)
+  begin_entry(tab, "Rear seat", "Removed", "2012-05-01")
+  tab.click("Save")
+
+  saved = tab.stored(:unsent, "job")
+  begin_entry(tab, "Rear saet", "Removed", "2013-05-01")
+  tab.type(role(:field, "Reference"), "WO 9")
+  tab.click("Save")
+  expect tab.texts(role(:alert))
+    == ["Only a listed item can be removed. Pick a listed item, or list it first."]
+  expect ["Item", "Date", "Reference"].map(field => tab.value(role(:field, field)))
+    == ["Rear saet", "2013-05-01", "WO 9"]
+  expect tab.stored(:unsent, "job") == saved
+  tab.click("Cancel")
+  tab.click("Weighings")
+  expect unexplained(tab) == ["+34.00 lb", "+2,930.00 lb·in"]
+
+  begin_entry(tab, "Oxygen", "Installed", "2014-05-01")
+  tab.type("Weight", "14")
+  tab.type("Arm", "95")
+  tab.click("Save")
+  tab.click("Equipment")
+  expect rows(tab, "Equipment list")
+    == ["Rear seat | 20.00 | 80.00 | Not aboard", "Oxygen | 14.00 | 95.00 | Aboard"]
+  tab.click("Weighings")
+  expect unexplained(tab) == ["+20.00 lb", "+1,600.00 lb·in"]
+}
+
+test "figures don't get an unlisted name removed, and are kept for its installation" {
+  tab = open_weighed_job()
+  begin_entry(tab, "Loran", "Installed", "2011-01-01")
   tab.type("Weight", "4.5")
   tab.type("Arm", "15")
+  tab.type(role(:field, "Change"), "Removed")
   tab.click("Save")
-  expect rows(tab, "Logbook")[0] == "2011-01-01 | Removed | Loran | −4.50 | 15.00 | −67.50"
-  tab.click("Equipment")
-  expect rows(tab, "Equipment list")[1] == "Loran | 4.50 | 15.00 | Not aboard"
+  expect tab.has_text(role(:alert), "list it first")
+
+  tab.type(role(:field, "Change"), "Installed")
+  tab.click("Save")
+  expect rows(tab, "Logbook") == ["2011-01-01 | Installed | Loran | +4.50 | 15.00 | +67.50"]
+}
+
+test "an item that another tab has deleted can't be removed by a form that was left open" {
+  first = open_weighed_job()
+  add_item(first, "Seat", "20", "80", was_aboard: true)
+  second = open_tab("/")
+  begin_entry(second, "Seat", "Removed", "2014-05-01")
+  first.click("Edit Seat")
+  first.click("Delete")
+  second.click("Save")
+  expect second.has_text(role(:alert), "list it first")
+    and first.is_visible("Nothing is listed yet.")
 }
 
 test "the installation of something new adds its weight to the records" {
