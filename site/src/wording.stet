@@ -4,6 +4,8 @@ import ./rules/job { Problem, Units }
 import ./rules/load { Figure, Load }
 import ./rules/weighing { FreshWeighing, Wheel }
 
+pub const same_day_warning = "Same day as the last weighing; counted as after it"
+
 // Nothing is rounded. A figure gets two decimal places, and more if it has them.
 pub fn exact<D: Decimal>(value: D) -> Text {
   one = 10.pow(D.places)

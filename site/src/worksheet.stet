@@ -90,6 +90,7 @@ fn line_row(entered: Job, line: Line, kind: Kind, source: Str) -> Row {
 fn cautions_for(entered: Job, line: Line) -> List<Text> {
   units = entered.units
   var cautions = List<Text>()
+  if entered.is_day_of_last_weighing(line.date) { cautions.push(wording.same_day_warning) }
   if line.changed_from is some(first) {
     cautions.push(
       "First listed as {exact(first.weight)} {units.weight} at {exact(first.arm)} {units.arm}"

@@ -35,9 +35,13 @@ fn ModelPart.is_aboard(self) -> Bool { @was_aboard == (@log.size % 2 == 0) }
 
 fn ModelPart.is_changed(self) -> Bool { (@weight, @arm) != @first }
 
-fn ModelPart.row(self, kind: Kind, part: Part, is_installed: Bool) -> ModelRow {
+fn ModelPart.row(self, kind: Kind, part: Part, is_installed: Bool, day: Int? = none) -> ModelRow {
   (word, weight) = if is_installed { ("Installed", @weight) } else { ("Removed", -@weight) }
   var cautions = List<Text>()
+  if day == 1 {
+    cautions.push("Same day as the last weighing; counted as after it")
+  }
+
   if @is_changed() {
     cautions.push("First listed as {Figure.units(@first.0)} lb at {Figure.units(@first.1)} in")
   }
@@ -51,7 +55,7 @@ fn model_rows(parts: [ModelPart], last: (Int, Int), weighed: (Int, Int)) -> List
     for i, part in parts {
       for (logged_on, change) in part.log {
         if logged_on == day {
-          rows.push(part.row(:recorded, Part.all[i], change == :installed))
+          rows.push(part.row(:recorded, Part.all[i], change == :installed, day: day))
         }
       }
     }

@@ -55,6 +55,11 @@ pub fn Job.is_in_period(self, date: Date) -> Bool {
   (@last.date else date) <= date <= (@fresh.date else date)
 }
 
+// An entry on this day counts as coming after the last weighing, which may already include it.
+pub fn Job.is_day_of_last_weighing(self, date: Date?) -> Bool {
+  date is not none and date == @last.date
+}
+
 pub fn Job.compare(self) -> Comparison? {
   claim (result is not none) == @is_complete()
   claim if result is some(comparison) { comparison.follows_from(self) }

@@ -136,6 +136,9 @@ view DateAndReference(edit date: Date?, edit reference: Text) {
     </label>
     <label>"Reference" <input placeholder="Work order or form" value={edit @reference}/></label>
   </div>
+  if desk.open_job.is_day_of_last_weighing(@date) {
+    <p class="alert warning" role="status">{wording.same_day_warning}</p>
+  }
 }
 
 fn describe(listed: Item, units: Units) -> Text {

@@ -1,5 +1,5 @@
-import test_tabs { BrowserTab, open_tab, role }
-import ../steps { add_item, edit_item, enter, open_weighed_job, rows, unexplained }
+import test_tabs { BrowserTab, css, open_tab, role }
+import ../steps { add_item, edit_item, enter, open_blank_job, open_weighed_job, rows, unexplained }
 
 with test_tabs
 
@@ -185,6 +185,40 @@ test "an entry from outside the two weighings is never counted" {
   expect tab.is_visible(
     "The logbook entry of 2012-05-01 for “Seat” isn't between the two weighings."
   )
+}
+
+const same_day = "Same day as the last weighing; counted as after it"
+
+test "an entry on the day of the last weighing counts, and both forms and its line say so" {
+  tab = open_weighed_job()
+  begin_entry(tab, "Oxygen", "Installed", "2010-01-02")
+  expect not tab.is_visible(same_day)
+  tab.type(role(:field, "Date"), "2010-01-01")
+  expect tab.is_visible(same_day)
+  tab.type("Weight", "14")
+  tab.type("Arm", "95")
+  tab.click("Save")
+  tab.click("Worksheet")
+  expect rows(tab, "Reconciliation")[1]
+    == "Installed: Oxygen 2010-01-01 {same_day} | +14.00 | 95.00 | +1,330.00"
+  expect tab.has_text(css(".outcome"), "Nothing is left unexplained.")
+
+  tab.click(role(:tab, "Logbook"))
+  tab.click("Edit Oxygen, installed 2010-01-01")
+  expect tab.is_visible(same_day)
+  tab.type(role(:field, "Date"), "2010-01-02")
+  expect not tab.is_visible(same_day)
+  tab.click("Save")
+  tab.click("Worksheet")
+  expect rows(tab, "Reconciliation")[1]
+    == "Installed: Oxygen 2010-01-02 | +14.00 | 95.00 | +1,330.00"
+}
+
+test "two blank dates aren't the same day" {
+  tab = open_blank_job()
+  tab.click(role(:tab, "Logbook"))
+  tab.click("Add entry")
+  expect not tab.is_visible(same_day)
 }
 
 test "an item is picked by typing part of its name, and the form says where it stands" {
