@@ -43,6 +43,7 @@ pub fn problem_text(problem: Problem, fresh: FreshWeighing) -> Text {
     :no_reading(wheel) => "Enter the {wheel_name(wheel, fresh).lower_ascii()} reading."
     :tare_too_large(wheel) =>
       "The {wheel_name(wheel, fresh).lower_ascii()} tare is more than its reading."
+    :nothing_on_scales => "There's no weight on the scales."
     :no_arms => "Enter the arms of the wheels."
     :same_arms => "The nose or tail wheel can't have the same arm as the main wheels."
     :no_tolerance => "Enter the scale tolerance."

@@ -171,6 +171,11 @@ test "the printed worksheet agrees with a plain model, to the last place, after 
   weighed = (nose + mains, nose * -1007 + mains * 6003)
   for step in steps {
     take_step(step, edit entered, edit parts)
+    if weighed.0 == 0 {
+      expect entered.compare() is none and entered.problems() == [:nothing_on_scales]
+      continue
+    }
+
     account = entered.compare()?.ledger else panic("it's all filled in")
     expected = model_rows(parts, last, weighed)
     expect ledger_rows(entered, account).map(read_row) == expected

@@ -35,6 +35,7 @@ pub type Problem =
   | no_fresh_date
   | no_reading(Wheel)
   | tare_too_large(Wheel)
+  | nothing_on_scales
   | no_arms
   | same_arms
   | no_tolerance
@@ -63,6 +64,7 @@ pub fn Job.is_day_of_last_weighing(self, date: Date?) -> Bool {
 pub fn Job.compare(self) -> Comparison? {
   claim (result is not none) == @is_complete()
   claim if result is some(comparison) { comparison.follows_from(self) }
+  claim if result is some(comparison) { comparison.ledger.weighed.weight > 0 }
 
   if not @problems().is_empty() { return none }
   Comparison {
@@ -128,9 +130,12 @@ spec fn Job.is_complete(self) -> Bool {
 }
 
 spec fn is_filled_in(fresh: FreshWeighing) -> Bool {
-  fresh.date is not none and fresh.has_scales() and every reading in fresh.readings {
-    reading.gross is some(gross) and (reading.tare else 0) <= gross
-  }
+  fresh.date is not none
+    and fresh.has_scales()
+    and (every reading in fresh.readings {
+      reading.gross is some(gross) and (reading.tare else 0) <= gross
+    })
+    and any reading in fresh.readings { (reading.gross else 0) > (reading.tare else 0) }
 }
 
 spec fn is_logged_between(item: Item, from: Date, to: Date) -> Bool {
@@ -175,6 +180,7 @@ fn fresh_problems(fresh: FreshWeighing) -> List<Problem> {
     }
   }
 
+  if fresh.readings.all(reading => reading.net() == some(0)) { problems.push(:nothing_on_scales) }
   problems
 }
 

@@ -43,6 +43,20 @@ test "a blank reading isn't taken for zero, and a tare can't outweigh its readin
   expect job.compare() is none
 }
 
+test "three net readings of zero aren't compared, but a hundredth on any one wheel is" {
+  var job = filled_in()
+  job.fresh.readings = [Reading { gross: 2, tare: 2 }; 3]
+  expect job.problems() == [:nothing_on_scales] and job.compare() is none
+
+  wheel = each(Wheel.all)
+  job.fresh.reading(wheel).gross = 2.01
+  expect job.compare() is not none
+  job.fresh.reading(wheel).gross = none
+  expect job.problems() == [:no_reading(wheel)]
+  job.fresh.reading(wheel).gross = 1.99
+  expect job.problems() == [:tare_too_large(wheel)]
+}
+
 test "wheels at one station say nothing about balance" {
   var job = filled_in()
   job.fresh.single_arm = 60

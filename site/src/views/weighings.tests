@@ -38,6 +38,20 @@ test "a half-filled form says what it lacks, and survives a reload" {
   expect unexplained(tab) == []
 }
 
+test "scales with nothing on them give no worksheet" {
+  tab = open_weighed_job()
+  enter(tab, "Nose reading", "2")
+  enter(tab, "Left main reading", "0")
+  enter(tab, "Right main reading", "0")
+  tab.click("Worksheet")
+  expect tab.texts(css(".problems li")) == ["There's no weight on the scales."]
+  expect tab.count(css(".paper")) == 0
+
+  tab.click("Weighings")
+  enter(tab, "Left main reading", "0.01")
+  expect unexplained(tab) == ["−999.99 lb", "−40,399.40 lb·in"]
+}
+
 test "a blank job shows no figures" {
   tab = open_blank_job()
   expect tab.count(css(".problems li")) == 8 and unexplained(tab) == []
