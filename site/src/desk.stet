@@ -32,11 +32,12 @@ pub fn item(id: Int) -> Item {
   @items.first_where(listed => listed.id == id) else panic("only a listed item has a row")
 }
 
-pub fn change<E>(make_change: pure fn(edit Job) fails E) fails E {
+pub fn change<R: Owned, E>(make_change: pure fn(edit Job) -> R fails E) -> R fails E {
   before = copy @open_job
-  @store.change(make_change)
+  outcome = @store.change(make_change)
   if @open_job != before { @versions.record(before) }
   end_typing()
+  outcome
 }
 
 // Saves one key's change to some text. All the keys until `end_typing` are undone together.

@@ -5,31 +5,32 @@ import ./load { Arm, Figure, Weight }
 
 pub data BadRow { number: Int, reason: Text }
 
-// Adds every row, or none of them.
-pub fn add_all(edit list: Equipment, text: Str) {
+// Adds every row, or none of them. Returns whether one of them had more than its four columns.
+pub fn add_all(edit list: Equipment, text: Str) -> Bool {
   claim if fails { identical(list, old list) }
   claim list.items.size >= old list.items.size
     and list.items[..old list.items.size] == old list.items
   claim if are_named_apart(old list.items) { are_named_apart(list.items) }
 
   var longer = list
-  add_rows(edit longer, text)
+  has_unread_cells = add_rows(edit longer, text)
   list = longer
+  has_unread_cells
 }
 
 // Rows are numbered as they were pasted, counting the heading and blank ones.
-fn add_rows(edit list: Equipment, text: Str) {
+fn add_rows(edit list: Equipment, text: Str) -> Bool {
   // The text is repaired first, since a name such as 6" wheel has a bare quote.
   separator = if text.has('\t') { '\t' } else { csv.guess_separator(text) }
   repaired = csv.repair(text, separator, leniency: csv.Leniency { quotes: :allow_bare })
 
   var reader = csv.reader_with_blank_lines(repaired, separator)
-  var number = 0, is_first = true
+  var number = 0, is_first = true, has_unread_cells = false
   loop {
     number += 1
     bad_quotes = BadRow { number, reason: "Check its quotation marks." }
     has_row = reader.next() catch _ { fail bad_quotes }
-    if not has_row { return }
+    if not has_row { return has_unread_cells }
     if holds_several_rows(reader.row, separator) { fail bad_quotes }
 
     cells = reader.row.map(cell => Text(cell.trim()))
@@ -41,6 +42,7 @@ fn add_rows(edit list: Equipment, text: Str) {
     } else {
       listing = read_listing(cells, number)
       _ = list.add(listing) catch refusal { fail BadRow { number, reason: "{refusal}" } }
+      if cells[4..].any(cell => not cell.is_empty()) { has_unread_cells = true }
     }
 
     is_first = false

@@ -51,6 +51,19 @@ test "a refusal names the row as it was pasted, counting blank ones" {
   expect add_to_empty("A,3,20,no\n\n\nB,x,20,no") fails BadRow { number: 4, .. }
 }
 
+fn has_unread_cells(text: Str) -> Bool {
+  var list = Equipment()
+  add_all(edit list, text)
+}
+
+test has_unread_cells {
+  "A,1,5,no"                                => false
+  "A,1,5,no, ,"                             => false
+  "Item,Weight,Arm,Aboard,Count\nA,1,5,no," => false
+  "A,1,5,no,2\nB,1,5,no"                    => true
+  "A\t1\t5\tno\t\t\nB\t1\t5\tno\t\tspare"   => true
+}
+
 // What a line of a spreadsheet may have in it. The last three kinds of line can't be read.
 type Line = blank | plain | noted | wrapped_name | ditto | unweighed | cut_short
 
@@ -92,5 +105,6 @@ test "every row is added as it was written, or else the first bad one is named" 
     expect add_to_empty(text) fails BadRow { number: named, .. } and named == number
   } else {
     expect add_to_empty(text).map(item => item.replace("\n", " ")) == expected
+    expect has_unread_cells(text) == lines.has(:noted)
   }
 }

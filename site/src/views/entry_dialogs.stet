@@ -20,8 +20,11 @@ pub view NewEntryDialog(on.close) {
   var reference = ""
   var problem: Text? = none
   live listed = desk.open_job.equipment.named(@name)
-  live figures: Figures? =
-    if @weight is some(weight) and @arm is some(arm) { Figures { weight, arm } } else { none }
+  live figures: Figures? = if @weight is some(weight) and @arm is some(arm) {
+    Figures { weight, arm }
+  } else {
+    none
+  }
 
   fn save() {
     entry = Entry { date: @date else return, change: @change, reference: @reference.trim() }

@@ -86,6 +86,23 @@ test "a pasted list with a mistake adds nothing until it's mended" {
     == ["Seat | 20.00 | 80.00 | Aboard", "Oxygen | 14.00 | 95.00 | Not aboard"]
 }
 
+test "a paste says so if a row has something after its fourth column" {
+  (row, listed, message) = each(
+    (
+      "Headset, 1.2, 40, yes, 2",
+      "Headset | 1.20 | 40.00 | Aboard",
+      "Added 1 item. Columns after the fourth weren't read, so each row is one item.",
+    ),
+    ("Chart case, 3, 60, no,", "Chart case | 3.00 | 60.00 | Not aboard", "Added 1 item."),
+  )
+  tab = open_weighed_job()
+  tab.click("Equipment")
+  tab.click("Paste a list")
+  tab.type("Rows", row)
+  tab.click("Add them")
+  expect tab.is_visible(message) and rows(tab, "Equipment list") == [listed]
+}
+
 test "a form that was left open doesn't erase what another tab has found since" {
   (office, hangar) = (open_tab("/"), open_tab("/"))
   office.click("Equipment")

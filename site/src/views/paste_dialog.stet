@@ -10,12 +10,19 @@ pub view PasteDialog(on.close) {
 
   fn save() {
     (pasted, size_before) = (@text, desk.items.size)
-    desk.change(it => pasted_list.add_all(edit it.equipment, pasted)) catch row {
+    has_unread_cells = desk.change(it => pasted_list.add_all(edit it.equipment, pasted)) catch row {
       @problem = "Nothing was added. Row {row.number}: {row.reason}"
       return
     }
 
-    toasts.show("Added {(desk.items.size - size_before).with_noun("item", "items")}.")
+    added = "Added {(desk.items.size - size_before).with_noun("item", "items")}."
+    if has_unread_cells {
+      unread = "Columns after the fourth weren't read, so each row is one item."
+      toasts.show("{added} {unread}", kind: :warning, duration: 10s)
+    } else {
+      toasts.show(added)
+    }
+
     on.close()
   }
 
