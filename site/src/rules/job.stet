@@ -4,6 +4,7 @@ import time { Date }
 import ./equipment { Equipment, are_named_apart }
 import ./item { Item }
 import ./ledger { Ledger }
+import ./load { Load, Weight }
 import ./scales { Scales }
 import ./suggestions { Suggestions, offers_some_of, would_explain }
 import ./weighing { FreshWeighing, LastWeighing, Wheel }
@@ -95,6 +96,49 @@ spec fn Job.states(self, gear: Scales) -> Bool {
     and @fresh.main_arm == gear.main_arm
     and @fresh.tolerance is some(today)
     and gear.tolerance.units == today.units + (@last.tolerance?.units else 0)
+}
+
+// A tolerance only judges. No choice of either changes a line, a total or what's unexplained.
+pub proof fn no_tolerance_changes_a_figure(job: Job, today: Weight?, then: Weight?) {
+  spec other = Job {
+    ..job,
+    last: LastWeighing { ..job.last, tolerance: then },
+    fresh: FreshWeighing { ..job.fresh, tolerance: today },
+  }
+
+  claim if job.compare() returns some(before) and other.compare() returns some(after) {
+    after.ledger == before.ledger
+  }
+}
+
+// The truth is never turned down because of how the scales erred, then or today. Each error is how
+// high one scale read, counted in any number of `parts` to a hundredth.
+pub proof fn forgives_both_weighings(
+  job: Job,
+  leftover: Load,
+  then: [Int; 3],
+  today: [Int; 3],
+  parts: Int,
+) {
+  require parts > 0
+  require every error in then { error.abs() <= (job.last.tolerance?.units else 0) * parts }
+  require every error in today { error.abs() <= (job.fresh.tolerance?.units else 0) * parts }
+
+  spec single = today[0] - then[0]
+  spec mains = today[1] + today[2] - then[1] - then[2]
+
+  claim if job.compare() returns some(comparison) {
+    gear = comparison.scales
+    is_only_error = leftover.weight.units * parts == single + mains
+      and leftover.moment.units * parts
+        == single * gear.single_arm.units + mains * gear.main_arm.units
+    if is_only_error { gear.is_within_tolerance(leftover) }
+  }
+
+  if job.compare() is some(comparison) {
+    spec errors: [Int] = [then[0] - today[0], then[1] - today[1], then[2] - today[2]]
+    scales.accepts_every_error(comparison.scales, leftover, errors, parts)
+  }
 }
 
 pub fn Comparison.suggest(self, limit: Size) -> Suggestions {

@@ -1,6 +1,6 @@
 import ./equipment { Listing }
 import ./history { Entry }
-import ./load { Figure, Load, Weight }
+import ./load { Figure }
 import ./weighing { Reading }
 
 fn day(text: Str) -> Date { Date.parse(text) else panic("that's not a date") }

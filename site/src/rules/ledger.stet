@@ -288,6 +288,17 @@ pub proof fn an_inspection_does_as_it_says(item: Item) {
   claim net_weight(ruled_out) == net_weight(item) and net_moment(ruled_out) == net_moment(item)
 }
 
+// A reviewer can read an item's first figures off any of its lines: they're either the line's own,
+// or noted beside them.
+pub proof fn hides_no_edit(item: Item) {
+  spec first = item.first_figures()
+
+  claim every line in logged(item) + found(item) {
+    is_as_first_listed = line.load.weight.abs() == first.weight and line.arm == first.arm
+    line.changed_from == if is_as_first_listed { none } else { some(first) }
+  }
+}
+
 // Only the item at `at`, if the list reaches that far, has lines under this name.
 proof fn has_its_own_lines(items: [Item], name: Text, at: Size) {
   require every i in 0..items.size { (items[i].name == name) == (i == at) }

@@ -73,8 +73,8 @@ pub proof fn holds_each_scale_to_its_tolerance(scales: Scales, single: Figure, m
 
 // A real scale's error needn't be a whole number of hundredths. If errors of any fineness are all
 // that a load consists of, it passes.
-pub proof fn accepts_every_error(scales: Scales, load: Load, errors: [Int; 3], parts: Int) {
-  require parts > 0
+pub proof fn accepts_every_error(scales: Scales, load: Load, errors: [Int], parts: Int) {
+  require parts > 0 and errors.size == 3
   require every error in errors { error.abs() <= scales.tolerance.units * parts }
 
   spec truth = scales.corrected(load, errors[0], errors[1] + errors[2], parts)
