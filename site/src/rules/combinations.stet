@@ -160,7 +160,9 @@ fn Puzzle.complete(self, start: [Size], limit: Size, edit matches: Matches) {
   prove every picks: List<Size> {
     if @is_wanted(picks) and is_one_more(picks, start) { matches.includes(picks, limit) }
   } by {
-    prove picks == start + [picks[start.size]]
+    spec last = picks[start.size]
+    prove picks == start + [last] and last < @loads.size
+    prove @is_wanted(start + [last])
   }
 }
 
