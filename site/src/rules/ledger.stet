@@ -309,10 +309,7 @@ proof fn has_its_own_lines(items: [Item], name: Text, at: Size) {
   if items.last() is some(last) {
     spec rest = items[..items.size - 1]
     has_its_own_lines(rest, name, at)
-    prove items.flat_map(logged) == rest.flat_map(logged) + logged(last)
-    prove items.flat_map(found) == rest.flat_map(found) + found(last)
     prove lines_of(name, logged(last)) == if last.name == name { logged(last) } else { [] }
-    prove lines_of(name, found(last)) == if last.name == name { found(last) } else { [] }
   }
 }
 
