@@ -8,7 +8,8 @@ import ./scales { Scales }
 // `leftover` is what would still be unexplained if every one of the items were confirmed.
 pub data Suggestion { items: List<Item>, leftover: Load }
 
-// The item that's in the most suggestions, so that one look at it settles the most.
+// The item of the best suggestion that's in the most of them. Any other item may be in many only by
+// coincidence.
 pub data Lead { item: Item, mentions: Int }
 
 pub data Suggestions { best: List<Suggestion>, total: Int, lead: Lead? }
@@ -68,7 +69,7 @@ pub fn suggest(items: [Item], gap: Load, scales: Scales, limit: Size) -> Suggest
     }
   }
 
-  Suggestions { best, total: matches.total, lead: find_lead(suspects, matches.mentions) }
+  Suggestions { best, total: matches.total, lead: find_lead(suspects, matches) }
 }
 
 // One to three different items, none inspected, that would close the gap if they were confirmed.
@@ -127,10 +128,15 @@ fn name_items(found: Match, puzzle: Puzzle, suspects: [Item]) -> Suggestion {
   Suggestion { items, leftover: found.leftover }
 }
 
-fn find_lead(suspects: [Item], mentions: [Int]) -> Lead? {
-  most = try mentions.max()
+// Of items that tie, this names the one that comes first in the suggestion.
+fn find_lead(suspects: [Item], matches: Matches) -> Lead? {
+  picks = (try matches.best.first()).picks
+  most = try picks.map(pick => matches.mentions[pick]).max()
   if most < 2 { return none }
-  Lead { item: suspects[try mentions.find_last_where(count => count == most)], mentions: most }
+  Lead {
+    item: suspects[try picks.first_where(pick => matches.mentions[pick] == most)],
+    mentions: most,
+  }
 }
 
 proof fn is_not_missed(

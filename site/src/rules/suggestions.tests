@@ -35,6 +35,18 @@ test "ruling out the lead takes away every suggestion that it was in" {
   expect suggest(items, Load.at(20, 50), hangar_scales, 5).total == 0
 }
 
+test "of two items that are in as many suggestions, the lead is the first on the card" {
+  items = [
+    listed("A", 15, 50, false),
+    listed("B", 5, 50, false),
+    listed("C", 15.5, 50, false),
+    listed("D", 5.25, 50, false),
+  ]
+  found = suggest(items, Load.at(20, 50), hangar_scales, 1)
+  expect names(found) == ["B + A"] and found.total == 4
+  expect found.lead == some(Lead { item: items[1], mentions: 2 })
+}
+
 type ScaleError = Int where -100 <= it <= 100
 
 test "the true cause is offered, however the scales err within their tolerance" (
@@ -103,11 +115,11 @@ test "the suggestions, their order, count and lead are those of trying every sub
   ranks = subsets.map(subset => (subset.count_ones(), model_error(changes, subset, gap, axles)))
   expect ranks == ranks.sorted()
 
-  mentions = items.map(item => expected.count(subset => (subset >> item.id) & 1 == 1))
-  if found.lead is some(lead) {
-    expect lead.mentions >= 2 and lead.mentions == mentions[lead.item.id]
-    expect mentions.all(count => count <= lead.mentions)
-  } else {
-    expect mentions.all(count => count < 2)
+  var lead: Lead? = none
+  for item in found.best.first()?.items else [] {
+    mentions = expected.count(subset => (subset >> item.id) & 1 == 1)
+    if mentions > (lead?.mentions else 1) { lead = Lead { item, mentions } }
   }
+
+  expect found.lead == lead
 }

@@ -196,6 +196,21 @@ test "a long list is counted in full, and shown a few at a time" {
   expect tab.count(css(".suggestion")) == 6
 }
 
+test "only an item of the first explanation is named to check first" {
+  tab = open_weighed_job()
+  add_item(tab, "Oxygen", "14", "95")
+  add_item(tab, "Floor", "10", "100")
+  add_item(tab, "Tool kit", "4", "80")
+  add_item(tab, "Spares", "4", "85")
+  tab.click(role(:tab, "Inspection"))
+  expect tab.texts(css(".advice")) == ["3 explanations fit both the weight and the balance."]
+  expect suspects(tab)[0] == "Oxygen"
+
+  tab.click("Rule out Oxygen")
+  expect tab.texts(css(".advice"))
+    == ["2 explanations fit both the weight and the balance. Check Floor first: it's in 2 of them."]
+}
+
 test "a double click rules out only the item that was pointed at" {
   tab = open_mystery()
   pointed_at = tab.bounding_box("Rule out Oxygen")
