@@ -1,12 +1,18 @@
-// The equipment list: all that is aboard, has been, or might be.
+// The equipment list: all that is aboard, has been, or might be. The corrections to today's
+// weighing are kept with it, since no name may be in both.
 import json { Json }
 import time { Date }
 import unicode
+import ./correction { Correction }
 import ./history { Entry, History }
 import ./item { Figures, Item, Sighting }
 import ./load { Arm, Weight }
 
-pub type Equipment { pub readonly items: List<Item>, next_id: Int }
+pub type Equipment {
+  pub readonly items: List<Item>,
+  next_id: Int,
+  pub readonly corrections: List<Correction> = [],
+}
   claim every item in @items { item.id < @next_id }
   claim every i in 1..@items.size { @items[i - 1].id < @items[i].id }
 
@@ -15,7 +21,16 @@ pub Equipment is Json
 // What the list says about an item, apart from its history.
 pub data Listing { name: Text, weight: Weight, arm: Arm, was_aboard: Bool }
 
-pub type Refusal = unnamed | name_taken(Text) | unlisted | no_figures | has_entries | gone | changed
+pub type Refusal =
+  | unnamed
+  | name_taken(Text)
+  | name_of_item(Text)
+  | name_of_correction(Text)
+  | unlisted
+  | no_figures
+  | has_entries
+  | gone
+  | changed
 
 pub Refusal is Shown {
   fn text(self) -> LogLine {
@@ -23,6 +38,10 @@ pub Refusal is Shown {
       :unnamed => "Give the item a name."
       :name_taken(name) =>
         "“{name}” is already listed. If this is another one, add its place or serial number."
+      :name_of_item(name) =>
+        "“{name}” is on the equipment list, and would count twice as a correction."
+      :name_of_correction(name) =>
+        "“{name}” is already a correction to today's weighing, and would count twice."
       :unlisted => "Only a listed item can be removed. Pick a listed item, or list it first."
       :no_figures => "Give the new item's weight and arm."
       :has_entries => "The item has logbook entries, so delete those first."
@@ -78,6 +97,14 @@ pub spec fn are_named_apart(items: [Item]) -> Bool {
   items.all_distinct(item => name_key(item.name))
 }
 
+// No correction shares its name with another, or with an item. Like the rule above, a file may
+// break this one.
+pub spec fn Equipment.has_corrections_apart(self) -> Bool {
+  @corrections.all_distinct(kept => name_key(kept.name)) and every kept in @corrections {
+    every item in @items { name_key(item.name) != name_key(kept.name) }
+  }
+}
+
 pub fn Equipment.named(self, name: Str) -> Item? {
   wanted = name_key(name)
   @items.first_where(item => name_key(item.name) == wanted)
@@ -93,6 +120,18 @@ pub fn Equipment.repeated_name(self) -> Text? {
     }
 
     if not seen.add(name_key(item.name)) { return item.name }
+  }
+
+  none
+}
+
+pub fn Equipment.repeated_correction(self) -> Text? {
+  claim (result is none) == @has_corrections_apart()
+
+  for done, kept in @corrections {
+    if @named(kept.name) is not none or has_name(@corrections[..done], kept.name) {
+      return kept.name
+    }
   }
 
   none
@@ -116,6 +155,7 @@ pub fn Equipment.add(edit self, listing: Listing) -> ignorable Int {
   }
 
   claim if are_named_apart(old @items) { are_named_apart(@items) }
+  claim if (old self).has_corrections_apart() { @has_corrections_apart() }
 
   id = @next_id
   name = @free_name(listing.name, id)
@@ -155,6 +195,7 @@ pub fn Equipment.relist(edit self, id: Int, listing: Listing) {
   // No edit can cover its own tracks, or an earlier one's.
   claim every i, before in old @items { @items[i].first_figures() == before.first_figures() }
   claim if are_named_apart(old @items) { are_named_apart(@items) }
+  claim if (old self).has_corrections_apart() { @has_corrections_apart() }
 
   name = @free_name(listing.name, id)
   edit item = @items[@position_of(id)]
@@ -203,6 +244,7 @@ pub fn Equipment.log(edit self, name: Str, figures: Figures?, entry: Entry) {
   }
 
   claim if are_named_apart(old @items) { are_named_apart(@items) }
+  claim if (old self).has_corrections_apart() { @has_corrections_apart() }
 
   if @named(name)?.id is some(id) { return @record(id, entry) }
   if name_key(name).is_empty() { fail Refusal.unnamed }
@@ -271,6 +313,66 @@ pub fn Equipment.annotate(edit self, id: Int, note: Str) {
   @items[@position_of(id)].note = note
 }
 
+pub fn Equipment.add_correction(edit self, typed: Correction) {
+  claim @items == old @items
+  claim @corrections == old @corrections + if succeeds { [trimmed(typed)] } else { [] }
+  claim if (old self).has_corrections_apart() { @has_corrections_apart() }
+
+  @check_correction_name(typed.name, own_place: none)
+  @corrections.push(trimmed(typed))
+}
+
+// `shown` is the correction as it was when its form was opened. It keeps its place in the order.
+pub fn Equipment.edit_correction(edit self, shown: Correction, typed: Correction) {
+  claim @items == old @items and @corrections.size == old @corrections.size
+  claim every i, before in old @corrections {
+    @corrections[i]
+      == if succeeds and (old @corrections).find(shown) == i { trimmed(typed) } else { before }
+  }
+
+  claim if (old self).has_corrections_apart() { @has_corrections_apart() }
+
+  place = @place_of(shown)
+  @check_correction_name(typed.name, own_place: place)
+  @corrections[place] = trimmed(typed)
+}
+
+pub fn Equipment.delete_correction(edit self, shown: Correction) {
+  spec before = old @corrections
+
+  claim @items == old @items
+  claim @corrections
+    == if before.find(shown) is some(i) { before[..i] + before[i + 1..] } else { before }
+  claim if (old self).has_corrections_apart() { @has_corrections_apart() }
+
+  _ = @corrections.remove(@place_of(shown))
+}
+
+fn trimmed(typed: Correction) -> Correction {
+  Correction { ..typed, name: unicode.trim(typed.name) }
+}
+
+// Another tab may have changed or deleted the correction.
+fn Equipment.place_of(self, shown: Correction) -> Size {
+  @corrections.find(shown) else fail Refusal.changed
+}
+
+fn Equipment.check_correction_name(self, typed: Str, own_place: Size?) {
+  name = unicode.trim(typed)
+  if name_key(name).is_empty() { fail Refusal.unnamed }
+  if @named(name) is not none { fail Refusal.name_of_item(name) }
+  for place, other in @corrections {
+    if place != own_place and name_key(other.name) == name_key(name) {
+      fail Refusal.name_of_correction(name)
+    }
+  }
+}
+
+fn has_name(corrections: [Correction], name: Str) -> Bool {
+  wanted = name_key(name)
+  corrections.any(kept => name_key(kept.name) == wanted)
+}
+
 // An item can be gone because another tab has deleted it.
 fn Equipment.position_of(self, id: Int) -> Size {
   @items.find_where(item => item.id == id) else fail Refusal.gone
@@ -280,5 +382,6 @@ fn Equipment.free_name(self, typed: Str, own_id: Int) -> Text {
   name = unicode.trim(typed)
   if name_key(name).is_empty() { fail Refusal.unnamed }
   if @named(name) is some(other) and other.id != own_id { fail Refusal.name_taken(name) }
+  if has_name(@corrections, name) { fail Refusal.name_of_correction(name) }
   name
 }

@@ -152,6 +152,73 @@ test "a name is taken exactly when a listed one reads the same" (
   }
 }
 
+const tow_bar = Correction { name: "Tow bar", weight: 4, arm: 110, direction: :deducted }
+
+test "a correction and an item can't read the same, whichever comes first" (drawn: DrawnName) {
+  (name, again) = (spell(drawn.map(it => (it.0, it.1))), spell(drawn.map(it => (it.0, it.2))))
+  var list = Equipment()
+  id = list.add(radio)
+  list.add_correction(tow_bar)
+
+  if each(true, false) {
+    list.add(Listing { ..radio, name })
+    expect list.add_correction(Correction { ..tow_bar, name: again }) fails :name_of_item(_)
+    expect list.edit_correction(tow_bar, Correction { ..tow_bar, name: again }) fails :name_of_item(
+      _
+    )
+  } else {
+    list.add_correction(Correction { ..tow_bar, name })
+    installation = Entry { ..removal, change: :installed }
+    expect list.add_correction(Correction { ..tow_bar, name: again }) fails :name_of_correction(_)
+    expect list.edit_correction(tow_bar, Correction {
+      ..tow_bar,
+      name: again,
+    }) fails :name_of_correction(_)
+
+    expect list.add(Listing { ..radio, name: again }) fails :name_of_correction(_)
+    expect list.relist(id, Listing { ..radio, name: again }) fails :name_of_correction(_)
+    expect list.log(again, Figures { weight: 5, arm: 20 }, installation) fails :name_of_correction(
+      _
+    )
+  }
+
+  expect list.repeated_correction() is none
+}
+
+test "a correction keeps its place when it's edited, and frees its name when it's deleted" {
+  oil = Correction { name: "Oil", weight: 15, arm: -20, direction: :added }
+  respelled = Correction { ..tow_bar, name: "TOWBAR", weight: 5 }
+  var list = Equipment()
+  list.add_correction(Correction { ..tow_bar, name: " Tow bar " })
+  list.add_correction(oil)
+  expect list.add_correction(Correction { ..oil, name: " " }) fails :unnamed
+
+  list.edit_correction(tow_bar, respelled)
+  expect list.corrections == [respelled, oil]
+  expect list.edit_correction(tow_bar, tow_bar) fails :changed
+  expect list.delete_correction(tow_bar) fails :changed
+
+  list.delete_correction(respelled)
+  list.add(Listing { ..radio, name: "Tow bar" })
+  expect list.corrections == [oil]
+}
+
+test "a saved list is read though a correction's name is repeated, and can be mended" {
+  var honest = Equipment()
+  honest.add(radio)
+  honest.add_correction(tow_bar)
+  honest.add_correction(Correction { ..tow_bar, name: "Chocks" })
+
+  repeated = each("RADIO", "towbar")
+  var list = json.decode<Equipment>(json.encode(honest).replace("Chocks", repeated))
+  expect list.repeated_correction() == repeated
+  list.edit_correction(
+    Correction { ..tow_bar, name: repeated },
+    Correction { ..tow_bar, name: "Chocks" },
+  )
+  expect list == honest
+}
+
 test "a name that can't be seen is no name" {
   var list = Equipment()
   expect list.add(Listing { ..radio, name: each(invisible) + each(spaces) }) fails :unnamed

@@ -11,6 +11,7 @@ pub fn add_all(edit list: Equipment, text: Str) -> Bool {
   claim list.items.size >= old list.items.size
     and list.items[..old list.items.size] == old list.items
   claim if are_named_apart(old list.items) { are_named_apart(list.items) }
+  claim if (old list).has_corrections_apart() { list.has_corrections_apart() }
 
   var longer = list
   has_unread_cells = add_rows(edit longer, text)
