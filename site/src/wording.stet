@@ -2,6 +2,7 @@
 import ./rules/item { Item }
 import ./rules/job { Problem, Units }
 import ./rules/load { Figure, Load }
+import ./rules/reduction { Reduction }
 import ./rules/weighing { FreshWeighing, Wheel }
 
 pub const same_day_warning = "Same day as the last weighing; counted as after it"
@@ -44,6 +45,7 @@ pub fn problem_text(problem: Problem, fresh: FreshWeighing) -> Text {
     :tare_too_large(wheel) =>
       "The {wheel_name(wheel, fresh).lower_ascii()} tare is more than its reading."
     :nothing_on_scales => "There's no weight on the scales."
+    :nothing_left => "“Empty today” isn't above zero. Check the fuel and the corrections."
     :no_arms => "Enter the arms of the wheels."
     :same_arms => "The nose or tail wheel can't have the same arm as the main wheels."
     :no_tolerance => "Enter the scale tolerance."
@@ -51,7 +53,14 @@ pub fn problem_text(problem: Problem, fresh: FreshWeighing) -> Text {
     :entry_out_of_period(item, date) =>
       "The logbook entry of {date} for “{item}” isn't between the two weighings."
     :listed_twice(item) => "“{item}” is listed twice. Delete one, or give it a name of its own."
+    :counted_twice(name) =>
+      "The correction “{name}” shares its name with another, or with a listed item. Delete one, or give it a name of its own."
   }
+}
+
+// What the figure that the records are compared with is called.
+pub fn weighed_label(today: Reduction) -> Text {
+  if today.is_corrected() { "Empty today" } else { "On the scales" }
 }
 
 pub fn finding_text(item: Item) -> Text {

@@ -1,8 +1,9 @@
 // The rows of the reconciliation worksheet, which run from the last weighing down to today's.
 import fields
 import time { Date }
-import ./rules/job { Job }
-import ./rules/ledger { Ledger, Line }
+import ./rules/correction { Correction }
+import ./rules/job { Comparison, Job }
+import ./rules/ledger { Line }
 import ./rules/load { Load, Weight }
 import ./rules/scales { Scales }
 import ./rules/weighing { FreshWeighing, Wheel }
@@ -24,7 +25,8 @@ pub data Row {
 
 pub Row is fields.Fields
 
-pub fn ledger_rows(entered: Job, account: Ledger) -> List<Row> {
+pub fn ledger_rows(entered: Job, comparison: Comparison) -> List<Row> {
+  account = comparison.ledger
   var rows: List<Row> = [total_row("Last weighing", date_text(entered.last.date), account.last)]
   rows += account.recorded.map(line => line_row(entered, line, :recorded, date_text(line.date)))
   rows.push(total_row("On paper today", "", account.on_paper()))
@@ -32,7 +34,13 @@ pub fn ledger_rows(entered: Job, account: Ledger) -> List<Row> {
     line => line_row(entered, line, :confirmed, "Not in the logbook; confirmed by inspection")
   )
   rows.push(unexplained_row(account.unexplained))
-  rows.push(total_row("On the scales", date_text(entered.fresh.date), account.weighed))
+  rows.push(
+    total_row(
+      wording.weighed_label(comparison.today),
+      date_text(entered.fresh.date),
+      account.weighed,
+    )
+  )
   numbered(rows)
 }
 
@@ -46,8 +54,28 @@ pub fn todays_tolerance(entered: Job) -> Weight {
   entered.fresh.tolerance else panic("a job without one has no worksheet")
 }
 
-pub fn wheel_rows(fresh: FreshWeighing, gear: Scales) -> List<Row> {
-  numbered(Wheel.all.filter_map(wheel => wheel_row(wheel, fresh, gear)))
+// The wheels, and then the way from their total to "Empty today", if those differ by any line.
+pub fn reading_rows(entered: Job, comparison: Comparison) -> List<Row> {
+  today = comparison.today
+  var rows = Wheel.all.filter_map(wheel => wheel_row(wheel, entered.fresh, comparison.scales))
+  if today.is_corrected() {
+    rows.push(total_row("On the scales", "", today.on_scales))
+    rows += today.corrections.map(correction_row)
+    rows.push(total_row("Empty today", "", comparison.ledger.weighed))
+  }
+
+  numbered(rows)
+}
+
+fn correction_row(applied: Correction) -> Row {
+  Row {
+    kind: :recorded,
+    title: "{applied.direction.label}: {applied.name}",
+    detail: "",
+    weight: signed(applied.load().weight),
+    arm: exact(applied.arm),
+    moment: signed(applied.load().moment),
+  }
 }
 
 fn wheel_row(wheel: Wheel, fresh: FreshWeighing, gear: Scales) -> Row? {

@@ -176,9 +176,9 @@ test "the printed worksheet agrees with a plain model, to the last place, after 
       continue
     }
 
-    account = entered.compare()?.ledger else panic("it's all filled in")
+    comparison = entered.compare() else panic("it's all filled in")
     expected = model_rows(parts, last, weighed)
-    expect ledger_rows(entered, account).map(read_row) == expected
+    expect ledger_rows(entered, comparison).map(read_row) == expected
     expect ledger.count_changed(entered.equipment.items) == Part.all.count(
       part => parts[Int(part)].is_changed() and expected.any(row => row.1.ends_with(part.name))
     )

@@ -5,9 +5,10 @@ import ./equipment { Equipment, are_named_apart }
 import ./item { Item }
 import ./ledger { Ledger }
 import ./load { Load, Weight }
+import ./reduction { Reduction, added_weight }
 import ./scales { Scales }
 import ./suggestions { Suggestions, offers_some_of, would_explain }
-import ./weighing { FreshWeighing, LastWeighing, Wheel }
+import ./weighing { FreshWeighing, LastWeighing, Wheel, net_units }
 
 // Units are only labels. The arithmetic is the same in each, and nothing is converted.
 pub table Units         | label: Str                  | weight: Str | arm: Str {
@@ -37,16 +38,24 @@ pub type Problem =
   | no_reading(Wheel)
   | tare_too_large(Wheel)
   | nothing_on_scales
+  | nothing_left
   | no_arms
   | same_arms
   | no_tolerance
   | weighings_out_of_order
   | entry_out_of_period(item: Text, date: Date)
   | listed_twice(item: Text)
+  | counted_twice(correction: Text)
 
 // Only `Job.compare` makes one, so the page can't pair a gap with other items or other scales.
-pub type Comparison { pub readonly ledger: Ledger, pub readonly scales: Scales, items: List<Item> }
+pub type Comparison {
+  pub readonly today: Reduction,
+  pub readonly ledger: Ledger,
+  pub readonly scales: Scales,
+  items: List<Item>,
+}
   claim are_named_apart(@items) and @ledger.accounts_for(@items)
+  claim @today.comes_to(@ledger.weighed)
 
 pub fn Job.new(today: Date) -> Job {
   Job { last: LastWeighing {}, fresh: FreshWeighing { date: today }, equipment: Equipment() }
@@ -68,11 +77,17 @@ pub fn Job.compare(self) -> Comparison? {
   claim if result is some(comparison) { comparison.ledger.weighed.weight > 0 }
 
   if not @problems().is_empty() { return none }
+  today = try @reduction()
   Comparison {
-    ledger: Ledger(try @last.load(), @equipment.items, try @fresh.load()),
+    today,
+    ledger: Ledger(try @last.load(), @equipment.items, today.empty()),
     scales: try @scales(),
     items: @equipment.items,
   }
+}
+
+fn Job.reduction(self) -> Reduction? {
+  Reduction { on_scales: try @fresh.load(), corrections: @equipment.corrections }
 }
 
 // An error in either weighing ends up in the gap, so each wheel is allowed both tolerances. The
@@ -82,11 +97,13 @@ fn Job.scales(self) -> Scales? {
   Scales { ..today, tolerance: today.tolerance + (@last.tolerance else 0) }
 }
 
-// The ledger runs between the two weighings that were entered, by way of the job's own items, and
-// the scales are the ones that were stated. Its lines add up, so that fixes what's unexplained.
+// The ledger runs between the two weighings that were entered, by way of the job's own items and
+// corrections, and the scales are the ones that were stated. Its lines add up, so that fixes what's
+// unexplained.
 pub spec fn Comparison.follows_from(self, job: Job) -> Bool {
   job.last.comes_to(@ledger.last)
-    and job.fresh.comes_to(@ledger.weighed)
+    and job.fresh.comes_to(@today.on_scales)
+    and @today.corrections == job.equipment.corrections
     and @items == job.equipment.items
     and job.states(@scales)
 }
@@ -170,7 +187,17 @@ spec fn Job.is_complete(self) -> Bool {
     and weight > 0
     and @last.balance is not :unknown
     and is_filled_in(@fresh)
+    and @empty_units() > 0
     and are_named_apart(@equipment.items)
+    and @equipment.has_corrections_apart()
+}
+
+// What the aircraft weighs empty today, in hundredths.
+spec fn Job.empty_units(self) -> Int {
+  net_units(@fresh.readings[0])
+    + net_units(@fresh.readings[1])
+    + net_units(@fresh.readings[2])
+    + @equipment.corrections.sum(added_weight)
 }
 
 spec fn is_filled_in(fresh: FreshWeighing) -> Bool {
@@ -190,11 +217,26 @@ pub fn Job.problems(self) -> List<Problem> {
   // If there's no comparison, there's a reason to show.
   claim result.is_empty() == @is_complete()
 
-  last_problems(@last) + fresh_problems(@fresh) + @date_problems() + list_problems(@equipment)
+  last_problems(@last) + @todays_problems() + @date_problems() + list_problems(@equipment)
 }
 
 fn list_problems(list: Equipment) -> List<Problem> {
-  if list.repeated_name() is some(name) { [:listed_twice(name)] } else { [] }
+  var problems = List<Problem>()
+  if list.repeated_name() is some(name) { problems.push(:listed_twice(name)) }
+  if list.repeated_correction() is some(name) { problems.push(:counted_twice(name)) }
+  problems
+}
+
+// "Empty today" means nothing until the figures that it comes from are right.
+fn Job.todays_problems(self) -> List<Problem> {
+  claim result.is_empty() == (is_filled_in(@fresh) and @empty_units() > 0)
+
+  problems = fresh_problems(@fresh)
+  if problems.is_empty() and @reduction() is some(today) and today.empty().weight <= 0 {
+    return [:nothing_left]
+  }
+
+  problems
 }
 
 fn last_problems(last: LastWeighing) -> List<Problem> {

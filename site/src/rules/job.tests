@@ -1,3 +1,4 @@
+import ./correction { Correction }
 import ./equipment { Listing }
 import ./history { Entry }
 import ./load { Figure }
@@ -94,4 +95,29 @@ test "each wheel is allowed both tolerances, up to the largest, and the ledger s
   comparison = job.compare() else panic("it's all filled in")
   expect comparison.scales == Scales { single_arm: -10, main_arm: 60, tolerance: together }
   expect comparison.ledger == filled_in().compare()?.ledger
+}
+
+test "the corrections have to leave some weight, and can't stand in for empty scales" {
+  var job = filled_in()
+  job.equipment.add_correction(Correction {
+    name: "Ballast",
+    weight: 1014,
+    arm: 40,
+    direction: :deducted,
+  })
+
+  expect job.problems() == [:nothing_left] and job.compare() is none
+
+  job.equipment.add_correction(Correction {
+    name: "Oil",
+    weight: 0.01,
+    arm: -20,
+    direction: :added,
+  })
+
+  expect job.compare()?.ledger.weighed == some(Load { weight: 0.01, moment: 679.8 })
+
+  job.equipment.delete_correction(job.equipment.corrections[0])
+  job.fresh.readings = [Reading { gross: 0 }; 3]
+  expect job.problems() == [:nothing_on_scales]
 }

@@ -22,9 +22,10 @@ pub type Ledger {
   pub readonly recorded: List<Line>,
   pub readonly confirmed: List<Line>,
   pub readonly unexplained: Load,
+  // Today's weighing, with any fuel and corrections applied.
   pub readonly weighed: Load,
 }
-  // The lines add up to what's on the scales, to the last decimal place.
+  // The lines add up to today's weighing, to the last decimal place.
   claim @weighed.weight
     == @last.weight + @recorded.sum(weight_of) + @confirmed.sum(weight_of) + @unexplained.weight
   claim @weighed.moment

@@ -92,6 +92,6 @@ pub spec fn FreshWeighing.comes_to(self, whole: Load) -> Bool {
     and whole.moment.units == on_single * single_arm.units + on_mains * main_arm.units
 }
 
-spec fn net_units(reading: Reading) -> Int {
+pub spec fn net_units(reading: Reading) -> Int {
   (reading.gross?.units else 0) - (reading.tare?.units else 0)
 }

@@ -7,7 +7,7 @@ import ../rules/item { Item }
 import ../rules/job { Comparison }
 import ../rules/ledger
 import ../verdict { Verdict }
-import ../wording { exact }
+import ../wording { exact, signed }
 import ../worksheet { Row }
 import ./summary { Summary }
 
@@ -59,6 +59,9 @@ view Sheet(comparison: Comparison) {
     <p class="outcome" class.settled={@outcome.is_settled}>
       <strong>"{@outcome.headline}. "</strong>
       {@outcome.detail}
+      if comparison.today.is_corrected() {
+        " Today's weighing was corrected by {signed(comparison.today.net().weight)} {desk.units.weight}."
+      }
       if @open_count > 0 {
         " {@open_count.with_noun("explanation awaits", "explanations await")} inspection."
       }
@@ -71,15 +74,15 @@ view Sheet(comparison: Comparison) {
     </h3>
     <Figures
       label="Scale readings"
-      heading="Wheel"
-      rows={worksheet.wheel_rows(desk.open_job.fresh, comparison.scales)}
+      heading={if comparison.today.is_corrected() { "Wheel or correction" } else { "Wheel" }}
+      rows={worksheet.reading_rows(desk.open_job, comparison)}
     />
     <h3>"From the last weighing to this one"</h3>
     <p class="tolerances">{worksheet.tolerance_text(desk.open_job, comparison.scales)}</p>
     <Figures
       label="Reconciliation"
       heading="Entry"
-      rows={worksheet.ledger_rows(desk.open_job, comparison.ledger)}
+      rows={worksheet.ledger_rows(desk.open_job, comparison)}
     />
     if not @ruled_out.is_empty() {
       <h3>"Inspected, and as recorded"</h3>

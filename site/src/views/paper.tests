@@ -1,6 +1,7 @@
 import test_tabs { css, open_tab, role }
 import time { Date }
 import ../examples
+import ../rules/correction { Correction }
 import ../rules/history { Entry }
 import ../steps {
   add_item, choose_file, edit_item, enter, last_tolerance, open_blank_job, open_mystery, open_saved,
@@ -36,6 +37,38 @@ test "the worksheet runs from the last weighing to the scales, line by line" {
     "On the scales 2026-09-17 | 1,070.50 | 15.60 | 16,698.75",
   ]
   expect tab.count(css(".ruled-out li")) == 0
+}
+
+test "corrections that cancel out are still shown, in the order entered" {
+  var corrected = examples.tail_heavy_taildragger()
+  corrected.equipment.add_correction(Correction {
+    name: "Tow bar",
+    weight: 4,
+    arm: 110,
+    direction: :deducted,
+  })
+
+  corrected.equipment.add_correction(Correction {
+    name: "Oil",
+    weight: 4,
+    arm: -20,
+    direction: :added,
+  })
+
+  tab = open_saved(corrected)
+  expect tab.texts(css(".totals > :first-child > *"))
+    == ["Empty today", "1,070.50 lb", "CG 15.11 in"]
+
+  tab.click("Worksheet")
+  expect rows(tab, "Scale readings")[3..] == [
+    "On the scales | 1,070.50 | 15.60 | 16,698.75",
+    "Deducted: Tow bar | −4.00 | 110.00 | −440.00",
+    "Added: Oil | +4.00 | −20.00 | −80.00",
+    "Empty today | 1,070.50 | 15.11 | 16,178.75",
+  ]
+  expect rows(tab, "Reconciliation").last()
+    == "Empty today 2026-09-17 | 1,070.50 | 15.11 | 16,178.75"
+  expect tab.has_text(css(".outcome"), " Today's weighing was corrected by 0.00 lb.")
 }
 
 test "the worksheet states each tolerance and their sum, or that the last weighing is exact" {

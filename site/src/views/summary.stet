@@ -31,7 +31,7 @@ view Totals(comparison: Comparison) {
   live account = comparison.ledger
 
   <dl class="totals">
-    <Total label="On the scales" amount={@account.weighed}/>
+    <Total label={wording.weighed_label(comparison.today)} amount={@account.weighed}/>
     <Total label="On paper" amount={@account.on_paper()}/>
     <Difference label="Confirmed" amount={ledger.total(@account.confirmed)}/>
     <Difference label="Unexplained" amount={@account.unexplained}/>
