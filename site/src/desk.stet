@@ -3,6 +3,7 @@ import storage
 import time { Date }
 import extra/undo
 import ./examples
+import ./rules/correction { Correction }
 import ./rules/equipment { Listing }
 import ./rules/history { Entry }
 import ./rules/item { Figures, Item, Sighting }
@@ -23,6 +24,7 @@ live store = storage.slot(
 pub live open_job = @store.value
 pub live units = @open_job.units
 pub live items = @open_job.equipment.items
+pub live corrections = @open_job.equipment.corrections
 pub live comparison = @open_job.compare()
 pub live can_undo = @versions.can_undo()
 pub live can_redo = @versions.can_redo()
@@ -98,3 +100,13 @@ pub fn delete_latest_entry(shown: Item) {
 pub fn inspect(id: Int, sighting: Sighting) { change(it => it.equipment.inspect(id, sighting)) }
 
 pub fn annotate(id: Int, note: Str) { change(it => it.equipment.annotate(id, note)) }
+
+// As with an item, this adds a correction if none was `shown`.
+pub fn save_correction(shown: Correction?, typed: Correction) {
+  change(it => match shown {
+    some(saved) => it.equipment.edit_correction(saved, typed)
+    none => it.equipment.add_correction(typed)
+  })
+}
+
+pub fn delete_correction(shown: Correction) { change(it => it.equipment.delete_correction(shown)) }

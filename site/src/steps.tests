@@ -65,6 +65,16 @@ pub fn edit_item(tab: BrowserTab, name: Str, changes: [(Text, Text)]) {
   tab.click("Save")
 }
 
+pub fn add_correction(tab: BrowserTab, name: Str, weight: Str, arm: Str, direction: Str = "Deducted") {
+  tab.click(role(:tab, "Weighings"))
+  tab.click("Add correction")
+  tab.type("Name", name)
+  tab.type("Weight", weight)
+  tab.type("Arm", arm)
+  tab.type("Deducted or added", direction)
+  tab.click("Save")
+}
+
 pub fn choose_file(tab: BrowserTab, text: Str) {
   tab.add_file("job.json", "application/json", text.bytes)
   tab.type(css("input[type=file]"), "job.json")

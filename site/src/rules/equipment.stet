@@ -23,6 +23,7 @@ pub data Listing { name: Text, weight: Weight, arm: Arm, was_aboard: Bool }
 
 pub type Refusal =
   | unnamed
+  | unnamed_correction
   | name_taken(Text)
   | name_of_item(Text)
   | name_of_correction(Text)
@@ -36,6 +37,7 @@ pub Refusal is Shown {
   fn text(self) -> LogLine {
     match self {
       :unnamed => "Give the item a name."
+      :unnamed_correction => "Give the correction a name."
       :name_taken(name) =>
         "“{name}” is already listed. If this is another one, add its place or serial number."
       :name_of_item(name) =>
@@ -359,7 +361,7 @@ fn Equipment.place_of(self, shown: Correction) -> Size {
 
 fn Equipment.check_correction_name(self, typed: Str, own_place: Size?) {
   name = unicode.trim(typed)
-  if name_key(name).is_empty() { fail Refusal.unnamed }
+  if name_key(name).is_empty() { fail Refusal.unnamed_correction }
   if @named(name) is not none { fail Refusal.name_of_item(name) }
   for place, other in @corrections {
     if place != own_place and name_key(other.name) == name_key(name) {

@@ -191,7 +191,7 @@ test "a correction keeps its place when it's edited, and frees its name when it'
   var list = Equipment()
   list.add_correction(Correction { ..tow_bar, name: " Tow bar " })
   list.add_correction(oil)
-  expect list.add_correction(Correction { ..oil, name: " " }) fails :unnamed
+  expect list.add_correction(Correction { ..oil, name: " " }) fails :unnamed_correction
 
   list.edit_correction(tow_bar, respelled)
   expect list.corrections == [respelled, oil]

@@ -4,6 +4,7 @@ import ../rules/job { Units }
 import ../rules/load { Arm }
 import ../rules/weighing { Balance, EmptyMoment, Wheel }
 import ../wording { exact }
+import ./corrections { Corrections }
 import ./figure_fields { ArmField, WeightField, WithUnit }
 import ./leaving { SavedOnChange }
 
@@ -11,6 +12,7 @@ pub view Weighings() {
   <div class="stack weighings">
     <Aircraft/>
     <SavedOnChange class="stack"><LastWeighing/><FreshWeighing/></SavedOnChange>
+    <Corrections/>
   </div>
 }
 
@@ -98,7 +100,7 @@ view FreshWeighing() {
     <hgroup>
       <h2>"Today's weighing"</h2>
       <p>
-        "Level, with the same fuel and oil as last time. Arms are measured aft from the same datum, and are negative ahead of it."
+        "Level. If the fuel, oil or loose gear isn't as it was last time, enter that below. Arms are measured aft from the same datum, and are negative ahead of it."
       </p>
     </hgroup>
     <div class="fields">
