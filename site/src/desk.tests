@@ -78,6 +78,7 @@ const fields: List<(List<Text>, Text)> = [
   (["Weighings"], steps.last_tolerance),
   (["Weighings"], "Main wheel arm"),
   (["Weighings"], "Left main tare"),
+  (["Weighings"], "Usable fuel"),
   (["Weighings", "Add correction"], "Name"),
   (["Equipment", "Add item"], "Name"),
   (["Equipment", "Edit Battery"], "Weight"),

@@ -5,6 +5,7 @@ import time { Date }
 import ./rules/job { Job }
 
 pub const last_tolerance = "Tolerance per scale then, ±"
+pub const fuel_tolerance = "Fuel tolerance, ±"
 
 pub fn enter(tab: BrowserTab, field: Str, text: Str) {
   tab.type(field, text)
@@ -38,6 +39,23 @@ pub fn open_weighed_job() -> BrowserTab {
     ("Nose tare", "2"),
     ("Left main reading", "372"),
     ("Right main reading", "369"),
+  ] {
+    enter(tab, field, text)
+  }
+
+  tab
+}
+
+// This is the same aircraft, weighed with 240 lb of fuel at 46 in.
+pub fn open_fueled_job() -> BrowserTab {
+  tab = open_weighed_job()
+  for (field, text) in [
+    ("Nose reading", "323"),
+    ("Left main reading", "468"),
+    ("Right main reading", "465"),
+    ("Usable fuel", "40"),
+    ("Weight per gallon", "6"),
+    ("Fuel arm", "46"),
   ] {
     enter(tab, field, text)
   }

@@ -35,7 +35,7 @@ pub fn wheel_name(wheel: Wheel, fresh: FreshWeighing) -> Text {
   }
 }
 
-pub fn problem_text(problem: Problem, fresh: FreshWeighing) -> Text {
+pub fn problem_text(problem: Problem, fresh: FreshWeighing, units: Units) -> Text {
   match problem {
     :no_last_date => "Enter the date of the last weighing."
     :no_last_weight => "Enter the last empty weight."
@@ -45,6 +45,10 @@ pub fn problem_text(problem: Problem, fresh: FreshWeighing) -> Text {
     :tare_too_large(wheel) =>
       "The {wheel_name(wheel, fresh).lower_ascii()} tare is more than its reading."
     :nothing_on_scales => "There's no weight on the scales."
+    :with_fuel(:no_density) => "Enter the fuel's weight per {units.volume_name}, which can't be zero."
+    :with_fuel(:no_arm) => "Enter the fuel arm."
+    :with_fuel(:too_heavy) => "The fuel weighs over 100,000 {units.weight}."
+    :with_fuel(:lighter_than_tolerance) => "The fuel weighs less than its tolerance."
     :nothing_left => "“Empty today” isn't above zero. Check the fuel and the corrections."
     :no_arms => "Enter the arms of the wheels."
     :same_arms => "The nose or tail wheel can't have the same arm as the main wheels."

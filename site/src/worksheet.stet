@@ -2,7 +2,8 @@
 import fields
 import time { Date }
 import ./rules/correction { Correction }
-import ./rules/job { Comparison, Job }
+import ./rules/fuel { StatedFuel }
+import ./rules/job { Comparison, Job, Units }
 import ./rules/ledger { Line }
 import ./rules/load { Load, Weight }
 import ./rules/scales { Scales }
@@ -54,17 +55,30 @@ pub fn todays_tolerance(entered: Job) -> Weight {
   entered.fresh.tolerance else panic("a job without one has no worksheet")
 }
 
-// The wheels, and then the way from their total to "Empty today", if those differ by any line.
+// The wheels, and then any fuel and corrections, which lead from their total to "Empty today".
 pub fn reading_rows(entered: Job, comparison: Comparison) -> List<Row> {
   today = comparison.today
   var rows = Wheel.all.filter_map(wheel => wheel_row(wheel, entered.fresh, comparison.scales))
   if today.is_corrected() {
     rows.push(total_row("On the scales", "", today.on_scales))
+    if today.fuel is some(stated) { rows.push(fuel_row(stated, entered.units)) }
     rows += today.corrections.map(correction_row)
     rows.push(total_row("Empty today", "", comparison.ledger.weighed))
   }
 
   numbered(rows)
+}
+
+fn fuel_row(stated: StatedFuel, units: Units) -> Row {
+  density = "{exact(stated.density)} {units.weight} per {units.volume_name}"
+  Row {
+    kind: :recorded,
+    title: "Usable fuel",
+    detail: "{exact(stated.quantity)} {units.volume} at {density}, ±{exact(stated.tolerance)} {units.weight}",
+    weight: signed(stated.load().weight),
+    arm: exact(stated.arm),
+    moment: signed(stated.load().moment),
+  }
 }
 
 fn correction_row(applied: Correction) -> Row {

@@ -2,6 +2,7 @@
 import json { Json }
 import time { Date }
 import ./equipment { Equipment, are_named_apart }
+import ./fuel { Fault }
 import ./item { Item }
 import ./ledger { Ledger }
 import ./load { Load, Weight }
@@ -11,10 +12,10 @@ import ./suggestions { Suggestions, offers_some_of, would_explain }
 import ./weighing { FreshWeighing, LastWeighing, Wheel, net_units }
 
 // Units are only labels. The arithmetic is the same in each, and nothing is converted.
-pub table Units         | label: Str                  | weight: Str | arm: Str {
-  pounds_inches         | "Pounds and inches"         | "lb"        | "in"
-  kilograms_centimeters | "Kilograms and centimeters" | "kg"        | "cm"
-  kilograms_millimeters | "Kilograms and millimeters" | "kg"        | "mm"
+pub table Units         | label: Str                  | weight: Str | arm: Str | volume: Str | volume_name: Str {
+  pounds_inches         | "Pounds and inches"         | "lb"        | "in" | "gal" | "gallon"
+  kilograms_centimeters | "Kilograms and centimeters" | "kg"        | "cm" | "L" | "liter"
+  kilograms_millimeters | "Kilograms and millimeters" | "kg"        | "mm" | "L" | "liter"
 }
 
 pub data Job {
@@ -38,6 +39,7 @@ pub type Problem =
   | no_reading(Wheel)
   | tare_too_large(Wheel)
   | nothing_on_scales
+  | with_fuel(Fault)
   | nothing_left
   | no_arms
   | same_arms
@@ -87,7 +89,7 @@ pub fn Job.compare(self) -> Comparison? {
 }
 
 fn Job.reduction(self) -> Reduction? {
-  Reduction { on_scales: try @fresh.load(), corrections: @equipment.corrections }
+  Reduction { on_scales: try @fresh.load(), fuel: @fresh.fuel.stated(), corrections: @equipment.corrections }
 }
 
 // An error in either weighing ends up in the gap, so each wheel is allowed both tolerances. The
@@ -97,12 +99,13 @@ fn Job.scales(self) -> Scales? {
   Scales { ..today, tolerance: today.tolerance + (@last.tolerance else 0) }
 }
 
-// The ledger runs between the two weighings that were entered, by way of the job's own items and
-// corrections, and the scales are the ones that were stated. Its lines add up, so that fixes what's
+// The ledger runs between the two weighings that were entered, by way of the job's own items, fuel
+// and corrections, and the scales are the ones that were stated. Its lines add up, so that fixes what's
 // unexplained.
 pub spec fn Comparison.follows_from(self, job: Job) -> Bool {
   job.last.comes_to(@ledger.last)
     and job.fresh.comes_to(@today.on_scales)
+    and job.fresh.fuel.comes_to(@today.fuel)
     and @today.corrections == job.equipment.corrections
     and @items == job.equipment.items
     and job.states(@scales)
@@ -187,6 +190,7 @@ spec fn Job.is_complete(self) -> Bool {
     and weight > 0
     and @last.balance is not :unknown
     and is_filled_in(@fresh)
+    and @fresh.fuel.is_sound()
     and @empty_units() > 0
     and are_named_apart(@equipment.items)
     and @equipment.has_corrections_apart()
@@ -197,6 +201,7 @@ spec fn Job.empty_units(self) -> Int {
   net_units(@fresh.readings[0])
     + net_units(@fresh.readings[1])
     + net_units(@fresh.readings[2])
+    - @fresh.fuel.weight_units()
     + @equipment.corrections.sum(added_weight)
 }
 
@@ -229,9 +234,9 @@ fn list_problems(list: Equipment) -> List<Problem> {
 
 // "Empty today" means nothing until the figures that it comes from are right.
 fn Job.todays_problems(self) -> List<Problem> {
-  claim result.is_empty() == (is_filled_in(@fresh) and @empty_units() > 0)
+  claim result.is_empty() == (is_filled_in(@fresh) and @fresh.fuel.is_sound() and @empty_units() > 0)
 
-  problems = fresh_problems(@fresh)
+  problems = fresh_problems(@fresh) + @fresh.fuel.faults().map(fault => Problem.with_fuel(fault))
   if problems.is_empty() and @reduction() is some(today) and today.empty().weight <= 0 {
     return [:nothing_left]
   }

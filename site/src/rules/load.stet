@@ -38,8 +38,8 @@ pub fn Load.arm(self) -> Figure? {
   if @weight == 0 { none } else { divide(@moment, @weight) }
 }
 
-// This is the only rounding in the rules. Its answers are shown, and never added up or compared
-// with a tolerance.
+// Apart from the fuel's weight, this is the only rounding in the rules. Its answers are shown, and
+// never added up or compared with a tolerance.
 pub fn divide(moment: Product, divisor: Figure, rounding: Round = :half_up) -> Figure {
   require divisor != 0
 

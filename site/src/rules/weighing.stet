@@ -1,5 +1,6 @@
 // The two weighings, as far as they've been filled in. A figure that's blank is none, and never 0.
 import time { Date }
+import ./fuel { Fuel }
 import ./load { Arm, Figure, Load, Product, Weight }
 import ./scales { Scales }
 
@@ -50,6 +51,7 @@ pub data FreshWeighing {
   main_arm: Arm? = none,
   tolerance: Weight? = none,
   readings: [Reading; 3] = [Reading {}; 3],
+  fuel: Fuel = Fuel {},
 }
 
 pub fn FreshWeighing.reading(self, wheel: Wheel) -> edit Reading { @readings[Int(wheel)] }

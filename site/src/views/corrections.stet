@@ -6,7 +6,8 @@ import ../desk
 import ../rules/correction { Correction }
 import ../wording { exact, signed }
 import ./correction_dialog { CorrectionDialog }
-import ./leaving { AskBeforeLeaving }
+import ./figure_fields { ArmField, WeightField, WithUnit }
+import ./leaving { AskBeforeLeaving, SavedOnChange }
 
 data Row { place: Size, name: Text, direction: Text, weight: Text, arm: Text }
 Row is fields.Fields
@@ -32,6 +33,7 @@ pub view Corrections() {
       <h2>"Fuel, oil and loose gear"</h2>
       <p>"These bring today's weighing to the last report's condition."</p>
     </hgroup>
+    <FuelFields/>
     <header class="section-heading">
       <h3>"Other corrections"</h3>
       <button on.click={@editing = :new_correction}>
@@ -52,6 +54,41 @@ pub view Corrections() {
       on.close={@editing = :nothing}
     />
   }
+}
+
+view FuelFields() {
+  live fuel = desk.open_job.fresh.fuel
+  live density_label = "Weight per {desk.units.volume_name}"
+
+  <SavedOnChange class="fields">
+    <WithUnit label="Usable fuel" unit={desk.units.volume}>
+      <input
+        aria-label="Usable fuel"
+        inputmode="decimal"
+        value={@fuel.quantity}
+        on.change={desk.change(it => it.fresh.fuel.quantity = value)}
+      />
+    </WithUnit>
+    <WithUnit label={@density_label} unit={desk.units.weight}>
+      <input
+        aria-label={@density_label}
+        inputmode="decimal"
+        value={@fuel.density}
+        on.change={desk.change(it => it.fresh.fuel.density = value)}
+      />
+    </WithUnit>
+    <ArmField
+      label="Fuel arm"
+      arm={@fuel.arm}
+      on.change={desk.change(it => it.fresh.fuel.arm = value)}
+    />
+    <WeightField
+      label="Fuel tolerance, ±"
+      hint="How far off the fuel's weight may be. Blank means zero."
+      weight={@fuel.tolerance}
+      on.change={desk.change(it => it.fresh.fuel.tolerance = value)}
+    />
+  </SavedOnChange>
 }
 
 // The rows stay in the order entered, as they do on the worksheet.

@@ -1,10 +1,85 @@
 import test_tabs { BrowserTab, css, open_tab, role }
 import ../steps {
-  add_correction, add_item, choose_file, edit_item, open_weighed_job, pick_from_menu, rows,
-  unexplained,
+  add_correction, add_item, choose_file, edit_item, enter, fuel_tolerance, open_fueled_job,
+  open_weighed_job, pick_from_menu, rows, unexplained,
 }
 
 with test_tabs
+
+test "the fuel is deducted, and the worksheet shows the way from the scales to Empty today" {
+  tab = open_fueled_job()
+  expect tab.texts(css(".totals > :first-child > *"))
+    == ["Empty today", "1,014.00 lb", "CG 41.15 in"]
+  expect unexplained(tab) == ["+14.00 lb", "+1,330.00 lb·in"]
+
+  tab.reload()
+  tab.click("Worksheet")
+  expect rows(tab, "Scale readings")[3..] == [
+    "On the scales | 1,254.00 | 42.08 | 52,770.00",
+    "Usable fuel 40.00 gal at 6.00 lb per gallon, ±0.00 lb | −240.00 | 46.00 | −11,040.00",
+    "Empty today | 1,014.00 | 41.15 | 41,730.00",
+  ]
+  expect rows(tab, "Reconciliation")[2..] == [
+    "Unexplained | +14.00 | 95.00 | +1,330.00",
+    "Empty today 2020-01-01 | 1,014.00 | 41.15 | 41,730.00",
+  ]
+  expect tab.has_text(css(".outcome"), "Today's weighing was corrected by −240.00 lb.")
+}
+
+test "the fuel's rounded weight is what counts, and it's in liters with kilograms" {
+  tab = open_fueled_job()
+  enter(tab, "Usable fuel", "35")
+  enter(tab, "Weight per gallon", "5.975")
+  enter(tab, fuel_tolerance, "2.5")
+  expect unexplained(tab) == ["+44.87 lb", "+2,750.02 lb·in"]
+
+  tab.type("Units", "Kilograms and centimeters")
+  expect tab.value("Weight per liter") == "5.975"
+  add_correction(tab, "Oil", "15", "-20", direction: "Added")
+  tab.click("Worksheet")
+  expect rows(tab, "Scale readings")[4..6] == [
+    "Usable fuel 35.00 L at 5.975 kg per liter, ±2.50 kg | −209.13 | 46.00 | −9,619.98",
+    "Added: Oil | +15.00 | −20.00 | −300.00",
+  ]
+  expect tab.has_text(css(".outcome"), "corrected by −194.13 kg.")
+}
+
+test "with no quantity there's no Empty today, and Undo brings the fuel back" {
+  tab = open_fueled_job()
+  enter(tab, fuel_tolerance, "300")
+  enter(tab, "Usable fuel", each("", "0"))
+  expect unexplained(tab) == ["+254.00 lb", "+12,370.00 lb·in"]
+  expect tab.texts(css(".totals dt"))[0] == "On the scales"
+  expect tab.texts(css(".verdict h2")) == ["254.00 lb gained, and unexplained"]
+
+  tab.click("Worksheet")
+  expect rows(tab, "Scale readings").size == 3
+  expect not tab.has_text(css(".paper"), "Empty today")
+    and not tab.has_text(css(".paper"), "corrected by")
+  for _ in 0..2 { tab.click("Undo") }
+  expect tab.has_text(css(".outcome"), "corrected by −240.00 lb")
+}
+
+// A field of the fueled job, what's typed in it, and why the job is then not compared.
+const fuel_entries: List<(Text, Text, List<Text>)> = [
+  ("Fuel arm", "", ["Enter the fuel arm."]),
+  ("Weight per gallon", "", ["Enter the fuel's weight per gallon, which can't be zero."]),
+  ("Weight per gallon", "0", ["Enter the fuel's weight per gallon, which can't be zero."]),
+  (fuel_tolerance, "240.01", ["The fuel weighs less than its tolerance."]),
+  (fuel_tolerance, "240", []),
+  ("Usable fuel", "16666.67", ["The fuel weighs over 100,000 lb."]),
+  ("Usable fuel", "90000000000000000", ["The fuel weighs over 100,000 lb."]),
+  ("Usable fuel", "209", ["“Empty today” isn't above zero. Check the fuel and the corrections."]),
+  ("Usable fuel", "208.99", []),
+]
+
+test "fuel that's incomplete or impossible isn't compared, and the page says why" {
+  (field, text, reasons) = each(fuel_entries)
+  tab = open_fueled_job()
+  enter(tab, field, text)
+  expect tab.texts(css(".problems li")) == reasons
+  expect unexplained(tab).is_empty() != reasons.is_empty()
+}
 
 fn open_corrected_job() -> BrowserTab {
   tab = open_weighed_job()

@@ -171,6 +171,7 @@ test "an older job opens with no last tolerance, and its figures count as first 
   tab.click("Worksheet")
   expect tab.is_visible("The last weighing is taken as exact.") and tab.count(css(".caution")) == 0
   expect rows(tab, "Reconciliation")[3] == "Unexplained | +4.00 | 95.00 | +380.00"
+  expect rows(tab, "Reconciliation")[4] == "On the scales 2020-01-01 | 1,014.00 | 41.15 | 41,730.00"
 
   edit_item(tab, "Oxygen", [("Weight", "14")])
   tab.click("Worksheet")

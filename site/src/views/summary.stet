@@ -64,7 +64,7 @@ view Problems() {
   </svg>
   <ul class="problems">
     for i, problem in desk.open_job.problems() key i {
-      <li>{wording.problem_text(problem, desk.open_job.fresh)}</li>
+      <li>{wording.problem_text(problem, desk.open_job.fresh, desk.units)}</li>
     }
   </ul>
 }
