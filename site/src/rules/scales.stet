@@ -165,7 +165,7 @@ fn span_of(load: Load) -> Span {
   }
 }
 
-fn Span.joined(self, other: Span) -> Span {
+pub fn Span.joined(self, other: Span) -> Span {
   claim every load: ExactLoad {
     if load.is_in(self) or load.is_in(other) { load.is_in(result) }
   }
@@ -234,19 +234,19 @@ proof fn stays_on_one_side(
 }
 
 // A load in whole numbers of any size.
-spec data ExactLoad { weight: Int, moment: Int }
+pub spec data ExactLoad { weight: Int, moment: Int }
 
 // This is positive if the load balances aft of the station, and negative if it's forward of it.
-spec fn ExactLoad.compared_to(self, station: Int) -> Int {
+pub spec fn ExactLoad.compared_to(self, station: Int) -> Int {
   if @weight > 0 { @moment - @weight * station } else { @weight * station - @moment }
 }
 
-spec fn ExactLoad.is_in(self, span: Span) -> Bool {
+pub spec fn ExactLoad.is_in(self, span: Span) -> Bool {
   @compared_to(span.forward.units) >= 0 and @compared_to(span.aft.units) <= 0
 }
 
 // What's really there if the scales read low by these amounts, all multiplied by `parts`.
-spec fn Scales.corrected(self, load: Load, single: Int, mains: Int, parts: Int) -> ExactLoad {
+pub spec fn Scales.corrected(self, load: Load, single: Int, mains: Int, parts: Int) -> ExactLoad {
   ExactLoad {
     weight: load.weight.units * parts + single + mains,
     moment: load.moment.units * parts + single * @single_arm.units + mains * @main_arm.units,
@@ -254,7 +254,7 @@ spec fn Scales.corrected(self, load: Load, single: Int, mains: Int, parts: Int) 
 }
 
 // What's really there if every scale is as far off as it may be.
-spec fn Scales.extremes(self, load: Load) -> [ExactLoad] {
+pub spec fn Scales.extremes(self, load: Load) -> [ExactLoad] {
   most = @tolerance.units
   [
     @corrected(load, most, 2 * most, 1),

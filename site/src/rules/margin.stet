@@ -1,0 +1,96 @@
+// What a weighing can and can't tell apart, when its fuel's weight is in doubt as well as its
+// scales.
+//
+// It isn't enough to widen each wheel's allowance by its share of the fuel's tolerance. That would
+// let one wheel have more fuel while another has less. So one amount has to suit them all.
+import ./load { Arm, Figure, Load, Product, Weight, times }
+import ./scales { Scales, Span }
+
+pub data Margin { scales: Scales, fuel_arm: Arm = 0, fuel_tolerance: Weight = 0 }
+
+pub fn Margin.total_tolerance(self) -> Figure { @scales.total_tolerance() + @fuel_tolerance }
+
+// What's left of a load for the scales to answer for, if there was this much more fuel than stated.
+pub fn Margin.less_fuel(self, load: Load, more: Figure) -> Load {
+  load.minus(Load.at(more, @fuel_arm))
+}
+
+// Whether the errors of the scales and the fuel could account for a load, in weight and balance.
+pub fn Margin.could_hide(self, load: Load) -> Bool {
+  claim result == @is_within_tolerance(load)
+
+  @fuel_needed(load) is not none
+}
+
+// How much more fuel than stated would bring the wheels within their allowances. It's negative for
+// less, and none if no amount within the fuel's tolerance would.
+pub fn Margin.fuel_needed(self, load: Load) -> Figure? {
+  claim (result is not none) == @is_within_tolerance(load)
+  claim if result is some(more) { @needs(load, more) }
+
+  // Without a doubt about the fuel, a search is spared the divisions below.
+  if @fuel_tolerance == 0 {
+    return if @scales.could_hide(load) { some(0) } else { none }
+  }
+
+  // Each axle is suited by one run of amounts. If the runs overlap, then the amount nearest zero
+  // that's in both is the further of their two near ends.
+  Scales { single_arm, main_arm, tolerance } = @scales
+  limit = times(tolerance, (main_arm - single_arm).abs())
+  for_single = least_amount(load.moment_about(main_arm), @fuel_arm - main_arm, limit)
+  for_mains = least_amount(load.moment_about(single_arm), @fuel_arm - single_arm, limit * 2)
+  more = if for_single.abs() > for_mains.abs() { for_single } else { for_mains }
+
+  if more.abs() <= @fuel_tolerance and @scales.could_hide(@less_fuel(load, more)) {
+    more
+  } else {
+    none
+  }
+}
+
+// If any weight on this lever would bring a moment within the limit, this is the one nearest zero.
+fn least_amount(moment: Product, lever: Figure, limit: Product) -> Figure {
+  if moment.abs() <= limit or lever == 0 { return 0 }
+  size = Figure.units((moment.abs() - limit).units.ceil_div(lever.units.abs()))
+  if (moment > 0) == (lever > 0) { size } else { -size }
+}
+
+pub spec fn Margin.is_within_tolerance(self, load: Load) -> Bool {
+  @allows(load.weight.units, load.moment.units)
+}
+
+// The same, for a weight in hundredths and a moment in ten-thousandths.
+pub spec fn Margin.allows(self, weight: Int, moment: Int) -> Bool {
+  claim if result {
+    weight.abs() <= @scales.tolerance.units * 3 + @fuel_tolerance.units
+  }
+
+  any more: Int { @allows_with(weight, moment, more) }
+}
+
+// This one amount of fuel is possible, and with it each wheel is within its allowance.
+pub spec fn Margin.allows_with(self, weight: Int, moment: Int, more: Int) -> Bool {
+  more.abs() <= @fuel_tolerance.units
+    and @scales.allows(weight - more, moment - more * @fuel_arm.units)
+}
+
+// The amount will do, and no other that's as near to zero would.
+pub spec fn Margin.needs(self, load: Load, more: Figure) -> Bool {
+  @allows_with(load.weight.units, load.moment.units, more.units) and every other: Int {
+    if @allows_with(load.weight.units, load.moment.units, other) {
+      other == more.units or other.abs() > more.units.abs()
+    }
+  }
+}
+
+// Where a load could really sit, given that the fuel and any scale may be off.
+pub fn Margin.locate(self, load: Load) -> Span? {
+  claim (result is none) == (load.weight.abs() <= @scales.tolerance * 3 + @fuel_tolerance)
+
+  if load.weight.abs() <= @total_tolerance() { return none }
+
+  // As with the scales' errors, an arm's extremes are where the fuel's are.
+  with_most = try @scales.locate(@less_fuel(load, @fuel_tolerance))
+  with_least = try @scales.locate(@less_fuel(load, -@fuel_tolerance))
+  with_most.joined(with_least)
+}
