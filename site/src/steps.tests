@@ -83,7 +83,13 @@ pub fn edit_item(tab: BrowserTab, name: Str, changes: [(Text, Text)]) {
   tab.click("Save")
 }
 
-pub fn add_correction(tab: BrowserTab, name: Str, weight: Str, arm: Str, direction: Str = "Deducted") {
+pub fn add_correction(
+  tab: BrowserTab,
+  name: Str,
+  weight: Str,
+  arm: Str,
+  direction: Str = "Deducted",
+) {
   tab.click(role(:tab, "Weighings"))
   tab.click("Add correction")
   tab.type("Name", name)

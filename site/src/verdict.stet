@@ -6,13 +6,14 @@ import ./wording { exact }
 pub data Verdict { headline: Text, detail: Text, is_settled: Bool = false }
 
 pub fn Verdict.new(comparison: Comparison, units: Units) -> Verdict {
-  // The page never says that the figures agree while more is left than the scales could hide.
-  claim result.is_settled == comparison.scales.is_within_tolerance(comparison.ledger.unexplained)
+  // The page never says that the figures agree while more is left than the scales and the fuel
+  // could hide.
+  claim result.is_settled == comparison.margin.is_within_tolerance(comparison.ledger.unexplained)
 
   gap = comparison.ledger.unexplained
   figures = wording.weight_and_moment(gap, units)
 
-  if comparison.scales.could_hide(gap) {
+  if comparison.margin.fuel_needed(gap) is some(more) {
     return Verdict {
       headline: if comparison.ledger.confirmed.is_empty() {
         "The records agree with the scales"
@@ -21,18 +22,26 @@ pub fn Verdict.new(comparison: Comparison, units: Units) -> Verdict {
       },
       detail: if gap == Load {} {
         "Nothing is left unexplained."
-      } else {
+      } else if more == 0 {
         "{figures} remain unexplained, which is within the scales' tolerance."
+      } else {
+        "{figures} remain unexplained, which is within the tolerances of the scales and the fuel. {wording.fuel_needed_text(more, units)}."
       },
       is_settled: true,
     }
   }
 
-  if gap.arm() is some(arm) and comparison.scales.locate(gap) is some(span) {
+  if gap.arm() is some(arm) and comparison.margin.locate(gap) is some(span) {
     direction = if gap.weight > 0 { "gained" } else { "lost" }
+    doubts = if comparison.margin.fuel_tolerance == 0 {
+      "the scales"
+    } else {
+      "the scales and the fuel"
+    }
+
     return Verdict {
       headline: "{exact(gap.weight.abs())} {units.weight} {direction}, and unexplained",
-      detail: "It balances at {exact(arm)} {units.arm}, or anywhere from {exact(span.forward)} to {exact(span.aft)} {units.arm} allowing for the scales.",
+      detail: "It balances at {exact(arm)} {units.arm}, or anywhere from {exact(span.forward)} to {exact(span.aft)} {units.arm} allowing for {doubts}.",
     }
   }
 

@@ -45,7 +45,8 @@ pub fn problem_text(problem: Problem, fresh: FreshWeighing, units: Units) -> Tex
     :tare_too_large(wheel) =>
       "The {wheel_name(wheel, fresh).lower_ascii()} tare is more than its reading."
     :nothing_on_scales => "There's no weight on the scales."
-    :with_fuel(:no_density) => "Enter the fuel's weight per {units.volume_name}, which can't be zero."
+    :with_fuel(:no_density) =>
+      "Enter the fuel's weight per {units.volume_name}, which can't be zero."
     :with_fuel(:no_arm) => "Enter the fuel arm."
     :with_fuel(:too_heavy) => "The fuel weighs over 100,000 {units.weight}."
     :with_fuel(:lighter_than_tolerance) => "The fuel weighs less than its tolerance."
@@ -57,14 +58,17 @@ pub fn problem_text(problem: Problem, fresh: FreshWeighing, units: Units) -> Tex
     :entry_out_of_period(item, date) =>
       "The logbook entry of {date} for “{item}” isn't between the two weighings."
     :listed_twice(item) => "“{item}” is listed twice. Delete one, or give it a name of its own."
-    :counted_twice(name) =>
-      "The correction “{name}” shares its name with another, or with a listed item. Delete one, or give it a name of its own."
+    :counted_twice(name) => "The correction “{name}” shares its name with another, or with a listed item. Delete one, or give it a name of its own."
   }
 }
 
 // What the figure that the records are compared with is called.
 pub fn weighed_label(today: Reduction) -> Text {
   if today.is_corrected() { "Empty today" } else { "On the scales" }
+}
+
+pub fn fuel_needed_text(more: Figure, units: Units) -> Text {
+  "Needs {exact(more.abs())} {units.weight} {if more > 0 { "more" } else { "less" }} fuel than stated"
 }
 
 pub fn finding_text(item: Item) -> Text {

@@ -58,7 +58,8 @@ pub fn todays_tolerance(entered: Job) -> Weight {
 // The wheels, and then any fuel and corrections, which lead from their total to "Empty today".
 pub fn reading_rows(entered: Job, comparison: Comparison) -> List<Row> {
   today = comparison.today
-  var rows = Wheel.all.filter_map(wheel => wheel_row(wheel, entered.fresh, comparison.scales))
+  var rows =
+    Wheel.all.filter_map(wheel => wheel_row(wheel, entered.fresh, comparison.margin.scales))
   if today.is_corrected() {
     rows.push(total_row("On the scales", "", today.on_scales))
     if today.fuel is some(stated) { rows.push(fuel_row(stated, entered.units)) }

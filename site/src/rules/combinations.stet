@@ -1,9 +1,10 @@
-// Finds the few loads, out of many, that add up to a gap as nearly as the scales can tell.
-import ./load { Load }
+// Finds the few loads, out of many, that add up to a gap as nearly as the weighing can tell.
+import ./load { Figure, Load }
+import ./margin { Margin }
 import ./scales { Scales }
 
 // `picks` are positions in the list of loads, and `leftover` is the part of the gap that they miss.
-pub data Match { picks: List<Size>, leftover: Load }
+pub data Match { picks: List<Size>, leftover: Load, fuel_needed: Figure }
 
 pub data Matches {
   best: List<Match>,
@@ -12,7 +13,7 @@ pub data Matches {
   mentions: List<Int>,
 }
 
-pub data Puzzle { loads: List<Load>, gap: Load, scales: Scales }
+pub data Puzzle { loads: List<Load>, gap: Load, margin: Margin }
 
 // Tries one, two and three loads. With only two measurements to go on, nearly any gap could be
 // matched by some four of them, by coincidence.
@@ -20,14 +21,14 @@ pub fn Puzzle.solve(self, limit: Size) -> Matches {
   proved require @is_by_weight()
   claim every found in result.best { @is_answer(found) }
   claim result.best.size == min(result.total, limit)
-  claim if @scales.is_within_tolerance(@gap) {
+  claim if @margin.is_within_tolerance(@gap) {
     result.total == 0
   } else {
     @is_covered_by(result, limit)
   }
 
   var matches = Matches { best: [], total: 0, mentions: List.filled(@loads.size, 0) }
-  if @scales.could_hide(@gap) { return matches }
+  if @margin.could_hide(@gap) { return matches }
 
   @complete([], limit, edit matches)
   for first in 0..@loads.size {
@@ -64,7 +65,7 @@ pub spec fn Puzzle.is_answer(self, found: Match) -> Bool {
     and @are_different_loads(found.picks)
     and found.leftover.weight == @gap.weight - found.picks.sum(pick => @loads[pick].weight)
     and found.leftover.moment == @gap.moment - found.picks.sum(pick => @loads[pick].moment)
-    and @scales.is_within_tolerance(found.leftover)
+    and @margin.needs(found.leftover, found.fuel_needed)
 }
 
 spec fn Puzzle.are_different_loads(self, picks: [Size]) -> Bool {
@@ -104,7 +105,7 @@ spec fn Puzzle.fewer_would_do(self, picks: [Size]) -> Bool {
 
 pub spec fn Puzzle.fits(self, picks: [Size]) -> Bool {
   (every pick in picks { pick < @loads.size })
-    and @scales.allows(
+    and @margin.allows(
       @gap.weight.units - picks.sum(pick => @loads[pick].weight).units,
       @gap.moment.units - picks.sum(pick => @loads[pick].moment).units,
     )
@@ -132,7 +133,7 @@ fn Puzzle.complete(self, start: [Size], limit: Size, edit matches: Matches) {
   }
 
   wanted = @leftover(start)
-  slack = @scales.total_tolerance()
+  slack = @margin.total_tolerance()
   lightest = @loads.partition_point(load => load.weight < wanted.weight - slack)
   next = if start.last() is some(last) { last + 1 } else { 0 }
   for pick in max(lightest, next)..@loads.size {
@@ -145,11 +146,11 @@ fn Puzzle.complete(self, start: [Size], limit: Size, edit matches: Matches) {
     }
 
     if @loads[pick].weight > wanted.weight + slack { break }
-    if not @scales.could_hide(wanted.minus(@loads[pick])) { continue }
+    fuel_needed = @margin.fuel_needed(wanted.minus(@loads[pick])) else continue
 
     picks = start + [pick]
     if not @has_spare_load(picks) {
-      matches.keep(Match { picks, leftover: @leftover(picks) }, @scales, limit)
+      matches.keep(Match { picks, leftover: @leftover(picks), fuel_needed }, @margin.scales, limit)
     }
   }
 
@@ -185,14 +186,16 @@ fn Puzzle.has_spare_load(self, picks: [Size]) -> Bool {
 
   leftover = @leftover(picks)
   picks.size > 1 and picks.any(pick => {
-    fits_alone = @scales.could_hide(@gap.minus(@loads[pick]))
-    fits_alone or @scales.could_hide(leftover.plus(@loads[pick]))
+    fits_alone = @margin.could_hide(@gap.minus(@loads[pick]))
+    fits_alone or @margin.could_hide(leftover.plus(@loads[pick]))
   })
 }
 
-// Fewer loads come first, since one forgotten entry is likelier than three. Then the closer fit
-// does.
-fn Match.rank(self, scales: Scales) -> (Int, Int) { (@picks.size, scales.strain(@leftover).units) }
+// Fewer loads come first, since one forgotten entry is likelier than three. Then the one that needs
+// less of the fuel's tolerance does, and then the closer fit with the fuel as stated.
+fn Match.rank(self, scales: Scales) -> (Int, Int, Int) {
+  (@picks.size, @fuel_needed.abs().units, scales.strain(@leftover).units)
+}
 
 fn Matches.keep(edit self, found: Match, scales: Scales, limit: Size) {
   proved require @best.size == min(@total, limit)

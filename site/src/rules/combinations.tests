@@ -1,9 +1,7 @@
-import ./load { Figure }
-
-const hangar_scales = Scales { single_arm: -10, main_arm: 60, tolerance: 0.5 }
+const hangar = Margin { scales: Scales { single_arm: -10, main_arm: 60, tolerance: 0.5 } }
 
 fn picks_for(loads: List<Load>, gap: Load) -> List<List<Size>> {
-  Puzzle { loads, gap, scales: hangar_scales }.solve(10).best.map(found => found.picks)
+  Puzzle { loads, gap, margin: hangar }.solve(10).best.map(found => found.picks)
 }
 
 test "the right weight in the wrong place isn't a match" {
@@ -70,14 +68,14 @@ test "the search finds just what trying every subset finds, best first" (
   gap = coarse_load(parts[0]).plus(coarse_load(parts[1]))
   expected = model_matches(loads, gap)
 
-  all = Puzzle { loads, gap, scales: hangar_scales }.solve(1000)
+  all = Puzzle { loads, gap, margin: hangar }.solve(1000)
   subsets = all.best.map(found => found.picks.sum(pick => 1 << pick))
   expect subsets.sorted() == expected
 
   ranks = subsets.map(subset => (subset.count_ones(), model_error(loads, gap, subset)))
   expect ranks == ranks.sorted()
 
-  few = Puzzle { loads, gap, scales: hangar_scales }.solve(2)
+  few = Puzzle { loads, gap, margin: hangar }.solve(2)
   expect few.best == all.best[..min(2, expected.size)] and few.total == expected.size
   expect few.mentions
     == List.filled_by(loads.size, i => Int(expected.count(subset => (subset >> i) & 1 == 1)))

@@ -1,10 +1,11 @@
-// Something that sets today's weighing apart from the last report's condition, and is known exactly.
+// Something that sets today's weighing apart from the last report's condition, and is known
+// exactly.
 import ./load { Arm, Load, Weight }
 
 // A tow bar that was left aboard is deducted, and oil that was drained is added.
 pub table Direction | label: Str {
-  deducted | "Deducted"
-  added | "Added"
+  deducted          | "Deducted"
+  added             | "Added"
 }
 
 pub data Correction { name: Text, weight: Weight, arm: Arm, direction: Direction }

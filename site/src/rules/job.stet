@@ -6,16 +6,17 @@ import ./fuel { Fault }
 import ./item { Item }
 import ./ledger { Ledger }
 import ./load { Load, Weight }
+import ./margin { Margin }
 import ./reduction { Reduction, added_weight }
 import ./scales { Scales }
-import ./suggestions { Suggestions, offers_some_of, would_explain }
+import ./suggestions { Suggestions, is_fit, offers_some_of, would_explain }
 import ./weighing { FreshWeighing, LastWeighing, Wheel, net_units }
 
 // Units are only labels. The arithmetic is the same in each, and nothing is converted.
 pub table Units         | label: Str                  | weight: Str | arm: Str | volume: Str | volume_name: Str {
-  pounds_inches         | "Pounds and inches"         | "lb"        | "in" | "gal" | "gallon"
-  kilograms_centimeters | "Kilograms and centimeters" | "kg"        | "cm" | "L" | "liter"
-  kilograms_millimeters | "Kilograms and millimeters" | "kg"        | "mm" | "L" | "liter"
+  pounds_inches         | "Pounds and inches"         | "lb"        | "in"     | "gal"       | "gallon"
+  kilograms_centimeters | "Kilograms and centimeters" | "kg"        | "cm"     | "L"         | "liter"
+  kilograms_millimeters | "Kilograms and millimeters" | "kg"        | "mm"     | "L"         | "liter"
 }
 
 pub data Job {
@@ -53,7 +54,7 @@ pub type Problem =
 pub type Comparison {
   pub readonly today: Reduction,
   pub readonly ledger: Ledger,
-  pub readonly scales: Scales,
+  pub readonly margin: Margin,
   items: List<Item>,
 }
   claim are_named_apart(@items) and @ledger.accounts_for(@items)
@@ -83,13 +84,21 @@ pub fn Job.compare(self) -> Comparison? {
   Comparison {
     today,
     ledger: Ledger(try @last.load(), @equipment.items, today.empty()),
-    scales: try @scales(),
+    margin: Margin {
+      scales: try @scales(),
+      fuel_arm: today.fuel?.arm else 0,
+      fuel_tolerance: today.fuel?.tolerance else 0,
+    },
     items: @equipment.items,
   }
 }
 
 fn Job.reduction(self) -> Reduction? {
-  Reduction { on_scales: try @fresh.load(), fuel: @fresh.fuel.stated(), corrections: @equipment.corrections }
+  Reduction {
+    on_scales: try @fresh.load(),
+    fuel: @fresh.fuel.stated(),
+    corrections: @equipment.corrections,
+  }
 }
 
 // An error in either weighing ends up in the gap, so each wheel is allowed both tolerances. The
@@ -100,15 +109,17 @@ fn Job.scales(self) -> Scales? {
 }
 
 // The ledger runs between the two weighings that were entered, by way of the job's own items, fuel
-// and corrections, and the scales are the ones that were stated. Its lines add up, so that fixes what's
-// unexplained.
+// and corrections, and the tolerances are the ones that were stated. Its lines add up, so that
+// fixes what's unexplained.
 pub spec fn Comparison.follows_from(self, job: Job) -> Bool {
   job.last.comes_to(@ledger.last)
     and job.fresh.comes_to(@today.on_scales)
     and job.fresh.fuel.comes_to(@today.fuel)
     and @today.corrections == job.equipment.corrections
     and @items == job.equipment.items
-    and job.states(@scales)
+    and job.states(@margin.scales)
+    and @margin.fuel_tolerance == (@today.fuel?.tolerance else 0)
+    and if @today.fuel is some(stated) { @margin.fuel_arm == stated.arm }
 }
 
 spec fn Job.states(self, gear: Scales) -> Bool {
@@ -148,7 +159,7 @@ pub proof fn forgives_both_weighings(
   spec mains = today[1] + today[2] - then[1] - then[2]
 
   claim if job.compare() returns some(comparison) {
-    gear = comparison.scales
+    gear = comparison.margin.scales
     is_only_error = leftover.weight.units * parts == single + mains
       and leftover.moment.units * parts
         == single * gear.single_arm.units + mains * gear.main_arm.units
@@ -157,7 +168,7 @@ pub proof fn forgives_both_weighings(
 
   if job.compare() is some(comparison) {
     spec errors: [Int] = [then[0] - today[0], then[1] - today[1], then[2] - today[2]]
-    scales.accepts_every_error(comparison.scales, leftover, errors, parts)
+    scales.accepts_every_error(comparison.margin.scales, leftover, errors, parts)
   }
 }
 
@@ -165,19 +176,21 @@ pub fn Comparison.suggest(self, limit: Size) -> Suggestions {
   spec gap = @ledger.unexplained
 
   claim every offered in result.best {
-    would_explain(offered.items, @items, gap, @scales) and are_named_apart(offered.items)
+    would_explain(offered.items, @items, gap, @margin)
+      and are_named_apart(offered.items)
+      and is_fit(offered, gap, @margin)
   }
 
   claim result.best.size == min(result.total, limit)
-  claim if not @scales.is_within_tolerance(gap) {
+  claim if not @margin.is_within_tolerance(gap) {
     every chosen: List<Item> {
-      if would_explain(chosen, @items, gap, @scales) {
+      if would_explain(chosen, @items, gap, @margin) {
         result.total > limit or offers_some_of(result.best, chosen)
       }
     }
   }
 
-  suggestions.suggest(@items, @ledger.unexplained, @scales, limit)
+  suggestions.suggest(@items, @ledger.unexplained, @margin, limit)
 }
 
 // Nothing is blank or impossible, no entry is from outside the weighings, and no name is repeated.
@@ -234,7 +247,8 @@ fn list_problems(list: Equipment) -> List<Problem> {
 
 // "Empty today" means nothing until the figures that it comes from are right.
 fn Job.todays_problems(self) -> List<Problem> {
-  claim result.is_empty() == (is_filled_in(@fresh) and @fresh.fuel.is_sound() and @empty_units() > 0)
+  claim result.is_empty()
+    == (is_filled_in(@fresh) and @fresh.fuel.is_sound() and @empty_units() > 0)
 
   problems = fresh_problems(@fresh) + @fresh.fuel.faults().map(fault => Problem.with_fuel(fault))
   if problems.is_empty() and @reduction() is some(today) and today.empty().weight <= 0 {

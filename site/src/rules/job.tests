@@ -93,7 +93,7 @@ test "each wheel is allowed both tolerances, up to the largest, and the ledger s
   var job = filled_in()
   (job.fresh.tolerance, job.last.tolerance) = (today, then)
   comparison = job.compare() else panic("it's all filled in")
-  expect comparison.scales == Scales { single_arm: -10, main_arm: 60, tolerance: together }
+  expect comparison.margin.scales == Scales { single_arm: -10, main_arm: 60, tolerance: together }
   expect comparison.ledger == filled_in().compare()?.ledger
 }
 

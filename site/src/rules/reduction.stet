@@ -28,7 +28,8 @@ pub fn Reduction.empty(self) -> Load {
 pub spec fn Reduction.comes_to(self, whole: Load) -> Bool {
   (fuel_weight, fuel_arm) = (@fuel?.weight.units else 0, @fuel?.arm.units else 0)
   whole.weight.units == @on_scales.weight.units - fuel_weight + @corrections.sum(added_weight)
-    and whole.moment.units == @on_scales.moment.units - fuel_weight * fuel_arm + @corrections.sum(added_moment)
+    and whole.moment.units
+      == @on_scales.moment.units - fuel_weight * fuel_arm + @corrections.sum(added_moment)
 }
 
 pub spec fn added_weight(applied: Correction) -> Int {

@@ -2,11 +2,12 @@
 import ./combinations { Match, Matches, Puzzle }
 import ./equipment { are_named_apart }
 import ./item { Item }
-import ./load { Load }
-import ./scales { Scales }
+import ./load { Figure, Load }
+import ./margin { Margin }
 
-// `leftover` is what would still be unexplained if every one of the items were confirmed.
-pub data Suggestion { items: List<Item>, leftover: Load }
+// `leftover` is what would still be unexplained if every one of the items were confirmed, with the
+// fuel as stated. `fuel_needed` is how much more than that it takes for them to fit.
+pub data Suggestion { items: List<Item>, leftover: Load, fuel_needed: Figure }
 
 // The item of the best suggestion that's in the most of them. Any other item may be in many only by
 // coincidence.
@@ -14,9 +15,9 @@ pub data Lead { item: Item, mentions: Int }
 
 pub data Suggestions { best: List<Suggestion>, total: Int, lead: Lead? }
 
-pub fn suggest(items: [Item], gap: Load, scales: Scales, limit: Size) -> Suggestions {
-  // A suggestion fits both the weight and the balance, within the scales' tolerance.
-  claim every offered in result.best { is_fit(offered, gap, scales) }
+pub fn suggest(items: [Item], gap: Load, margin: Margin, limit: Size) -> Suggestions {
+  // A suggestion fits both the weight and the balance, for one possible weight of fuel.
+  claim every offered in result.best { is_fit(offered, gap, margin) }
 
   // What has been inspected is never second-guessed.
   claim every offered in result.best {
@@ -29,13 +30,13 @@ pub fn suggest(items: [Item], gap: Load, scales: Scales, limit: Size) -> Suggest
     every offered in result.best { are_named_apart(offered.items) }
   }
 
-  // Nothing that fits is missed, unless the gap may be only scale error or the list is cut short.
+  // Nothing that fits is missed, unless the gap may be only error or the list is cut short.
   claim result.best.size == min(result.total, limit)
-  claim if scales.is_within_tolerance(gap) {
+  claim if margin.is_within_tolerance(gap) {
     result.total == 0
   } else {
     every chosen: List<Item> {
-      if would_explain(chosen, items, gap, scales) {
+      if would_explain(chosen, items, gap, margin) {
         result.total > limit or offers_some_of(result.best, chosen)
       }
     }
@@ -45,7 +46,7 @@ pub fn suggest(items: [Item], gap: Load, scales: Scales, limit: Size) -> Suggest
     items.filter(item => item.sighting == :unchecked).sorted_by(item => item.correction().weight)
   prove if are_named_apart(items) { are_named_apart(suspects) }
 
-  puzzle = Puzzle { loads: suspects.map(item => item.correction()), gap, scales }
+  puzzle = Puzzle { loads: suspects.map(item => item.correction()), gap, margin }
   matches = puzzle.solve(limit)
 
   best = matches.best.map(found => name_items(found, puzzle, suspects))
@@ -53,15 +54,15 @@ pub fn suggest(items: [Item], gap: Load, scales: Scales, limit: Size) -> Suggest
     if item.sighting == :unchecked { suspects.has(item) }
   }
 
-  prove if not scales.is_within_tolerance(gap) {
+  prove if not margin.is_within_tolerance(gap) {
     every chosen: List<Item> {
-      if would_explain(chosen, items, gap, scales) {
+      if would_explain(chosen, items, gap, margin) {
         matches.total > limit or offers_some_of(best, chosen)
       }
     }
   } by {
     prove every chosen: List<Item> {
-      if would_explain(chosen, items, gap, scales) {
+      if would_explain(chosen, items, gap, margin) {
         matches.total > limit or offers_some_of(best, chosen)
       }
     } by {
@@ -73,15 +74,15 @@ pub fn suggest(items: [Item], gap: Load, scales: Scales, limit: Size) -> Suggest
 }
 
 // One to three different items, none inspected, that would close the gap if they were confirmed.
-pub spec fn would_explain(chosen: [Item], items: [Item], gap: Load, scales: Scales) -> Bool {
+pub spec fn would_explain(chosen: [Item], items: [Item], gap: Load, margin: Margin) -> Bool {
   1 <= chosen.size <= 3
     and chosen.all_distinct(item => item)
     and (every item in chosen { items.has(item) and item.sighting == :unchecked })
-    and closes(chosen, gap, scales)
+    and closes(chosen, gap, margin)
 }
 
-spec fn closes(chosen: [Item], gap: Load, scales: Scales) -> Bool {
-  scales.allows(
+spec fn closes(chosen: [Item], gap: Load, margin: Margin) -> Bool {
+  margin.allows(
     gap.weight.units - chosen.sum(item => item.correction().weight).units,
     gap.moment.units - chosen.sum(item => item.correction().moment).units,
   )
@@ -94,10 +95,10 @@ pub spec fn offers_some_of(best: [Suggestion], chosen: [Item]) -> Bool {
   }
 }
 
-spec fn is_fit(offered: Suggestion, gap: Load, scales: Scales) -> Bool {
+pub spec fn is_fit(offered: Suggestion, gap: Load, margin: Margin) -> Bool {
   offered.leftover.weight == gap.weight - offered.items.sum(item => item.correction().weight)
     and offered.leftover.moment == gap.moment - offered.items.sum(item => item.correction().moment)
-    and scales.is_within_tolerance(offered.leftover)
+    and margin.needs(offered.leftover, offered.fuel_needed)
 }
 
 // Neither a suggestion nor a finding can take out what the logbook has already taken out.
@@ -110,7 +111,7 @@ pub proof fn never_removes_again(item: Item) {
 fn name_items(found: Match, puzzle: Puzzle, suspects: [Item]) -> Suggestion {
   proved require puzzle.is_answer(found)
   proved require puzzle.loads == suspects.map(item => item.correction())
-  claim is_fit(result, puzzle.gap, puzzle.scales)
+  claim is_fit(result, puzzle.gap, puzzle.margin)
   claim every item in result.items { suspects.has(item) }
   claim result.items == found.picks.map(pick => suspects[pick])
   claim if are_named_apart(suspects) { are_named_apart(result.items) }
@@ -125,7 +126,7 @@ fn name_items(found: Match, puzzle: Puzzle, suspects: [Item]) -> Suggestion {
     items.push(suspects[pick])
   }
 
-  Suggestion { items, leftover: found.leftover }
+  Suggestion { items, leftover: found.leftover, fuel_needed: found.fuel_needed }
 }
 
 // Of items that tie, this names the one that comes first in the suggestion.
@@ -149,7 +150,7 @@ proof fn is_not_missed(
 ) {
   require 1 <= chosen.size <= 3 and chosen.all_distinct(item => item)
   require every item in chosen { suspects.has(item) }
-  require closes(chosen, puzzle.gap, puzzle.scales)
+  require closes(chosen, puzzle.gap, puzzle.margin)
   require puzzle.loads == suspects.map(item => item.correction())
   require puzzle.is_covered_by(matches, limit) and best.size == matches.best.size
   require every i, found in matches.best {

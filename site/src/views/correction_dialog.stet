@@ -40,7 +40,9 @@ pub view CorrectionDialog(saved: Correction?, on.close) {
         <select aria-label="Deducted or added" value={edit @direction}>
           for choice in Direction.all { <option value={choice.name}>{choice.label}</option> }
         </select>
-        <small>"Deduct what was left aboard, such as a tow bar. Add what was out, such as drained oil."</small>
+        <small>
+          "Deduct what was left aboard, such as a tow bar. Add what was out, such as drained oil."
+        </small>
       </label>
       if @problem is some(problem) { <p class="alert danger" role="alert">{problem}</p> }
       <footer>

@@ -2,7 +2,7 @@
 import ../desk
 import ../inquiry
 import ../rules/item { Item }
-import ../rules/scales { Scales }
+import ../rules/margin { Margin }
 import ../rules/suggestions { Suggestions }
 import ../wording
 import ./leaving { SavedOnChange }
@@ -18,9 +18,10 @@ pub view Inspection(on.finish) {
     <section class="stack">
       <h2>"What to look for"</h2>
       if desk.comparison is some(comparison) and inquiry.found is some(found) {
-        if comparison.scales.could_hide(comparison.ledger.unexplained) {
+        if comparison.margin.fuel_needed(comparison.ledger.unexplained) is some(more) {
+          doubt = if more == 0 { "their own error" } else { "their own error and the fuel's" }
           <p class="advice">
-            "Nothing more. What's left is too small for these scales to tell from their own error, and stays on the worksheet as unexplained."
+            "Nothing more. What's left is too small for these scales to tell from {doubt}, and stays on the worksheet as unexplained."
           </p>
           <button class="primary" on.click={on.finish()}>"Review the worksheet"</button>
         } else if found.total == 0 {
@@ -28,7 +29,7 @@ pub view Inspection(on.finish) {
             "No one, two or three of the unchecked items fit. Look over the aircraft, and put whatever you find on the equipment list. Check the leveling, fuel and tare too, and remember paint and repairs."
           </p>
         } else {
-          <SuggestionList found={found} hangar_scales={comparison.scales}/>
+          <SuggestionList found={found} margin={comparison.margin}/>
         }
       } else {
         <p class="advice">"Suggestions appear once the weighings can be compared."</p>
@@ -47,7 +48,7 @@ pub view Inspection(on.finish) {
   </div>
 }
 
-view SuggestionList(found: Suggestions, hangar_scales: Scales) {
+view SuggestionList(found: Suggestions, margin: Margin) {
   <p class="advice">
     "{found.total.with_noun("explanation fits", "explanations fit")} both the weight and the balance."
     if found.lead is some(lead) {
@@ -60,7 +61,7 @@ view SuggestionList(found: Suggestions, hangar_scales: Scales) {
     <SuggestionCard
       number={index + 1}
       offered={offered}
-      hangar_scales={hangar_scales}
+      margin={margin}
       class.drawn={index == inquiry.drawn_index}
       on.pointerenter={inquiry.point_at(index)}
       on.focusin={inquiry.point_at(index)}

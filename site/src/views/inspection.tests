@@ -1,6 +1,7 @@
 import test_tabs { BrowserTab, css, open_tab, role }
 import ../steps {
-  add_item, enter, last_tolerance, open_mystery, open_weighed_job, rows, unexplained,
+  add_item, enter, fuel_tolerance, last_tolerance, open_fueled_job, open_mystery, open_weighed_job,
+  rows, unexplained,
 }
 
 with test_tabs
@@ -233,4 +234,100 @@ test "records that were right all along are said to agree" {
   enter(tab, "Empty weight", "1014")
   enter(tab, "Moment", "41730")
   expect verdict_shown(tab) == ["The records agree with the scales", "Nothing is left unexplained."]
+}
+
+fn set_fuel_tolerance(tab: BrowserTab, text: Str) {
+  tab.click("Weighings")
+  enter(tab, fuel_tolerance, text)
+  tab.click(role(:tab, "Inspection"))
+}
+
+fn fuel_needed(tab: BrowserTab) -> List<Text> { tab.texts(css(".fuel-needed")) }
+
+test "a suggestion may use up the fuel's tolerance, but only at the fuel's arm" {
+  tab = open_fueled_job()
+  add_item(tab, "Kit A", "9", "122")
+  add_item(tab, "Kit B", "15.25", "100")
+  add_item(tab, "Kit C", "18", "84")
+  tab.click(role(:tab, "Inspection"))
+  expect suspects(tab) == []
+
+  set_fuel_tolerance(tab, "2.53")
+  expect suspects(tab) == ["Kit C"] and fuel_needed(tab) == ["Needs 1.47 lb less fuel than stated"]
+  expect tab.texts(css(".suggestion header small")) == ["Leaves −4.00 lb and −182.00 lb·in"]
+  expect tab.texts(css(".gauge")) == ["Nose −0.53 of ±1.00 lb", "Mains −2.00 of ±2.00 lb"]
+
+  set_fuel_tolerance(tab, "2.54")
+  expect suspects(tab) == ["Kit C", "Kit A"]
+  expect fuel_needed(tab)[1] == "Needs 2.54 lb more fuel than stated"
+  expect tab.texts(css(".gauge"))[2..] == ["Nose +0.46 of ±1.00 lb", "Mains +2.00 of ±2.00 lb"]
+
+  add_item(tab, "Oxygen", "14", "95")
+  set_fuel_tolerance(tab, "11")
+  expect suspects(tab) == ["Oxygen", "Kit C", "Kit A"] and fuel_needed(tab).size == 2
+}
+
+test "the range allows for the fuel, and what's unexplained doesn't move" {
+  tab = open_fueled_job()
+  for (tolerance, words) in [
+    ("", "from 84.70 to 110.91 in allowing for the scales."),
+    ("6", "from 74.60 to 188.80 in allowing for the scales and the fuel."),
+    ("10.99", "from 69.50 to 71,446.00 in"),
+    ("11", "The weight agrees, but the balance doesn't"),
+  ] {
+    set_fuel_tolerance(tab, tolerance)
+    expect tab.has_text(css(".verdict"), words)
+    expect unexplained(tab) == ["+14.00 lb", "+1,330.00 lb·in"]
+  }
+}
+
+test "a verdict that's settled by the fuel says so, and leaves the remainder as stated" {
+  tab = open_fueled_job()
+  add_item(tab, "Kit A", "9", "122")
+  set_fuel_tolerance(tab, "6")
+  tab.click("Confirm Kit A")
+  detail = "+5.00 lb and +232.00 lb·in remain unexplained, which is within the tolerances of the scales and the fuel. Needs 2.54 lb more fuel than stated."
+  expect verdict_shown(tab) == ["The findings account for the difference", detail]
+  expect unexplained(tab) == ["+5.00 lb", "+232.00 lb·in"]
+  expect tab.has_text(css(".advice"), "from their own error and the fuel's")
+
+  tab.click("Review the worksheet")
+  expect tab.texts(css(".outcome.settled")) == [
+    "The findings account for the difference. {detail} Today's weighing was corrected by −240.00 lb.",
+  ]
+  expect rows(tab, "Reconciliation")[3] == "Unexplained | +5.00 | 46.40 | +232.00"
+}
+
+test "the fuel's tolerance brings back the true explanation, which fuller tanks had lost" {
+  tab = open_tab("/")
+  tab.click("Weighings")
+  for (field, text) in [
+    ("Nose reading", "416"),
+    ("Left main reading", "629"),
+    ("Right main reading", "624"),
+    ("Usable fuel", "40"),
+    ("Weight per gallon", "6"),
+    ("Fuel arm", "48"),
+  ] {
+    enter(tab, field, text)
+  }
+
+  tab.click(role(:tab, "Inspection"))
+  expect unexplained(tab) == ["+22.00 lb", "+2,872.45 lb·in"]
+  expect tab.texts(css(".advice"))[0].starts_with("2 explanations fit")
+
+  set_fuel_tolerance(tab, "3")
+  expect tab.texts(css(".advice")) == [
+    "7 explanations fit both the weight and the balance. Check Oxygen bottle first: it's in 4 of them.",
+  ]
+
+  tab.click("Show more")
+  expect tab.texts(css(`[aria-label="Explanation 1"] :is(strong, .fuel-needed)`))
+    == ["HF radio and coupler", "Oxygen bottle", "Needs 2.77 lb less fuel than stated"]
+  expect tab.texts(css(`[aria-label="Explanation 7"] :is(strong, .fuel-needed)`)) == [
+    "ADF receiver",
+    "Extended baggage floor",
+    "Oxygen bottle",
+    "Needs 2.32 lb more fuel than stated",
+  ]
 }

@@ -78,7 +78,7 @@ view Sheet(comparison: Comparison) {
       rows={worksheet.reading_rows(desk.open_job, comparison)}
     />
     <h3>"From the last weighing to this one"</h3>
-    <p class="tolerances">{worksheet.tolerance_text(desk.open_job, comparison.scales)}</p>
+    <p class="tolerances">{worksheet.tolerance_text(desk.open_job, comparison.margin.scales)}</p>
     <Figures
       label="Reconciliation"
       heading="Entry"

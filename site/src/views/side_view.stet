@@ -16,7 +16,7 @@ const first_label_y = 342
 const label_height = 27
 
 pub view SideView(comparison: Comparison) {
-  live axis = Ruler(comparison.scales)
+  live axis = Ruler(comparison.margin.scales)
   live gap = comparison.ledger.unexplained
   live confirmed = comparison.ledger.confirmed
   live pinned = (@confirmed + inquiry.drawn_lines).sorted_by(line => line.arm)
@@ -27,11 +27,11 @@ pub view SideView(comparison: Comparison) {
     role="img"
     aria-label="The aircraft from the side, with the unexplained weight at its station"
   >
-    <Airframe axis={@axis} has_tailwheel={comparison.scales.has_tailwheel()}/>
+    <Airframe axis={@axis} has_tailwheel={comparison.margin.scales.has_tailwheel()}/>
     <Stations axis={@axis}/>
-    if @gap.arm() is some(arm) and comparison.scales.locate(@gap) is some(span) {
+    if @gap.arm() is some(arm) and comparison.margin.locate(@gap) is some(span) {
       <Burden axis={@axis} weight={@gap.weight} arm={arm} span={span}/>
-    } else if not comparison.scales.could_hide(@gap)
+    } else if not comparison.margin.could_hide(@gap)
         and comparison.ledger.weighed.arm() is some(center) {
       <Shift is_aft={@gap.moment_about(center) > 0}/>
     }

@@ -1,6 +1,8 @@
 // In these jobs, an inch is two pixels and the datum is at 152.
 import test_tabs { css }
-import ../steps { enter, last_tolerance, open_mystery, open_weighed_job }
+import ../steps {
+  enter, fuel_tolerance, last_tolerance, open_fueled_job, open_mystery, open_weighed_job,
+}
 
 with test_tabs
 
@@ -20,6 +22,20 @@ test "the band widens with the last weighing's tolerance" {
   // It runs from 80.81 to 122.64 in.
   expect tab.attribute(css(".burden rect"), "x") == "314"
   expect tab.attribute(css(".burden rect"), "width") == "83"
+}
+
+test "the band widens with the fuel's tolerance, and goes when the fuel could be all of the gap" {
+  tab = open_fueled_job()
+  enter(tab, fuel_tolerance, "6")
+
+  // It runs from 74.60 to 188.80 in.
+  expect tab.attribute(css(".burden rect"), "x") == "301"
+  expect tab.attribute(css(".burden rect"), "width") == "229"
+
+  enter(tab, "Moment", "41086")
+  enter(tab, fuel_tolerance, "12")
+  expect tab.texts(css(".verdict h2")) == ["The records agree with the scales"]
+  expect tab.count(css(".burden")) == 0
 }
 
 test "the explanation under the pointer is pinned on the aircraft, beside what's confirmed" {

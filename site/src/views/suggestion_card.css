@@ -7,6 +7,8 @@ ul { display: grid; gap: 0.5rem; margin: 0; padding: 0 }
 li { display: flex; align-items: center; gap: 0.25rem; margin: 0 }
 li > div { display: grid; flex: 1; overflow-wrap: anywhere }
 
+.fuel-needed { margin: 0; color: var(--unexplained); font-size: 0.85rem }
+
 footer { margin: 0; display: grid; grid-template-columns: 1fr 1fr; gap: 1.25rem; color: var(--muted-foreground) }
 
 .bar {

@@ -3,12 +3,12 @@ import ../desk
 import ../rules/item { Item, Sighting }
 import ../rules/ledger
 import ../rules/load { Figure }
-import ../rules/scales { Scales }
+import ../rules/margin { Margin }
 import ../rules/suggestions { Suggestion }
 import ../wording { exact, signed }
 
-pub view SuggestionCard(number: Int, offered: Suggestion, hangar_scales: Scales, ...article) {
-  live shares = hangar_scales.shares_of(offered.leftover)
+pub view SuggestionCard(number: Int, offered: Suggestion, margin: Margin, ...article) {
+  live shares = margin.scales.shares_of(margin.less_fuel(offered.leftover, offered.fuel_needed))
 
   <article class="card suggestion" aria-label="Explanation {number}" ...>
     <header>
@@ -20,13 +20,16 @@ pub view SuggestionCard(number: Int, offered: Suggestion, hangar_scales: Scales,
     <ul>
       for suspect in offered.items { <Suspect suspect={suspect}/> }
     </ul>
+    if offered.fuel_needed != 0 {
+      <p class="fuel-needed">{wording.fuel_needed_text(offered.fuel_needed, desk.units)}</p>
+    }
     <footer>
       <Gauge
         label={wording.wheel_name(:single, desk.open_job.fresh)}
         error={@shares.0}
-        tolerance={hangar_scales.tolerance}
+        tolerance={margin.scales.tolerance}
       />
-      <Gauge label="Mains" error={@shares.1} tolerance={hangar_scales.tolerance * 2}/>
+      <Gauge label="Mains" error={@shares.1} tolerance={margin.scales.tolerance * 2}/>
     </footer>
   </article>
 }
