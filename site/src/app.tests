@@ -1,5 +1,7 @@
 import test_tabs { css, open_tab, role }
-import ./steps { add_item, enter, last_tolerance, open_weighed_job, unexplained }
+import ./steps {
+  add_correction, add_item, enter, fuel_tolerance, last_tolerance, open_weighed_job, unexplained,
+}
 
 with test_tabs
 
@@ -41,6 +43,18 @@ test "the largest figures that the fields take are still exact" {
   expect tab.has_text(css(".outcome"), "+199,272.98 lb and +29,972,696,000.0002 lb·in remain")
 }
 
+test "the most fuel and the largest corrections are still exact" {
+  tab = open_weighed_job()
+  for field in ["Usable fuel", "Fuel arm", fuel_tolerance] { enter(tab, field, "100000") }
+  enter(tab, "Weight per gallon", "1")
+  add_correction(tab, "Anvil", "100000", "-100000", direction: "Added")
+  add_correction(tab, "Safe", "99999.99", "-99999.99", direction: "Added")
+  add_item(tab, "Piano", "100000", "-100000")
+  tab.click(role(:tab, "Inspection"))
+  expect unexplained(tab) == ["+100,013.99 lb", "−29,999,996,670.0001 lb·in"]
+  expect tab.has_text(css(".advice"), "No one, two or three")
+}
+
 test "a date can be typed a digit at a time" {
   tab = open_tab("/")
   tab.click("Weighings")
@@ -53,6 +67,7 @@ test "a date can be typed a digit at a time" {
 test "every step fits a phone" {
   tab = open_tab("/")
   tab.resize(360, 740)
+  add_correction(tab, "Tow bar", "4", "110")
   for shown in Step.all {
     tab.click(role(:tab, shown.label))
     expect not tab.overflows_horizontally(css("html"))

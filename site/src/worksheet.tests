@@ -1,6 +1,9 @@
 // Edits a job at random, and reads its worksheet back against a plain model that has only Ints.
 import json
+import ./examples
+import ./rules/correction { Direction }
 import ./rules/equipment { Equipment, Listing }
+import ./rules/fuel { Density, Fuel }
 import ./rules/history { Change, Entry }
 import ./rules/item { Sighting }
 import ./rules/load { Arm, Figure, Product, Weight }
@@ -183,4 +186,59 @@ test "the printed worksheet agrees with a plain model, to the last place, after 
       part => parts[Int(part)].is_changed() and expected.any(row => row.1.ends_with(part.name))
     )
   }
+}
+
+// In hundredths of a gallon, and thousandths of a pound.
+type Quantity = Int where 0 <= it <= 20_000
+type PerGallon = Int where 1 <= it <= 8_000
+type Gear = List<(u16, Arm, Direction)> where it.size <= 4
+
+test "the printed scales, fuel and corrections add up to Empty today, to the last place" (
+  tank: (Quantity, PerGallon, Arm),
+  gear: Gear,
+) {
+  var entered = examples.tail_heavy_taildragger()
+  entered.fresh.fuel = Fuel {
+    quantity: Figure.units(tank.0),
+    density: Density.units(tank.1),
+    arm: tank.2,
+  }
+
+  var expected: List<ModelRow> = [(:total, "On the scales", 107_050, 166_987_500, [])]
+  if tank.0 > 0 {
+    pounds = (tank.0 * tank.1 + 500) / 1000
+    expected.push((:recorded, "Usable fuel", -pounds, -pounds * tank.2.units, []))
+  }
+
+  for i, (size, arm, direction) in gear {
+    name = "Gear {gear.size - i}"
+    entered.equipment.add_correction(Correction {
+      name,
+      weight: Figure.units(size),
+      arm,
+      direction,
+    })
+
+    (word, pounds) = if direction == :added {
+      ("Added", Int(size))
+    } else {
+      ("Deducted", -Int(size))
+    }
+
+    expected.push((:recorded, "{word}: {name}", pounds, pounds * arm.units, []))
+  }
+
+  (weight, moment) = (expected.sum(row => row.2), expected.sum(row => row.3))
+  expect entered.problems() == if weight > 0 { [] } else { [:nothing_left] }
+  comparison = entered.compare() else return
+
+  is_plain = expected.size == 1
+  foot: ModelRow =
+    (:total, if is_plain { "On the scales" } else { "Empty today" }, weight, moment, [])
+  expect reading_rows(entered, comparison)[3..].map(read_row)
+    == if is_plain { [] } else { expected + [foot] }
+
+  // On paper, the taildragger weighs 1,069.50 lb with a moment of 14,293.40 lb·in.
+  expect ledger_rows(entered, comparison)[6..].map(read_row)
+    == [(:unexplained, "Unexplained", weight - 106_950, moment - 142_934_000, []), foot]
 }
