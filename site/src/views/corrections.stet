@@ -116,5 +116,5 @@ view CorrectionTable(on.edit: Correction) {
       }
     }
   </data_table.Table>
-  <data_table.Footer table={@table}/>
+  if @table.page_count > 1 { <data_table.Footer table={@table}/> }
 }

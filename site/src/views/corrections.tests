@@ -42,6 +42,7 @@ test "the fuel's rounded weight is what counts, and it's in liters with kilogram
     "Added: Oil | +15.00 | −20.00 | −300.00",
   ]
   expect tab.has_text(css(".outcome"), "corrected by −194.13 kg.")
+  expect tab.has_text(css(".paper footer"), "is rounded. So is the fuel's weight")
 }
 
 test "with no quantity there's no Empty today, and Undo brings the fuel back" {
@@ -126,6 +127,15 @@ test "a correction's form opens with its figures, and an edit keeps its place" {
   expect rows(tab, "Other corrections")
     == ["Added: Tow bar | +4.00 | 100.00", "Added: Engine oil | +15.00 | −20.00"]
   expect unexplained(tab) == ["+33.00 lb", "+1,430.00 lb·in"]
+}
+
+test "a long list of corrections has pages, and a row on a later one opens its own correction" {
+  tab = open_weighed_job()
+  for number in 1..=26 { add_correction(tab, "Rag {number}", "0.5", "{number}") }
+  expect unexplained(tab)[0] == "+1.00 lb"
+  tab.click("Next page")
+  tab.click("Edit Rag 26")
+  expect tab.value("Arm") == "26.00"
 }
 
 fn open_seat_and_tow_bar() -> BrowserTab {

@@ -99,6 +99,7 @@ view Sheet(comparison: Comparison) {
       <p class="signature">"Reviewer and date"</p>
       <small>
         "This worksheet is for review, and isn't an approved weight and balance record. Weights and moments are exact. An arm that's worked out from them is rounded."
+        if comparison.today.fuel is not none { " So is the fuel's weight, before it's deducted." }
       </small>
     </footer>
   </article>
