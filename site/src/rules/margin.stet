@@ -41,6 +41,15 @@ pub fn Margin.fuel_needed(self, load: Load) -> Figure? {
   for_mains = least_amount(load.moment_about(single_arm), @fuel_arm - single_arm, limit * 2)
   more = if for_single.abs() > for_mains.abs() { for_single } else { for_mains }
 
+  prove every other: Int {
+    if @allows_with(load.weight.units, load.moment.units, other) {
+      is_between(more.units, 0, other)
+        and @allows_with(load.weight.units, load.moment.units, more.units)
+    }
+  } by {
+    suits_both_axles(self, load, for_single.units, for_mains.units, more.units, other)
+  }
+
   if more.abs() <= @fuel_tolerance and @scales.could_hide(@less_fuel(load, more)) {
     more
   } else {
@@ -50,9 +59,61 @@ pub fn Margin.fuel_needed(self, load: Load) -> Figure? {
 
 // If any weight on this lever would bring a moment within the limit, this is the one nearest zero.
 fn least_amount(moment: Product, lever: Figure, limit: Product) -> Figure {
+  proved require limit >= 0
+  claim is_near_end(result.units, moment.units, lever.units, limit.units)
+
   if moment.abs() <= limit or lever == 0 { return 0 }
   size = Figure.units((moment.abs() - limit).units.ceil_div(lever.units.abs()))
   if (moment > 0) == (lever > 0) { size } else { -size }
+}
+
+spec fn is_near_end(end: Int, moment: Int, lever: Int, limit: Int) -> Bool {
+  every amount: Int {
+    if suits(amount, moment, lever, limit) {
+      is_between(end, 0, amount) and suits(end, moment, lever, limit)
+    }
+  }
+}
+
+spec fn suits(amount: Int, moment: Int, lever: Int, limit: Int) -> Bool {
+  opaque
+  (moment - amount * lever).abs() <= limit
+}
+
+spec fn is_between(amount: Int, a: Int, b: Int) -> Bool { a <= amount <= b or b <= amount <= a }
+
+// If some amount suits both axles, so does the further of their near ends.
+proof fn suits_both_axles(
+  margin: Margin,
+  load: Load,
+  for_single: Int,
+  for_mains: Int,
+  more: Int,
+  other: Int,
+) {
+  spec (weight, moment) = (load.weight.units, load.moment.units)
+  spec (single, mains, tank) =
+    (margin.scales.single_arm.units, margin.scales.main_arm.units, margin.fuel_arm.units)
+  spec limit = margin.scales.tolerance.units * (mains - single).abs()
+
+  require is_near_end(for_single, moment - weight * mains, tank - mains, limit)
+  require is_near_end(for_mains, moment - weight * single, tank - single, 2 * limit)
+  require more == if for_single.abs() > for_mains.abs() { for_single } else { for_mains }
+  require margin.allows_with(weight, moment, other)
+
+  claim is_between(more, 0, other) and margin.allows_with(weight, moment, more)
+
+  prove suits(other, moment - weight * mains, tank - mains, limit)
+  prove suits(other, moment - weight * single, tank - single, 2 * limit)
+  has_no_gaps(moment - weight * mains, tank - mains, limit, for_single, more, other)
+  has_no_gaps(moment - weight * single, tank - single, 2 * limit, for_mains, more, other)
+}
+
+proof fn has_no_gaps(moment: Int, lever: Int, limit: Int, a: Int, middle: Int, b: Int) {
+  require suits(a, moment, lever, limit)
+    and suits(b, moment, lever, limit)
+    and is_between(middle, a, b)
+  claim (moment - middle * lever).abs() <= limit
 }
 
 pub spec fn Margin.is_within_tolerance(self, load: Load) -> Bool {
