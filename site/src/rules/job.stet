@@ -2,7 +2,7 @@
 import json { Json }
 import time { Date }
 import ./equipment { Equipment, are_named_apart }
-import ./fuel { Fault }
+import ./fuel { Fault, Fuel }
 import ./item { Item }
 import ./ledger { Ledger }
 import ./load { Load, Weight }
@@ -129,27 +129,40 @@ spec fn Job.states(self, gear: Scales) -> Bool {
     and gear.tolerance.units == today.units + (@last.tolerance?.units else 0)
 }
 
-// A tolerance only judges. No choice of either changes a line, a total or what's unexplained.
-pub proof fn no_tolerance_changes_a_figure(job: Job, today: Weight?, then: Weight?) {
+// A tolerance only judges. No choice of the three changes a line, a total or what's unexplained.
+pub proof fn no_tolerance_changes_a_figure(
+  job: Job,
+  today: Weight?,
+  then: Weight?,
+  of_fuel: Weight?,
+) {
   spec other = Job {
     ..job,
     last: LastWeighing { ..job.last, tolerance: then },
-    fresh: FreshWeighing { ..job.fresh, tolerance: today },
+    fresh: FreshWeighing {
+      ..job.fresh,
+      tolerance: today,
+      fuel: Fuel { ..job.fresh.fuel, tolerance: of_fuel },
+    },
   }
 
   claim if job.compare() returns some(before) and other.compare() returns some(after) {
     after.ledger == before.ledger
+      and after.today.on_scales == before.today.on_scales
+      and after.today.fuel?.weight == before.today.fuel?.weight
   }
 }
 
 // The truth is never turned down because of how the scales erred, then or today. Each error is how
-// high one scale read, counted in any number of `parts` to a hundredth.
+// high one scale read, counted in any number of `parts` to a hundredth. Nor is it turned down
+// because there were some hundredths more or less fuel than stated.
 pub proof fn forgives_both_weighings(
   job: Job,
-  leftover: Load,
+  misread: Load,
   then: [Int; 3],
   today: [Int; 3],
   parts: Int,
+  more_fuel: Int,
 ) {
   require parts > 0
   require every error in then { error.abs() <= (job.last.tolerance?.units else 0) * parts }
@@ -160,15 +173,23 @@ pub proof fn forgives_both_weighings(
 
   claim if job.compare() returns some(comparison) {
     gear = comparison.margin.scales
-    is_only_error = leftover.weight.units * parts == single + mains
-      and leftover.moment.units * parts
+    tank = comparison.today.fuel
+    is_only_error = misread.weight.units * parts == single + mains
+      and misread.moment.units * parts
         == single * gear.single_arm.units + mains * gear.main_arm.units
-    if is_only_error { gear.is_within_tolerance(leftover) }
+      and more_fuel.abs() <= (tank?.tolerance.units else 0)
+    if is_only_error {
+      comparison.margin.allows(
+        misread.weight.units + more_fuel,
+        misread.moment.units + more_fuel * (tank?.arm.units else 0),
+      )
+    }
   }
 
   if job.compare() is some(comparison) {
     spec errors: [Int] = [then[0] - today[0], then[1] - today[1], then[2] - today[2]]
-    scales.accepts_every_error(comparison.margin.scales, leftover, errors, parts)
+    scales.accepts_every_error(comparison.margin.scales, misread, errors, parts)
+    margin.accepts_every_amount(comparison.margin, misread, more_fuel)
   }
 }
 

@@ -4,7 +4,7 @@
 // It isn't enough to widen each wheel's allowance by its share of the fuel's tolerance. That would
 // let one wheel have more fuel while another has less. So one amount has to suit them all.
 import ./load { Arm, Figure, Load, Product, Weight, times }
-import ./scales { Scales, Span }
+import ./scales { ExactLoad, Scales, Span }
 
 pub data Margin { scales: Scales, fuel_arm: Arm = 0, fuel_tolerance: Weight = 0 }
 
@@ -144,9 +144,46 @@ pub spec fn Margin.needs(self, load: Load, more: Figure) -> Bool {
   }
 }
 
+// What the scales alone could hide still passes with any possible amount of fuel added to it.
+pub proof fn accepts_every_amount(margin: Margin, load: Load, more: Int) {
+  spec weight = load.weight.units + more
+  spec moment = load.moment.units + more * margin.fuel_arm.units
+  spec is_possible =
+    margin.scales.is_within_tolerance(load) and more.abs() <= margin.fuel_tolerance.units
+
+  claim if is_possible { margin.allows(weight, moment) }
+
+  prove if is_possible { margin.allows_with(weight, moment, more) }
+}
+
+// The fuel forgives nothing but fuel. About its own arm, a load that passes has no more moment than
+// the scales' errors could have, and elsewhere only the fuel's tolerance adds to that.
+pub proof fn keeps_the_balance(margin: Margin, load: Load, datum: Int) {
+  spec gear = margin.scales
+  spec by_scales = gear.tolerance.units
+    * ((gear.single_arm.units - datum).abs() + 2 * (gear.main_arm.units - datum).abs())
+  spec to_fuel = margin.fuel_arm.units - datum
+
+  claim if margin.could_hide(load) returns true {
+    (load.moment.units - load.weight.units * datum).abs()
+      <= by_scales + margin.fuel_tolerance.units * to_fuel.abs()
+  }
+
+  if margin.fuel_needed(load) is some(more) {
+    scales.keeps_the_balance(gear, margin.less_fuel(load, more), datum)
+    scales.scale_bound(more.units, margin.fuel_tolerance.units, to_fuel)
+  }
+}
+
 // Where a load could really sit, given that the fuel and any scale may be off.
 pub fn Margin.locate(self, load: Load) -> Span? {
   claim (result is none) == (load.weight.abs() <= @scales.tolerance * 3 + @fuel_tolerance)
+
+  // The range is no wider than it has to be.
+  claim if result is some(span) {
+    (any worst in @extremes(load) { worst.compared_to(span.forward.units + 1) < 0 })
+      and any worst in @extremes(load) { worst.compared_to(span.aft.units - 1) > 0 }
+  }
 
   if load.weight.abs() <= @total_tolerance() { return none }
 
@@ -154,4 +191,57 @@ pub fn Margin.locate(self, load: Load) -> Span? {
   with_most = try @scales.locate(@less_fuel(load, @fuel_tolerance))
   with_least = try @scales.locate(@less_fuel(load, -@fuel_tolerance))
   with_most.joined(with_least)
+}
+
+// What's really there if the fuel and every scale are as far off as they may be.
+spec fn Margin.extremes(self, load: Load) -> [ExactLoad] {
+  @scales.extremes(@less_fuel(load, @fuel_tolerance))
+    + @scales.extremes(@less_fuel(load, -@fuel_tolerance))
+}
+
+// However the scales and the fuel err within their tolerances, what's really there balances inside
+// the range. Each error is counted in any number of `parts` to a hundredth.
+pub proof fn holds_the_true_position(
+  margin: Margin,
+  load: Load,
+  errors: [Int; 3],
+  more_fuel: Int,
+  parts: Int,
+) {
+  require parts > 0 and more_fuel.abs() <= margin.fuel_tolerance.units * parts
+  require every error in errors { error.abs() <= margin.scales.tolerance.units * parts }
+
+  spec as_stated = margin.scales.corrected(load, errors[0], errors[1] + errors[2], parts)
+  spec truth = without(as_stated, more_fuel, margin.fuel_arm.units)
+
+  claim if margin.locate(load) returns some(span) { truth.weight != 0 and truth.is_in(span) }
+
+  if margin.locate(load) is some(span) {
+    spec most = margin.fuel_tolerance.units * parts
+    spec tank = margin.fuel_arm.units
+    spec with_most = margin.less_fuel(load, margin.fuel_tolerance)
+    spec with_least = margin.less_fuel(load, -margin.fuel_tolerance)
+    scales.holds_the_true_position(margin.scales, with_most, errors, parts)
+    scales.holds_the_true_position(margin.scales, with_least, errors, parts)
+    prove without(as_stated, most, tank)
+      == margin.scales.corrected(with_most, errors[0], errors[1] + errors[2], parts)
+    prove without(as_stated, -most, tank)
+      == margin.scales.corrected(with_least, errors[0], errors[1] + errors[2], parts)
+    prove as_stated.weight.abs() > most
+    stays_between(as_stated, more_fuel, most, tank, span)
+  }
+}
+
+spec fn without(whole: ExactLoad, weight: Int, arm: Int) -> ExactLoad {
+  ExactLoad { weight: whole.weight - weight, moment: whole.moment - weight * arm }
+}
+
+// What balances in a span with the most fuel and with the least does so with any amount between.
+proof fn stays_between(whole: ExactLoad, more: Int, most: Int, arm: Int, span: Span) {
+  require more.abs() <= most < whole.weight.abs()
+  require without(whole, most, arm).is_in(span) and without(whole, -most, arm).is_in(span)
+  claim without(whole, more, arm).is_in(span)
+
+  scales.scale_bound(more, most, arm - span.forward.units)
+  scales.scale_bound(more, most, arm - span.aft.units)
 }

@@ -122,7 +122,7 @@ pub proof fn keeps_the_balance(scales: Scales, load: Load, datum: Int) {
   prove moment.abs() * (mains - single).abs() <= limit * (single.abs() + 2 * mains.abs())
 }
 
-proof fn scale_bound(value: Int, bound: Int, factor: Int) {
+pub proof fn scale_bound(value: Int, bound: Int, factor: Int) {
   require value.abs() <= bound
   claim (value * factor).abs() <= bound * factor.abs()
 }
