@@ -1,5 +1,4 @@
-// Something that sets today's weighing apart from the last report's condition, and is known
-// exactly.
+// An exactly known way in which today's weighing differs from the last report's condition.
 import ./load { Arm, Load, Weight }
 
 // A tow bar that was left aboard is deducted, and oil that was drained is added.

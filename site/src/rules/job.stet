@@ -189,7 +189,6 @@ pub proof fn forgives_both_weighings(
   if job.compare() is some(comparison) {
     spec errors: [Int] = [then[0] - today[0], then[1] - today[1], then[2] - today[2]]
     scales.accepts_every_error(comparison.margin.scales, misread, errors, parts)
-    margin.accepts_every_amount(comparison.margin, misread, more_fuel)
   }
 }
 

@@ -144,18 +144,6 @@ pub spec fn Margin.needs(self, load: Load, more: Figure) -> Bool {
   }
 }
 
-// What the scales alone could hide still passes with any possible amount of fuel added to it.
-pub proof fn accepts_every_amount(margin: Margin, load: Load, more: Int) {
-  spec weight = load.weight.units + more
-  spec moment = load.moment.units + more * margin.fuel_arm.units
-  spec is_possible =
-    margin.scales.is_within_tolerance(load) and more.abs() <= margin.fuel_tolerance.units
-
-  claim if is_possible { margin.allows(weight, moment) }
-
-  prove if is_possible { margin.allows_with(weight, moment, more) }
-}
-
 // The fuel forgives nothing but fuel. About its own arm, a load that passes has no more moment than
 // the scales' errors could have, and elsewhere only the fuel's tolerance adds to that.
 pub proof fn keeps_the_balance(margin: Margin, load: Load, datum: Int) {

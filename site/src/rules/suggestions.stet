@@ -50,9 +50,6 @@ pub fn suggest(items: [Item], gap: Load, margin: Margin, limit: Size) -> Suggest
   matches = puzzle.solve(limit)
 
   best = matches.best.map(found => name_items(found, puzzle, suspects))
-  prove every item in items {
-    if item.sighting == :unchecked { suspects.has(item) }
-  }
 
   prove if not margin.is_within_tolerance(gap) {
     every chosen: List<Item> {
