@@ -34,7 +34,8 @@ pub type Refusal =
   | changed
 
 pub Refusal is Shown {
-  fn text(self) -> LogLine {
+  // This isn't a LogLine, which would put quotes and escapes of its own on a name.
+  fn text(self) -> Text {
     match self {
       :unnamed => "Give the item a name."
       :unnamed_correction => "Give the correction a name."

@@ -154,12 +154,7 @@ test "a name that would count twice is refused however it's entered, and changes
     :with_item => add_correction(tab, "REAR SEAT", "20", "80")
     :with_correction => add_correction(tab, "tow bar", "4", "110")
     :by_renaming => edit_item(tab, "Rear seat", [("Name", "Tow bar")])
-    :by_pasting => {
-      tab.click("Equipment")
-      tab.click("Paste a list")
-      tab.type("Rows", "Towbar, 4, 110, no")
-      tab.click("Add them")
-    }
+    :by_pasting => paste_row(tab, "Towbar, 4, 110, no")
     :by_logging => {
       tab.click("Logbook")
       tab.click("Add entry")
@@ -175,6 +170,58 @@ test "a name that would count twice is refused however it's entered, and changes
 
   expect tab.has_text(role(:alert), "would count twice")
   expect tab.stored(:unsent, "job") == saved
+}
+
+fn paste_row(tab: BrowserTab, row: Str) {
+  tab.click("Equipment")
+  tab.click("Paste a list")
+  tab.type("Rows", row)
+  tab.click("Add them")
+}
+
+// Reads the form's refusal, and closes it.
+fn refusal(tab: BrowserTab) -> List<Text> {
+  shown = tab.texts(role(:alert))
+  tab.click("Cancel")
+  shown
+}
+
+const is_listed = "is already listed. If this is another one, add its place or serial number."
+const is_an_item = "is on the equipment list, and would count twice as a correction."
+const is_a_correction = "is already a correction to today's weighing, and would count twice."
+
+test "a refusal puts one pair of quotes around a name that has a space" {
+  tab = open_seat_and_tow_bar()
+  add_item(tab, "rear seat", "20", "80")
+  expect refusal(tab) == ["“rear seat” {is_listed}"]
+  add_correction(tab, "REAR SEAT", "20", "80")
+  expect refusal(tab) == ["“REAR SEAT” {is_an_item}"]
+  paste_row(tab, "tow bar, 4, 110, no")
+  expect refusal(tab) == ["Nothing was added. Row 1: “tow bar” {is_a_correction}"]
+
+  tab.click("Logbook")
+  tab.click("Add entry")
+  for (field, text) in [
+    ("Item", "tow bar"), ("Weight", "4"), ("Arm", "110"), ("Date", "2015-01-01"),
+  ] {
+    tab.type(role(:field, field), text)
+  }
+
+  tab.click("Save")
+  expect refusal(tab) == ["“tow bar” {is_a_correction}"]
+}
+
+test "a refusal shows a name as it was typed, whatever is in it" {
+  names: List<Text> = [`6" wheel`, `Nav\com`, "Siège", "Pilot’s", "A&B<i>", "Antenna".repeat(60)]
+  name = each(names)
+  tab = open_tab("/")
+  add_item(tab, name, "1", "10")
+  add_item(tab, name, "1", "10")
+  expect refusal(tab) == ["“{name}” {is_listed}"]
+  add_correction(tab, name, "1", "10")
+  expect refusal(tab) == ["“{name}” {is_an_item}"]
+  paste_row(tab, "{name}, 1, 10, no")
+  expect refusal(tab) == ["Nothing was added. Row 1: “{name}” {is_listed}"]
 }
 
 test "a file that has a correction under an item's name opens, and is compared once it's mended" {
