@@ -2,6 +2,7 @@
 import fields
 import time { Date }
 import ./rules/correction { Correction }
+import ./rules/folding
 import ./rules/fuel { StatedFuel }
 import ./rules/job { Comparison, Job, Units }
 import ./rules/ledger { Line }
@@ -9,6 +10,8 @@ import ./rules/load { Load, Weight }
 import ./rules/scales { Scales }
 import ./rules/weighing { FreshWeighing, Wheel }
 import ./wording { exact, signed }
+
+const unlogged = "Not in the logbook; confirmed by inspection"
 
 pub type Kind = total | recorded | confirmed | unexplained
 
@@ -29,11 +32,9 @@ pub Row is fields.Fields
 pub fn ledger_rows(entered: Job, comparison: Comparison) -> List<Row> {
   account = comparison.ledger
   var rows: List<Row> = [total_row("Last weighing", date_text(entered.last.date), account.last)]
-  rows += account.recorded.map(line => line_row(entered, line, :recorded, date_text(line.date)))
+  rows += change_rows(entered, account.recorded, :recorded)
   rows.push(total_row("On paper today", "", account.on_paper()))
-  rows += account.confirmed.map(
-    line => line_row(entered, line, :confirmed, "Not in the logbook; confirmed by inspection")
-  )
+  rows += change_rows(entered, account.confirmed, :confirmed)
   rows.push(unexplained_row(account.unexplained))
   rows.push(
     total_row(
@@ -118,10 +119,38 @@ fn total_row(title: Str, detail: Str, amount: Load) -> Row {
   }
 }
 
-fn line_row(entered: Job, line: Line, kind: Kind, source: Str) -> Row {
+fn change_rows(entered: Job, lines: [Line], kind: Kind) -> List<Row> {
+  limit: Weight = entered.fold_limit else 0
+  folding.fold(lines, limit).map(portion => match portion {
+    :single(line) => line_row(entered, line, kind)
+    :folded(small) => Row {
+      kind,
+      title: "{small.size.with_noun("change")} of up to {exact(limit)} {entered.units.weight}",
+      detail: if kind == :confirmed { unlogged } else { "" },
+      cautions: small.filter_map(line => folded_caution(entered, line)),
+      weight: signed(portion.load().weight),
+      arm: arm_text(portion.load()),
+      moment: signed(portion.load().moment),
+    }
+  })
+}
+
+// A line that has lost its own row keeps its cautions, or editing a weight down would hide the
+// edit.
+fn folded_caution(entered: Job, line: Line) -> Text? {
+  cautions = cautions_for(entered, line)
+  if cautions.is_empty() { return none }
+  figures = wording.weight_at_arm(line.load.weight, line.arm, entered.units)
+  "{line_title(line)}, {figures} · {cautions.join(" · ")}"
+}
+
+fn line_title(line: Line) -> Text { "{line.change.label}: {line.name}" }
+
+fn line_row(entered: Job, line: Line, kind: Kind) -> Row {
+  source: Text = if kind == :confirmed { unlogged } else { date_text(line.date) }
   Row {
     kind,
-    title: "{line.change.label}: {line.name}",
+    title: line_title(line),
     detail: if line.note.is_empty() { source } else { "{source} · {line.note}" },
     cautions: cautions_for(entered, line),
     weight: signed(line.load.weight),
@@ -143,7 +172,7 @@ fn cautions_for(entered: Job, line: Line) -> List<Text> {
   cautions
 }
 
-// This row is always there, however small its figures are.
+// This row is always there, and is never folded, however small its figures are.
 fn unexplained_row(gap: Load) -> Row {
   Row {
     kind: :unexplained,

@@ -20,6 +20,8 @@ type Step =
   | remeasure(Part, Weight, Arm)
   | restore_weight(Part)
   | restore_arm(Part)
+  | fold_up_to(Weight?)
+  | fold_up_to_weight_of(Part)
   | save_and_open
 
 data ModelPart {
@@ -79,10 +81,45 @@ fn model_rows(parts: [ModelPart], last: (Int, Int), weighed: (Int, Int)) -> List
   rows
 }
 
+// Reads down the plain rows. Each small one is held back, and the last of them lets them all out.
+fn model_folded(rows: [ModelRow], arms: Map<Text, Int>, limit: Int) -> List<ModelRow> {
+  var shown = List<ModelRow>(), held = List<ModelRow>()
+  for i, row in rows {
+    if not is_foldable(row, limit) {
+      shown.push(row)
+      continue
+    }
+
+    held.push(row)
+    if rows[i + 1..].any(later => later.0 == row.0 and is_foldable(later, limit)) { continue }
+    shown.push(if held.size == 1 { row } else { model_joined(held, arms, limit) })
+    held.clear()
+  }
+
+  shown
+}
+
+fn is_foldable(row: ModelRow, limit: Int) -> Bool {
+  limit != 0 and row.0 is :recorded | :confirmed and -limit <= row.2 <= limit
+}
+
+fn model_joined(rows: [ModelRow], arms: Map<Text, Int>, limit: Int) -> ModelRow {
+  var cautions = List<Text>()
+  for (_, title, weight, _, own) in rows {
+    if own.is_empty() { continue }
+    arm = arms.get(title.cut_last(' ').1 else "") else panic("every row is a part's")
+    figures = "{Figure.units(weight)} lb at {Figure.units(arm)} in"
+    cautions.push("{title} {figures} · {own.join(" · ")}")
+  }
+
+  title = "{rows.size} changes of up to {Figure.units(limit)} lb"
+  (rows[0].0, title, rows.sum(row => row.2), rows.sum(row => row.3), cautions)
+}
+
 fn read_row(row: Row) -> ModelRow {
   weight = Figure.read(plain(row.weight)) else panic("that's not a weight")
   moment = Product.read(plain(row.moment)) else panic("that's not a moment")
-  (row.kind, row.title, weight.units, moment.units, row.cautions.map(plain))
+  (row.kind, row.title.replace(",", ""), weight.units, moment.units, row.cautions.map(plain))
 }
 
 fn plain(printed: Str) -> Text { printed.replace(",", "").replace("−", "-").replace("+", "") }
@@ -102,7 +139,7 @@ fn remeasure(part: Part, weight: Int, arm: Int, edit entered: Job, edit model: M
   (model.weight, model.arm) = (weight, arm)
 }
 
-fn take_step(step: Step, edit entered: Job, edit parts: List<ModelPart>) {
+fn take_step(step: Step, edit entered: Job, edit parts: List<ModelPart>, edit limit: Int) {
   match step {
     :log(part, change, day) => {
       edit model = parts[Int(part)]
@@ -131,6 +168,11 @@ fn take_step(step: Step, edit entered: Job, edit parts: List<ModelPart>) {
     :restore_arm(part) => {
       edit model = parts[Int(part)]
       remeasure(part, model.weight, model.first.1, edit entered, edit model)
+    }
+    :fold_up_to(weight) => (entered.fold_limit, limit) = (weight, weight?.units else 0)
+    :fold_up_to_weight_of(part) => {
+      limit = parts[Int(part)].weight
+      entered.fold_limit = Weight.of(Figure.units(limit))
     }
     :save_and_open => entered = json.decode<Job>(json.encode(entered))
   }
@@ -172,8 +214,9 @@ test "the printed worksheet agrees with a plain model, to the last place, after 
   (nose, mains) = (gross[0].units, gross[1].units + gross[2].units)
   last = (100_001, 100_001 * last_arm.units)
   weighed = (nose + mains, nose * -1007 + mains * 6003)
+  var limit = 0
   for step in steps {
-    take_step(step, edit entered, edit parts)
+    take_step(step, edit entered, edit parts, edit limit)
     if weighed.0 == 0 {
       expect entered.compare() is none and entered.problems() == [:nothing_on_scales]
       continue
@@ -181,7 +224,9 @@ test "the printed worksheet agrees with a plain model, to the last place, after 
 
     comparison = entered.compare() else panic("it's all filled in")
     expected = model_rows(parts, last, weighed)
-    expect ledger_rows(entered, comparison).map(read_row) == expected
+    arms = Map.of(Part.all, part => (Text(part.name), parts[Int(part)].arm))
+    expect ledger_rows(entered, comparison).map(read_row) == model_folded(expected, arms, limit)
+    expect ledger_rows(Job { ..entered, fold_limit: none }, comparison).map(read_row) == expected
     expect ledger.count_changed(entered.equipment.items) == Part.all.count(
       part => parts[Int(part)].is_changed() and expected.any(row => row.1.ends_with(part.name))
     )
@@ -237,6 +282,9 @@ test "the printed scales, fuel and corrections add up to Empty today, to the las
     (:total, if is_plain { "On the scales" } else { "Empty today" }, weight, moment, [])
   expect reading_rows(entered, comparison)[3..].map(read_row)
     == if is_plain { [] } else { expected + [foot] }
+
+  expect reading_rows(Job { ..entered, fold_limit: 100_000 }, comparison)
+    == reading_rows(entered, comparison)
 
   // On paper, the taildragger weighs 1,069.50 lb with a moment of 14,293.40 lb·in.
   expect ledger_rows(entered, comparison)[6..].map(read_row)

@@ -27,6 +27,8 @@ pub data Job {
   equipment: Equipment,
   mechanic: Text = "",
   remarks: Text = "",
+  // The worksheet folds the changes that weigh no more than this.
+  fold_limit: Weight? = none,
 }
 
 pub Job is Json
