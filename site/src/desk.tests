@@ -87,6 +87,7 @@ const fields: List<(List<Text>, Text)> = [
   (["Logbook", "Edit Original starter, removed 2012-06-27"], "Reference"),
   (["Confirm ADF receiver"], "Note on ADF receiver"),
   (["Worksheet"], "Prepared by"),
+  (["Worksheet"], "Fold rows up to"),
   (["Worksheet"], "Remarks"),
 ]
 

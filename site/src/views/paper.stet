@@ -9,6 +9,8 @@ import ../rules/ledger
 import ../verdict { Verdict }
 import ../wording { exact, signed }
 import ../worksheet { Row }
+import ./figure_fields { WeightField }
+import ./leaving { SavedOnChange }
 import ./summary { Summary }
 
 pub view Worksheet() {
@@ -31,6 +33,14 @@ view Controls() {
         on.input={desk.save_typing(it => it.mechanic = copy value)}
       />
     </label>
+    <SavedOnChange>
+      <WeightField
+        label="Fold rows up to"
+        hint="Changes that weigh no more than this share a row."
+        weight={desk.open_job.fold_limit}
+        on.change={desk.change(it => it.fold_limit = value)}
+      />
+    </SavedOnChange>
     <label>
       "Remarks"
       <textarea

@@ -1,11 +1,12 @@
-import test_tabs { css, open_tab, role }
+import test_tabs { BrowserTab, css, open_tab, role }
 import time { Date }
 import ../examples
 import ../rules/correction { Correction }
 import ../rules/history { Entry }
+import ../rules/job { Job }
 import ../steps {
-  add_item, choose_file, edit_item, enter, last_tolerance, open_blank_job, open_mystery, open_saved,
-  open_weighed_job, pick_from_menu, rows,
+  add_correction, add_item, choose_file, edit_item, enter, last_tolerance, open_blank_job,
+  open_mystery, open_saved, open_weighed_job, pick_from_menu, rows,
 }
 
 with test_tabs
@@ -165,11 +166,12 @@ const older_job = `{"aircraft":"N1","units":"kilograms_centimeters",`
   + `"history":{"was_aboard":false,"entries":[]},"sighting":"present","note":""}],"next_id":2},`
   + `"mechanic":"","remarks":""}`
 
-test "an older job opens with no last tolerance, and its figures count as first listed" {
+test "an older job opens with no last tolerance or folding, and its figures count as first listed" {
   tab = open_tab("/")
   if each(true, false) { tab.store(:unsent, "job", older_job) } else { choose_file(tab, older_job) }
   tab.click("Worksheet")
   expect tab.is_visible("The last weighing is taken as exact.") and tab.count(css(".caution")) == 0
+  expect tab.value("Fold rows up to") == ""
   expect rows(tab, "Reconciliation")[3] == "Unexplained | +4.00 | 95.00 | +380.00"
   expect rows(tab, "Reconciliation")[4] == "On the scales 2020-01-01 | 1,014.00 | 41.15 | 41,730.00"
 
@@ -217,4 +219,183 @@ test "remarks are on the sheet and kept, though the cursor has never left them" 
   tab.reload()
   tab.click("Worksheet")
   expect tab.value("Remarks") == "Repainted in 2015."
+}
+
+fn log_change(tab: BrowserTab, name: Str, change: Str, date: Str) {
+  tab.click(role(:tab, "Logbook"))
+  tab.click("Add entry")
+  for (field, text) in [("Item", name), ("Date", date), ("Change", change)] {
+    tab.type(role(:field, field), text)
+  }
+
+  tab.click("Save")
+}
+
+fn open_busy_job() -> BrowserTab {
+  tab = open_weighed_job()
+  for (name, weight, arm, was_aboard, date) in [
+    ("Clock", "0.4", "15", true, "2012-03-01"),
+    ("USB port", "0.25", "16", false, "2013-03-01"),
+    ("Rear seat", "20", "80", true, "2014-03-01"),
+    ("Antenna", "1", "120", false, "2015-03-01"),
+    ("ELT", "1.01", "150", false, "2016-03-01"),
+  ] {
+    add_item(tab, name, weight, arm, was_aboard: was_aboard)
+    log_change(tab, name, if was_aboard { "Removed" } else { "Installed" }, date)
+  }
+
+  tab
+}
+
+fn reconciliation(tab: BrowserTab) -> List<Text> {
+  tab.click("Worksheet")
+  rows(tab, "Reconciliation")
+}
+
+fn folded_up_to(tab: BrowserTab, limit: Str) -> List<Text> {
+  tab.click("Worksheet")
+  enter(tab, "Fold rows up to", limit)
+  rows(tab, "Reconciliation")
+}
+
+const not_logged = "Not in the logbook; confirmed by inspection"
+const first_row = "Last weighing 2010-01-01 | 1,000.00 | 40.40 | 40,400.00"
+const clock_row = "Removed: Clock 2012-03-01 | −0.40 | 15.00 | −6.00"
+const port_row = "Installed: USB port 2013-03-01 | +0.25 | 16.00 | +4.00"
+const seat_row = "Removed: Rear seat 2014-03-01 | −20.00 | 80.00 | −1,600.00"
+const antenna_row = "Installed: Antenna 2015-03-01 | +1.00 | 120.00 | +120.00"
+const elt_row = "Installed: ELT 2016-03-01 | +1.01 | 150.00 | +151.50"
+const three_changes = "3 changes of up to 1.00 lb | +0.85 | 138.82 | +118.00"
+const busy_on_paper = "On paper today | 981.86 | 39.79 | 39,069.50"
+const last_row = "On the scales 2020-01-01 | 1,014.00 | 41.15 | 41,730.00"
+
+test "small changes share the row of the last of them, until the limit is cleared" {
+  tab = open_busy_job()
+  foot: List<Text> = [busy_on_paper, "Unexplained | +32.14 | 82.78 | +2,660.50", last_row]
+  unfolded: List<Text> = [clock_row, port_row, seat_row, antenna_row, elt_row]
+  expect reconciliation(tab)[1..] == unfolded + foot
+  outcome = tab.texts(css(".outcome"))
+
+  cases: List<(Text, List<Text>)> = [
+    ("1", [seat_row, three_changes, elt_row]),
+    ("0", unfolded),
+    ("1.01", [seat_row, "4 changes of up to 1.01 lb | +1.86 | 144.89 | +269.50"]),
+    ("", unfolded),
+    ("0.4", ["2 changes of up to 0.40 lb | −0.15 | 13.33 | −2.00", seat_row, antenna_row, elt_row]),
+    ("0.39", unfolded),
+    ("100000", ["5 changes of up to 100,000.00 lb | −18.14 | 73.35 | −1,330.50"]),
+  ]
+  for (limit, changes) in cases {
+    shown = folded_up_to(tab, limit)
+    expect shown[0] == first_row and shown[1..] == changes + foot
+    expect tab.texts(css(".outcome")) == outcome
+
+    tab.click("Logbook")
+    expect rows(tab, "Logbook").size == 5
+  }
+}
+
+test "small findings are folded apart from the logbook's entries, and are still marked" {
+  tab = open_busy_job()
+  add_item(tab, "Placard", "0.1", "20", was_aboard: true)
+  edit_item(tab, "Placard", [("On inspection", "It isn't aboard")])
+  add_item(tab, "Headset hook", "0.3", "50")
+  edit_item(tab, "Headset hook", [("On inspection", "It's aboard")])
+  expect folded_up_to(tab, "1") == [
+    first_row,
+    seat_row,
+    three_changes,
+    elt_row,
+    busy_on_paper,
+    "2 changes of up to 1.00 lb {not_logged} | +0.20 | 65.00 | +13.00",
+    "Unexplained | +31.94 | 82.89 | +2,647.50",
+    last_row,
+  ]
+  expect tab.has_text(css("tr:has(.row-confirmed)"), "2 changes")
+
+  tab.click(role(:tab, "Inspection"))
+  tab.click("Reopen Placard")
+  expect reconciliation(tab)[5] == "Installed: Headset hook {not_logged} | +0.30 | 50.00 | +15.00"
+}
+
+test "changes that cancel out have a moment and no arm, and corrections aren't folded" {
+  tab = open_weighed_job()
+  add_item(tab, "Old antenna", "0.5", "30", was_aboard: true)
+  add_item(tab, "New antenna", "0.5", "130")
+  log_change(tab, "Old antenna", "Removed", "2015-03-01")
+  log_change(tab, "New antenna", "Installed", "2015-03-01")
+  add_correction(tab, "Rag", "0.2", "40")
+  add_correction(tab, "Flashlight", "0.8", "40")
+  expect folded_up_to(tab, "1")[1..4] == [
+    "2 changes of up to 1.00 lb | 0.00 | None | +50.00",
+    "On paper today | 1,000.00 | 40.45 | 40,450.00",
+    "Unexplained | +13.00 | 95.38 | +1,240.00",
+  ]
+  expect rows(tab, "Scale readings")[4..6]
+    == ["Deducted: Rag | −0.20 | 40.00 | −8.00", "Deducted: Flashlight | −0.80 | 40.00 | −32.00"]
+}
+
+test "folding changes no suggestion, and is undone, saved and filed with the job" {
+  tab = open_tab("/")
+  (suggested, unfolded) = (tab.texts(css(".suggestion")), reconciliation(tab))
+  expect not suggested.is_empty() and unfolded.size == 14
+  expect unfolded[11] == "On paper today | 1,399.00 | 39.58 | 55,367.75"
+
+  // The Loran receiver is folded with the last three entries.
+  expect unfolded[3].starts_with("Removed: Loran receiver")
+  four_changes: Text = "4 changes of up to 5.00 lb | −2.70 | −66.61 | +179.85"
+  folded = unfolded[..3] + unfolded[4..8] + [four_changes] + unfolded[11..]
+  expect folded_up_to(tab, "5") == folded
+  tab.click(role(:tab, "Inspection"))
+  expect tab.texts(css(".suggestion")) == suggested
+
+  tab.click("Undo")
+  expect reconciliation(tab) == unfolded and tab.value("Fold rows up to") == ""
+  tab.click("Redo")
+  expect reconciliation(tab) == folded
+
+  tab.reload()
+  pick_from_menu(tab, "Save to a file")
+  reviewer = open_tab("/", browser: "office")
+  choose_file(reviewer, tab.downloads()[0].text())
+  for reader in [tab, reviewer] {
+    expect reconciliation(reader) == folded and reader.value("Fold rows up to") == "5.00"
+  }
+}
+
+test "a small remainder is never folded, with one small finding or with several" {
+  tab = open_weighed_job()
+  for (name, weight) in [("Oxygen", "13.3"), ("Mask", "0.3")] {
+    add_item(tab, name, weight, "95")
+    edit_item(tab, name, [("On inspection", "It's aboard")])
+  }
+
+  remainder = "Unexplained | +0.40 | 95.00 | +38.00"
+  expect folded_up_to(tab, "1")[3..]
+    == ["Installed: Mask {not_logged} | +0.30 | 95.00 | +28.50", remainder, last_row]
+  expect folded_up_to(tab, "20")[2..] == [
+    "2 changes of up to 20.00 lb {not_logged} | +13.60 | 95.00 | +1,292.00",
+    remainder,
+    last_row,
+  ]
+}
+
+test "folding hides neither an edited figure nor an entry on the day of the last weighing" {
+  tab = open_busy_job()
+  edit_item(tab, "Rear seat", [("Weight", "0.9")])
+  add_item(tab, "Compass", "0.7", "18")
+  log_change(tab, "Compass", "Installed", "2010-01-01")
+  expect folded_up_to(tab, "1")[1].starts_with("5 changes of up to 1.00 lb")
+  expect tab.texts(css(".caution")) == [
+    "Installed: Compass, +0.70 lb at 18.00 in · Same day as the last weighing; counted as after it",
+    "Removed: Rear seat, −0.90 lb at 80.00 in · First listed as 20.00 lb at 80.00 in",
+  ]
+  expect tab.has_text(css(".outcome"), "Figures were changed for 1 item.")
+}
+
+test "the limit is a weight in the job's units, and anything else leaves the rows as they were" {
+  tab = open_saved(Job { ..examples.heavy_four_seater(), units: :kilograms_centimeters })
+  folded = folded_up_to(tab, "5")
+  expect folded[7].starts_with("4 changes of up to 5.00 kg")
+  for typo in ["1x", "-1", "0.001", "100000.01"] { expect folded_up_to(tab, typo) == folded }
 }
