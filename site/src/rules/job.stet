@@ -155,6 +155,14 @@ pub proof fn no_tolerance_changes_a_figure(
   }
 }
 
+// The totals, the verdict and the suggestions all come from the comparison, which folding leaves
+// alone.
+pub proof fn folding_changes_no_comparison(job: Job, limit: Weight?) {
+  spec other = Job { ..job, fold_limit: limit }
+
+  claim if job.compare() returns before and other.compare() returns after { after == before }
+}
+
 // The truth is never turned down because of how the scales erred, then or today. Each error is how
 // high one scale read, counted in any number of `parts` to a hundredth. Nor is it turned down
 // because there were some hundredths more or less fuel than stated.
