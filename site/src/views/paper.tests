@@ -399,3 +399,13 @@ test "the limit is a weight in the job's units, and anything else leaves the row
   expect folded[7].starts_with("4 changes of up to 5.00 kg")
   for typo in ["1x", "-1", "0.001", "100000.01"] { expect folded_up_to(tab, typo) == folded }
 }
+
+test "the largest changes fold exactly, though they all but cancel out" {
+  tab = open_weighed_job()
+  add_item(tab, "Anvil", "100000", "100000")
+  add_item(tab, "Safe", "99999.99", "-99999.99", was_aboard: true)
+  log_change(tab, "Anvil", "Installed", "2015-03-01")
+  log_change(tab, "Safe", "Removed", "2015-03-01")
+  expect folded_up_to(tab, "100000")[1]
+    == "2 changes of up to 100,000.00 lb | +0.01 | 1,999,999,800,000.01 | +19,999,998,000.0001"
+}
