@@ -31,3 +31,30 @@ README.md already names these gaps:
 - **The gap can be made to vanish with no trace.** In the plain job, delete a 9 lb item, list it afresh as 14 lb at 95 in, and confirm it. Or untick "It was aboard" on such an item that was seen aboard. The sheet then says "Nothing is left unexplained", with no caution.
 - **One part under two names can be removed twice,** as "Rear seat" and "Back seat". Both rows show.
 - **An entry on the day of the last weighing can settle the verdict.** Its row has the warning, but the outcome says only "The records agree with the scales".
+
+## 2027-01-09, a second look, of f62ae5d
+
+I drove the built page in Chromium, where the review above hadn't looked. On 60 drawn jobs, with nose and tail wheels, ties and doubtful fuel, all 390 suggestions, their order, the fuel needed, the item to check first and the position's range matched a separate model that tries every subset. I also tried German and French numbers, 44 odd pastes, sorted tables, undo by keyboard and under a form, a file saved and opened again, killing the browser while typing, a form left open while another tab changes aircraft, and PDFs in dark mode and with long text. With wide tolerances, 400 items and 13,776 explanations take under 1 s.
+
+I found two bugs. Neither is in the arithmetic.
+
+### Bugs
+
+1. **A long link as an entry's reference cuts the figures off the printed worksheet.**
+   - Input: in the four-seater, edit the entry for "Remote ADS-B unit". As its reference, paste a link of 160 characters with no space or hyphen, such as one to a scanned form in shared folders whose names have `%20` in them. Print on A4. Or in the plain job, log an installation whose reference is a link of 254 characters, the last 230 of them digits, and print on Letter.
+   - Right: every weight, arm and moment is printed whole. SPEC.md says that what's unexplained is shown in full.
+   - Seen: with the first, every moment in the reconciliation is cut short. The unexplained +2,719.85 prints as "+2,71", and the total of 58,087.60 as "58,08". With the second, the reconciliation has no figures at all, even for "Unexplained". On the screen the figures are whole and only the link is cut, so nothing warns of it.
+2. **An entry that's begun for one aircraft can be saved in another's logbook.**
+   - Input: in the plain job, list "Rear seat", 23 lb at 79.5 in, as aboard. Choose "Add entry", and fill in its removal on 2015-06-01. In a second tab, replace the job with the taildragger. Go back to the first tab, and save.
+   - Right: it's refused. README.md says that a form isn't saved if another tab has changed its item since it was opened.
+   - Seen: the taildragger's own rear seat, 9 lb at 37 in, is logged as removed, with no warning. The form's only sign is that its small line of figures has changed, and the Logbook tab doesn't name the aircraft. An open "Paste a list" adds its rows to the other aircraft too.
+
+### For the owner to decide
+
+I saw each of these. "The oxygen" is an item of 14 lb at 95 in that wasn't aboard, in the plain job.
+
+- **An inspection has no date, so it can turn into a finding that nobody made.** Confirm the oxygen, log its installation in 2015, and then log its removal on today's date. After "Removed: Oxygen", the sheet has "Installed: Oxygen. Not in the logbook; confirmed by inspection". Or confirm it, and reuse the job six years on, with today's figures as the last weighing. The old finding still counts, and an unchanged aircraft has "14.00 lb lost, and unexplained".
+- **An entry on the day of today's weighing counts as before it, with no warning.** Log the oxygen as installed on 2020-01-01, and the sheet says "The records agree with the scales". If it went in after the aircraft came off the scales, 14 lb is really unexplained. An entry on the last weighing's day does get a warning.
+- **After a finding, the arrow can point against the two centers of gravity beneath it.** In the plain job, list 14 lb at 150 in, and report it found aboard. The drawing says "The balance has moved forward", above 40.40 in on paper and 41.15 in on the scales. The arrow is of what's still unexplained, but doesn't say so.
+- **A paste reads `2.450` as 2.45, even in a German browser,** where a spreadsheet writes 2,450 mm that way. Typed into a field there, it's refused with "That could be two numbers".
+- **The signatures can print alone on a last sheet,** with no aircraft, date or sheet number on it. On Letter, that happens in the four-seater with one finding, one line of remarks and a name in "Prepared by".
