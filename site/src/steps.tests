@@ -129,3 +129,11 @@ pub fn open_mystery() -> BrowserTab {
   tab.click(role(:tab, "Inspection"))
   tab
 }
+
+// The widths in pixels that A4 and Letter leave between a browser's usual margins.
+pub const paper_widths: List<Int> = [717, 739]
+
+pub fn print_on(tab: BrowserTab, paper_width: Int) {
+  tab.resize(paper_width, 1000)
+  tab.set_printing(true)
+}

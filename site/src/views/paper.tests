@@ -6,7 +6,7 @@ import ../rules/history { Entry }
 import ../rules/job { Job }
 import ../steps {
   add_correction, add_item, choose_file, edit_item, enter, last_tolerance, open_blank_job,
-  open_mystery, open_saved, open_weighed_job, pick_from_menu, rows,
+  open_mystery, open_saved, open_weighed_job, paper_widths, pick_from_menu, print_on, rows,
 }
 
 with test_tabs
@@ -408,4 +408,22 @@ test "the largest changes fold exactly, though they all but cancel out" {
   log_change(tab, "Safe", "Removed", "2015-03-01")
   expect folded_up_to(tab, "100000")[1]
     == "2 changes of up to 100,000.00 lb | +0.01 | 1,999,999,800,000.01 | +19,999,998,000.0001"
+}
+
+test "a long reference leaves the figures on the paper, and is whole itself" {
+  (link, width) = ("Form%20337".repeat(16), each(paper_widths))
+  tab = open_tab("/")
+  tab.click("Logbook")
+  tab.click("Edit Remote ADS-B unit, installed 2019-10-08")
+  tab.type(role(:field, "Reference"), link)
+  tab.click("Save")
+  tab.click("Worksheet")
+  print_on(tab, width)
+  expect rows(tab, "Reconciliation")[10..] == [
+    "Installed: Remote ADS-B unit 2019-10-08 · {link} | +2.90 | 135.00 | +391.50",
+    "On paper today | 1,399.00 | 39.58 | 55,367.75",
+    "Unexplained | +19.00 | 143.15 | +2,719.85",
+    "On the scales 2026-11-03 | 1,418.00 | 40.96 | 58,087.60",
+  ]
+  expect tab.bounding_boxes(css("td *")).all(box => box.x + box.width <= F64(width))
 }
