@@ -1,6 +1,13 @@
-import test_tabs { css, open_tab, role }
+import test_tabs { BrowserTab, css, open_tab, role }
+import ./examples
+import ./rules/correction { Correction }
+import ./rules/equipment { Listing }
+import ./rules/history { Entry }
+import ./rules/job { Job }
+import ./rules/load { Weight }
 import ./steps {
-  add_correction, add_item, enter, fuel_tolerance, last_tolerance, open_weighed_job, unexplained,
+  add_correction, add_item, enter, fuel_tolerance, last_tolerance, open_saved, open_weighed_job,
+  paper_widths, print_on, unexplained,
 }
 
 with test_tabs
@@ -73,6 +80,94 @@ test "every step fits a phone" {
     expect not tab.overflows_horizontally(css("html"))
       and not tab.overflows_horizontally(css(".steps"))
   }
+}
+
+// Every piece of text that a job has is this one. Two of the items are small enough to fold.
+fn job_full_of(text: Str) -> Job {
+  var full = Job {
+    ..examples.heavy_four_seater(),
+    aircraft: text,
+    mechanic: text,
+    remarks: text,
+    fold_limit: 1,
+  }
+
+  date = full.last.date else panic("the example is filled in")
+  for number in 1..=6 {
+    weight: Weight = if number <= 2 { 1 } else { 2 }
+    id = full.equipment.add(Listing { name: "{text}{number}", weight, arm: 90, was_aboard: false })
+    if number <= 3 {
+      full.equipment.record(id, Entry { date, change: :installed, reference: text })
+    }
+
+    if number == 4 { full.equipment.inspect(id, :present) }
+    if number == 5 { full.equipment.inspect(id, :absent) }
+    full.equipment.annotate(id, text)
+  }
+
+  full.equipment.add_correction(Correction {
+    name: text,
+    weight: 4,
+    arm: 110,
+    direction: :deducted,
+  })
+
+  full
+}
+
+// What's too wide spills outward until it meets one of these.
+const frames =
+  "html, dialog, [role=listbox], .summary, .card, .paper, .data-table, td:not(.table-actions)"
+
+fn cuts_nothing_off(tab: BrowserTab) -> Bool { not tab.overflows_horizontally(css(frames)) }
+
+const long_texts: List<Text> = ["7".repeat(300), "Form%20337".repeat(16), "Long words ".repeat(30)]
+
+test "no long text pushes anything out of sight, wherever it was typed and wherever it shows" {
+  set_time_limit(120s)
+  tab = open_saved(job_full_of(each(long_texts)))
+  for width in [360, 1280] {
+    tab.resize(width, 800)
+    for shown in Step.all {
+      tab.click(role(:tab, shown.label))
+      expect cuts_nothing_off(tab)
+    }
+  }
+
+  for width in paper_widths {
+    print_on(tab, width)
+    expect cuts_nothing_off(tab)
+  }
+}
+
+test "the drawing wraps a long name, clear of the next one and of the totals" {
+  tab = open_saved(job_full_of(each(long_texts)))
+  tab.resize(each(360, 1280), 800)
+  (frame, labels) = (tab.bounding_box(css(".summary")), tab.bounding_boxes(css(".pin text")))
+  for i, label in labels {
+    expect frame.x <= label.x and label.x + label.width <= frame.x + frame.width
+    expect label.y + label.height <= tab.bounding_box(css(".totals")).y
+    expect labels[..i].all(lower => label.y + label.height <= lower.y + 1.0)
+  }
+}
+
+test "a form wraps a long name in its title, its choices and its refusal" {
+  set_time_limit(120s)
+  name = each(long_texts)
+  tab = open_saved(job_full_of(name))
+  tab.click("Logbook")
+  tab.click("Edit {name}1, installed 1998-05-14")
+  expect cuts_nothing_off(tab)
+  tab.click("Cancel")
+
+  tab.click("Add entry")
+  tab.type(role(:field, "Item"), name.first_bytes(4))
+  expect tab.count(role(:option, "{name}1")) == 1 and cuts_nothing_off(tab)
+  tab.press("escape")
+  tab.click("Cancel")
+
+  add_item(tab, name, "1", "10")
+  expect tab.has_text(role(:alert), "would count twice") and cuts_nothing_off(tab)
 }
 
 test "no run of clicks and typing breaks the page" {
