@@ -19,6 +19,9 @@ body {
   min-height: 100dvh;
   background: light-dark(#f1f4f8, #0c1118);
   font-variant-numeric: tabular-nums;
+
+  /* Unlike break-word, this also stops a long word from widening its column. */
+  overflow-wrap: anywhere;
 }
 
 .app {
@@ -57,6 +60,8 @@ body {
 
 .section-heading hgroup { flex: 1 1 18rem }
 .section-heading p { max-width: 46rem }
+
+form [role="option"] { white-space: normal }
 
 /* A form's Delete button keeps its distance from Save. */
 .apart { margin-inline-end: auto }

@@ -10,7 +10,6 @@
   color: var(--foreground);
   background: white;
   box-shadow: 0 1px 3px #0f2c4c22, 0 12px 32px #0f2c4c14;
-  overflow-wrap: break-word;
 }
 
 h2 { margin: 0; font-size: 1.5rem }
@@ -24,8 +23,8 @@ span > .caution { display: block; color: var(--unexplained); font-weight: 600 }
 .tolerances { margin: 0 0 0.25rem; break-after: avoid }
 .remarks { white-space: pre-wrap }
 
-/* A figure that outgrows its column wraps, since it must never be cut short. */
-.paper :global(td) { white-space: normal; overflow-wrap: break-word }
+/* A figure is never cut short. On paper its column widens, and on the screen it wraps. */
+.paper :global(td.numeric) { white-space: normal; overflow-wrap: break-word }
 
 .row-total, .row-unexplained { font-weight: 700 }
 .row-unexplained { color: var(--unexplained) }
@@ -41,5 +40,6 @@ footer small { grid-column: 1 / -1 }
   aside { display: none }
   .review { display: block }
   .paper { padding: 0; box-shadow: none; font-size: 9.5pt }
+  .paper :global(.data-table) { margin-inline: 0; padding-inline: 0 }
   .paper :global(:is(th, td)) { height: auto; padding-block: 2pt; font-size: 9.5pt }
 }

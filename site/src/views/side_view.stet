@@ -1,4 +1,5 @@
 // The aircraft from the side, with the unexplained load and the items that may account for it.
+import unicode/wrapping
 import ../desk
 import ../inquiry
 import ../ruler { Ruler, left_edge, right_edge }
@@ -15,12 +16,16 @@ const ruler_y = 284
 const first_label_y = 342
 const label_height = 27
 
+// This allows for a phone, where the lettering is largest.
+const letter_width = 14.0
+
 pub view SideView(comparison: Comparison) {
   live axis = Ruler(comparison.margin.scales)
   live gap = comparison.ledger.unexplained
   live confirmed = comparison.ledger.confirmed
   live pinned = (@confirmed + inquiry.drawn_lines).sorted_by(line => line.arm)
-  live height = first_label_y + label_height * @pinned.size - 14
+  live labels = @pinned.map(line => label_for(line, @axis, @confirmed.has(line)))
+  live height = first_label_y + label_height * @labels.sum(rows => rows.size) - 14
 
   <svg
     viewBox="0 0 800 {@height}"
@@ -36,7 +41,13 @@ pub view SideView(comparison: Comparison) {
       <Shift is_aft={@gap.moment_about(center) > 0}/>
     }
     for i, line in @pinned key i {
-      <Pin axis={@axis} line={line} row={@pinned.size - 1 - i} is_confirmed={@confirmed.has(line)}/>
+      <Pin
+        axis={@axis}
+        line={line}
+        label={@labels[i]}
+        row={@labels[i + 1..].sum(rows => rows.size)}
+        is_confirmed={@confirmed.has(line)}
+      />
     }
   </svg>
 }
@@ -95,21 +106,36 @@ view Shift(is_aft: Bool) {
   </g>
 }
 
-// Each name has a row to itself. They run aft where there's room, and the aftmost is on top, so
+fn runs_aft(x: F64) -> Bool { x < 500.0 }
+
+// An SVG doesn't wrap its text, so this splits a name into rows that fit beside its pin.
+fn label_for(line: Line, axis: Ruler, is_confirmed: Bool) -> List<Text> {
+  x = axis.x_of(line.arm)
+  room = (if runs_aft(x) { right_edge - x } else { x - left_edge }) / letter_width
+  letters = room.floor().to_int() else panic("a pin is on the drawing")
+  mark = if is_confirmed { " ✓" } else { "?" }
+  place = if axis.shows(line.arm) { "" } else { " (off the drawing)" }
+  wrapping
+    .at_spaces("{line.name}{mark}{place}", room, word => F64(word.char_count()))
+    .flat_map(row => row.chars.list().chunks(letters).map(piece => piece.map(c => "{c}").join("")))
+}
+
+// Each name has its rows to itself. They run aft where there's room, and the aftmost is on top, so
 // they seldom cross another's line.
-view Pin(axis: Ruler, line: Line, row: Int, is_confirmed: Bool) {
+view Pin(axis: Ruler, line: Line, label: List<Text>, row: Int, is_confirmed: Bool) {
   live x = axis.x_of(line.arm)
   live label_y = first_label_y + label_height * row
-  live side = if @x < 500.0 { 1.0 } else { -1.0 }
+  live side = if runs_aft(@x) { 1.0 } else { -1.0 }
 
   <g class="pin {line.change.name}" class.confirmed={is_confirmed}>
     <line x1={@x} x2={@x} y1={fuselage_y} y2={@label_y + 3}/>
     <circle cx={@x} cy={fuselage_y} r="11"/>
     <path d="M{@x - 5.0} {fuselage_y}h10"/>
     if line.change == :installed { <path d="M{@x} {fuselage_y - 5}v10"/> }
-    <text x={@x + 8.0 * @side} y={@label_y} text-anchor={if @side > 0.0 { "start" } else { "end" }}>
-      "{line.name}{if is_confirmed { " ✓" } else { "?" }}"
-      if not axis.shows(line.arm) { " (off the drawing)" }
+    <text text-anchor={if @side > 0.0 { "start" } else { "end" }}>
+      for i, words in label key i {
+        <tspan x={@x + 8.0 * @side} y={@label_y + label_height * i}>{words}</tspan>
+      }
     </text>
   </g>
 }

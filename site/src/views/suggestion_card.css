@@ -5,7 +5,7 @@ h3 { margin: 0; color: var(--muted-foreground); font-size: 0.75rem; letter-spaci
 
 ul { display: grid; gap: 0.5rem; margin: 0; padding: 0 }
 li { display: flex; align-items: center; gap: 0.25rem; margin: 0 }
-li > div { display: grid; flex: 1; overflow-wrap: anywhere }
+li > div { display: grid; flex: 1 }
 
 .fuel-needed { margin: 0; color: var(--unexplained); font-size: 0.85rem }
 
