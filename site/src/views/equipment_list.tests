@@ -1,4 +1,4 @@
-import test_tabs { css, open_tab, role }
+import test_tabs { BrowserTab, css, open_tab, role }
 import ../steps {
   add_item, enter, open_blank_job, open_mystery, open_weighed_job, rows, unexplained,
 }
@@ -101,6 +101,53 @@ test "a paste says so if a row has something after its fourth column" {
   tab.type("Rows", row)
   tab.click("Add them")
   expect tab.is_visible(message) and rows(tab, "Equipment list") == [listed]
+}
+
+fn paste(tab: BrowserTab, text: Str) {
+  tab.click("Equipment")
+  tab.click("Paste a list")
+  tab.paste("Rows", text)
+  tab.click("Add them")
+}
+
+const seat_row = "Seat | 20.00 | 80.00 | Aboard"
+
+test "a first row that's neither the heading nor an item is named, with the columns wanted" {
+  pasted = each(
+    "Ballast, weight unknown, ?, ?\nSeat, 20, 80, yes",
+    "Item, Weight, Moment (weight x arm), Aboard\nSeat, 20, 80, yes",
+    "Item, Weight, Mom/100, Aboard\nSeat, 20, 80, yes",
+    "Item, Weight (oz), Arm, Aboard\nSeat, 20, 80, yes",
+    "Item, Weight (kg), Arm, Aboard\nSeat, 20, 80, yes",
+    "Item, Weight, Arm, Removed\nSeat, 20, 80, yes",
+    "Ballast\tweight unknown\t\t\nSeat\t20\t80\tyes",
+  )
+  tab = open_blank_job()
+  paste(tab, pasted)
+  expect tab.is_visible("Nothing is listed yet.")
+  expect tab.has_text(role(:alert), "Nothing was added. Row 1: ")
+  expect tab.has_text(role(:alert), "Name, Weight (lb), Arm (in) and Aboard")
+  expect tab.value("Rows") == pasted
+}
+
+test "a heading is skipped in each of its spellings" {
+  heading = each("Item, Wt, Arm, Aboard", "Part, WEIGHT (lb), Moment arm (in), aboard")
+  tab = open_blank_job()
+  paste(tab, "{heading}\nSeat, 20, 80, yes")
+  expect rows(tab, "Equipment list") == [seat_row]
+}
+
+test "a heading's units have to be the job's own" {
+  unit = each("kg", "lb")
+  tab = open_blank_job()
+  tab.type("Units", "Kilograms and centimeters")
+  paste(tab, "Item, Weight ({unit}), Arm, Aboard\nSeat, 20, 80, yes")
+  if unit == "kg" {
+    expect rows(tab, "Equipment list") == [seat_row]
+  } else {
+    expect tab.is_visible("Nothing is listed yet.")
+    expect tab.has_text(role(:alert), "Name, Weight (kg), Arm (cm) and Aboard")
+  }
 }
 
 test "a form that was left open doesn't erase what another tab has found since" {
