@@ -108,3 +108,53 @@ test "every row is added as it was written, or else the first bad one is named" 
     expect has_unread_cells(text) == lines.has(:noted)
   }
 }
+
+// Each cell is paired with whether it says just what its column is read as.
+const weight_cells: List<(Text, Bool)> = [
+  ("Weight", true), ("wt", true), ("WEIGHT (LB)", true), ("Wt(lb)", true), ("Weight, lb", true),
+  ("Weight  lb", true), ("Weight (kg)", false), ("Weight (in)", false), ("Weight (lb x 10)", false),
+  ("Weight unknown", false), ("Total weight", false), ("lb", false), ("Arm", false), ("", false),
+]
+
+const arm_cells: List<(Text, Bool)> = [
+  ("Arm", true), ("moment ARM", true), ("Arm (in)", true), ("Moment arm, in", true),
+  ("Arm (mm)", false), ("Arm (lb)", false), ("Lateral arm", false), ("Moment", false),
+  ("Moment (arm)", false), ("Weight x arm", false), ("Weight", false), ("?", false), ("", false),
+]
+
+const aboard_cells: List<(Text, Bool)> = [
+  ("Aboard", true), ("ABOARD", true), ("Not aboard", false), ("Aboard today", false),
+  ("Removed", false), ("yes", false), ("", false),
+]
+
+test "a first row is skipped only if it names each column as it's read, and is otherwise named" {
+  (blank_rows, separator) = (each(0, 2), each("\t", ","))
+  for (weight, is_weight) in weight_cells {
+    for (arm, is_arm) in arm_cells {
+      for (aboard, is_aboard) in aboard_cells {
+        first = ["Item", weight, arm, aboard].map(cell => "\"{cell}\"").join(separator)
+        text = "{"\n".repeat(blank_rows)}{first}\n{["A", "1", "5", "no"].join(separator)}"
+        if is_weight and is_arm and is_aboard {
+          expect add_to_empty(text) == ["A|1.00|5.00|false"]
+        } else {
+          expect add_to_empty(text) fails BadRow { number, reason }
+            and number == blank_rows + 1
+            and reason.contains("Name, Weight (lb), Arm (in) and Aboard")
+        }
+      }
+    }
+  }
+}
+
+test "a first row says which columns are wanted, however it falls short of being an item" {
+  row = each(
+    "Equipment list",
+    "Item,Weight",
+    "Item,Weight,Arm",
+    ",1,5,no",
+    "A,1,5,maybe",
+    "\"A,1,5,no",
+  )
+  expect add_to_empty("{row}\nB,1,5,no") fails BadRow { number: 1, reason }
+    and reason.contains("Name, Weight (lb), Arm (in) and Aboard")
+}
