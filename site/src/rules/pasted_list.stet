@@ -1,12 +1,14 @@
 // Reads an equipment list that was copied from a spreadsheet, or typed with commas.
 import csv
+import unicode
 import ./equipment { Equipment, Listing, are_named_apart }
+import ./job { Units }
 import ./load { Arm, Figure, Weight }
 
 pub data BadRow { number: Int, reason: Text }
 
 // Adds every row, or none of them. Returns whether one of them had more than its four columns.
-pub fn add_all(edit list: Equipment, text: Str) -> Bool {
+pub fn add_all(edit list: Equipment, text: Str, units: Units) -> Bool {
   claim if fails { identical(list, old list) }
   claim list.items.size >= old list.items.size
     and list.items[..old list.items.size] == old list.items
@@ -14,13 +16,13 @@ pub fn add_all(edit list: Equipment, text: Str) -> Bool {
   claim if (old list).has_corrections_apart() { list.has_corrections_apart() }
 
   var longer = list
-  has_unread_cells = add_rows(edit longer, text)
+  has_unread_cells = add_rows(edit longer, text, units)
   list = longer
   has_unread_cells
 }
 
 // Rows are numbered as they were pasted, counting the heading and blank ones.
-fn add_rows(edit list: Equipment, text: Str) -> Bool {
+fn add_rows(edit list: Equipment, text: Str, units: Units) -> Bool {
   // The text is repaired first, since a name such as 6" wheel has a bare quote.
   separator = if text.has('\t') { '\t' } else { csv.guess_separator(text) }
   repaired = csv.repair(text, separator, leniency: csv.Leniency { quotes: :allow_bare })
@@ -29,20 +31,25 @@ fn add_rows(edit list: Equipment, text: Str) -> Bool {
   var number = 0, is_first = true, has_unread_cells = false
   loop {
     number += 1
-    bad_quotes = BadRow { number, reason: "Check its quotation marks." }
+
+    // A first row that can't be read may have been meant as a heading.
+    advice: Text = if is_first { " {columns_wanted(units)}" } else { "" }
+    bad_quotes = BadRow { number, reason: "Check its quotation marks.{advice}" }
     has_row = reader.next() catch _ { fail bad_quotes }
     if not has_row { return has_unread_cells }
     if holds_several_rows(reader.row, separator) { fail bad_quotes }
 
     cells = reader.row.map(cell => Text(cell.trim()))
     if cells.all(cell => cell.is_empty()) { continue }
-    if is_first and is_heading(cells) {
-      if has_moments_for_arms(cells) {
-        fail BadRow { number, reason: "The third column should be the arm, and not the moment." }
+    if not (is_first and is_heading(cells, units)) {
+      listing = read_listing(cells, number) catch row {
+        fail BadRow { number, reason: "{row.reason}{advice}" }
       }
-    } else {
-      listing = read_listing(cells, number)
-      _ = list.add(listing) catch refusal { fail BadRow { number, reason: "{refusal}" } }
+
+      _ = list.add(listing) catch refusal {
+        fail BadRow { number, reason: "{refusal}{if refusal is :unnamed { advice } else { "" }}" }
+      }
+
       if cells[4..].any(cell => not cell.is_empty()) { has_unread_cells = true }
     }
 
@@ -56,18 +63,22 @@ fn holds_several_rows(cells: [Text], separator: csv.Separator) -> Bool {
   cells.join("{Char(separator)}").lines().count(line => line.split(separator).list().size >= 4) > 1
 }
 
-// A row that gives an arm, or a yes or no, is an item whose weight has been left in words.
-fn is_heading(cells: [Text]) -> Bool {
-  [_, weight, ..] = cells else return false
-  weight.lower_ascii().starts_with("weight")
-    and read_arm(cells.get(2) else "") is none
-    and read_answer((cells.get(3) else "").lower_ascii()) is none
+fn columns_wanted(units: Units) -> Text {
+  "The four columns should be Name, Weight ({units.weight}), Arm ({units.arm}) and Aboard."
 }
 
-// "Moment arm" is another name for the arm.
-fn has_moments_for_arms(heading: [Text]) -> Bool {
-  third = (heading.get(2) else "").lower_ascii()
-  third.contains("moment") and not third.contains("arm")
+// A heading is skipped, so it has to say just what the columns will be read as.
+fn is_heading(cells: [Text], units: Units) -> Bool {
+  [_, weight, arm, aboard, ..] = cells else return false
+  is_title(weight, ["weight", "wt"], units.weight)
+    and is_title(arm, ["arm", "moment arm"], units.arm)
+    and aboard.lower_ascii() == "aboard"
+}
+
+fn is_title(cell: Str, titles: [Str], unit: Str) -> Bool {
+  plain = unicode.words(cell).join(" ").lower_ascii()
+  endings: List<Text> = ["", " ({unit})", "({unit})", ", {unit}", " {unit}"]
+  titles.any(title => endings.any(ending => plain == "{title}{ending}"))
 }
 
 fn read_listing(cells: [Text], number: Int) -> Listing {

@@ -1,6 +1,6 @@
 fn add_to_empty(text: Str) -> List<Text> {
   var list = Equipment()
-  _ = add_all(edit list, text)
+  _ = add_all(edit list, text, :pounds_inches)
   list.items.map(item => "{item.name}|{item.weight}|{item.arm}|{item.history.was_aboard}")
 }
 
@@ -53,7 +53,7 @@ test "a refusal names the row as it was pasted, counting blank ones" {
 
 fn has_unread_cells(text: Str) -> Bool {
   var list = Equipment()
-  add_all(edit list, text)
+  add_all(edit list, text, :pounds_inches)
 }
 
 test has_unread_cells {

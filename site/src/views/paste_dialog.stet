@@ -10,7 +10,9 @@ pub view PasteDialog(on.close) {
 
   fn save() {
     (pasted, size_before) = (@text, desk.items.size)
-    has_unread_cells = desk.change(it => pasted_list.add_all(edit it.equipment, pasted)) catch row {
+    has_unread_cells = desk.change(
+      it => pasted_list.add_all(edit it.equipment, pasted, it.units)
+    ) catch row {
       @problem = "Nothing was added. Row {row.number}: {row.reason}"
       return
     }
