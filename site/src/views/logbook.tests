@@ -214,11 +214,39 @@ test "an entry on the day of the last weighing counts, and both forms and its li
     == "Installed: Oxygen 2010-01-02 | +14.00 | 95.00 | +1,330.00"
 }
 
+const same_day_as_today = "Same day as today's weighing; counted as before it"
+
+test "an entry on either weighing's day is warned of in both forms and its line, and counted once" {
+  cases: List<(Text, Text, List<Text>)> = [
+    ("2010-01-01", "2020-01-01", [same_day_as_today]),
+    ("2010-01-01", "2019-12-31", []),
+    ("2010-01-01", "2010-01-01", [same_day]),
+    ("2020-01-01", "2020-01-01", [same_day, same_day_as_today]),
+  ]
+  (last_weighed, date, warnings) = each(cases)
+  tab = open_weighed_job()
+  enter(tab, "Last weighed on", last_weighed)
+  add_item(tab, "Oxygen", "14", "95")
+  begin_entry(tab, "Oxygen", "Installed", date)
+  expect tab.texts(css("dialog .warning")) == warnings
+  tab.click("Save")
+  tab.click("Edit Oxygen, installed {date}")
+  expect tab.texts(css("dialog .warning")) == warnings
+  tab.click("Cancel")
+
+  tab.click("Worksheet")
+  count = if warnings.is_empty() { "" } else { " 1 entry is dated the day of a weighing." }
+  expect tab.texts(css(".caution")) == warnings
+  expect tab.texts(css(".outcome"))
+    == ["The records agree with the scales. Nothing is left unexplained.{count}"]
+}
+
 test "two blank dates aren't the same day" {
   tab = open_blank_job()
+  enter(tab, "Weighed on", "")
   tab.click(role(:tab, "Logbook"))
   tab.click("Add entry")
-  expect not tab.is_visible(same_day)
+  expect not tab.is_visible(same_day) and not tab.is_visible(same_day_as_today)
 }
 
 test "an item is picked by typing part of its name, and the form says where it stands" {

@@ -393,6 +393,34 @@ test "folding hides neither an edited figure nor an entry on the day of the last
   expect tab.has_text(css(".outcome"), "Figures were changed for 1 item.")
 }
 
+test "a folded row that names one of an item's changes names them all, in order and dated" {
+  tab = open_weighed_job()
+  add_item(tab, "Clock", "0.4", "15", was_aboard: true)
+  log_change(tab, "Clock", "Removed", "2010-01-01")
+  log_change(tab, "Clock", "Installed", "2012-01-01")
+  edit_item(tab, "Clock", [("On inspection", "It isn't aboard")])
+
+  named = "Removed: Clock, −0.40 lb at 15.00 in · 2010-01-01 · Same day as the last weighing; counted as after it"
+    + " Installed: Clock, +0.40 lb at 15.00 in · 2012-01-01"
+  remainder = "Unexplained | +14.40 | 92.78 | +1,336.00"
+  expect folded_up_to(tab, "1")[1..5] == [
+    "2 changes of up to 1.00 lb {named} | 0.00 | None | 0.00",
+    "On paper today | 1,000.00 | 40.40 | 40,400.00",
+    "Removed: Clock {not_logged} | −0.40 | 15.00 | −6.00",
+    remainder,
+  ]
+  expect tab.has_text(css(".outcome"), " 1 entry is dated the day of a weighing.")
+
+  log_change(tab, "Clock", "Removed", "2020-01-01")
+  todays = "Removed: Clock, −0.40 lb at 15.00 in · 2020-01-01 · Same day as today's weighing; counted as before it"
+  expect reconciliation(tab)[1..4] == [
+    "3 changes of up to 1.00 lb {named} {todays} | −0.40 | 15.00 | −6.00",
+    "On paper today | 999.60 | 40.41 | 40,394.00",
+    remainder,
+  ]
+  expect tab.has_text(css(".outcome"), " 2 entries are dated the day of a weighing.")
+}
+
 test "the limit is a weight in the job's units, and anything else leaves the rows as they were" {
   tab = open_saved(Job { ..examples.heavy_four_seater(), units: :kilograms_centimeters })
   folded = folded_up_to(tab, "5")
