@@ -33,7 +33,8 @@ data ModelPart {
   seen: Sighting = :unchecked,
 }
 
-// A row's kind, title, weight in hundredths, moment in ten-thousandths, and cautions.
+// A row's kind, title, weight in hundredths, moment in ten-thousandths, and cautions. An entry's
+// title begins with its date and a bar.
 type ModelRow = (Kind, Text, Int, Int, List<Text>)
 
 fn ModelPart.is_aboard(self) -> Bool { @was_aboard == (@log.size % 2 == 0) }
@@ -47,11 +48,16 @@ fn ModelPart.row(self, kind: Kind, part: Part, is_installed: Bool, day: Int? = n
     cautions.push("Same day as the last weighing; counted as after it")
   }
 
+  if day == 3 {
+    cautions.push("Same day as today's weighing; counted as before it")
+  }
+
   if @is_changed() {
     cautions.push("First listed as {Figure.units(@first.0)} lb at {Figure.units(@first.1)} in")
   }
 
-  (kind, "{word}: {part.name}", weight, weight * @arm, cautions)
+  dated = day.map(number => "2020-01-0{number}|") else ""
+  (kind, "{dated}{word}: {part.name}", weight, weight * @arm, cautions)
 }
 
 fn model_rows(parts: [ModelPart], last: (Int, Int), weighed: (Int, Int)) -> List<ModelRow> {
@@ -106,10 +112,17 @@ fn is_foldable(row: ModelRow, limit: Int) -> Bool {
 fn model_joined(rows: [ModelRow], arms: Map<Text, Int>, limit: Int) -> ModelRow {
   var cautions = List<Text>()
   for (_, title, weight, _, own) in rows {
-    if own.is_empty() { continue }
-    arm = arms.get(title.cut_last(' ').1 else "") else panic("every row is a part's")
+    part = title.cut_last(' ').1 else panic("every row is a part's")
+    if rows.all(other => other.4.is_empty() or not other.1.ends_with(part)) { continue }
+
+    arm = arms.get(part) else panic("every part has an arm")
     figures = "{Figure.units(weight)} lb at {Figure.units(arm)} in"
-    cautions.push("{title} {figures} · {own.join(" · ")}")
+    named = match title.cut('|') {
+      (date, some(change)) => "{change} {figures} · {date}"
+      (change, none) => "{change} {figures}"
+    }
+
+    cautions.push("{named}{own.map(caution => " · {caution}").join("")}")
   }
 
   title = "{rows.size} changes of up to {Figure.units(limit)} lb"
@@ -119,7 +132,26 @@ fn model_joined(rows: [ModelRow], arms: Map<Text, Int>, limit: Int) -> ModelRow 
 fn read_row(row: Row) -> ModelRow {
   weight = Figure.read(plain(row.weight)) else panic("that's not a weight")
   moment = Product.read(plain(row.moment)) else panic("that's not a moment")
-  (row.kind, row.title.replace(",", ""), weight.units, moment.units, row.cautions.map(plain))
+  dated: Text = if row.kind == :recorded and Date.parse(row.detail) is not none {
+    "{row.detail}|"
+  } else {
+    ""
+  }
+
+  (
+    row.kind,
+    dated + row.title.replace(",", ""),
+    weight.units,
+    moment.units,
+    row.cautions.map(plain),
+  )
+}
+
+// Whether a reviewer who reads down the sheet never sees a part go the same way twice running.
+fn alternates(rows: [Row], part: Part) -> Bool {
+  named = rows.flat_map(row => [row.title] + row.cautions).filter(text => text.contains(part.name))
+  ways = named.map(text => text.starts_with("Removed"))
+  every i in 1..ways.size { ways[i] != ways[i - 1] }
 }
 
 fn plain(printed: Str) -> Text { printed.replace(",", "").replace("−", "-").replace("+", "") }
@@ -225,11 +257,32 @@ test "the printed worksheet agrees with a plain model, to the last place, after 
     comparison = entered.compare() else panic("it's all filled in")
     expected = model_rows(parts, last, weighed)
     arms = Map.of(Part.all, part => (Text(part.name), parts[Int(part)].arm))
+    expect Part.all.all(part => alternates(ledger_rows(entered, comparison), part))
     expect ledger_rows(entered, comparison).map(read_row) == model_folded(expected, arms, limit)
     expect ledger_rows(Job { ..entered, fold_limit: none }, comparison).map(read_row) == expected
     expect ledger.count_changed(entered.equipment.items) == Part.all.count(
       part => parts[Int(part)].is_changed() and expected.any(row => row.1.ends_with(part.name))
     )
+  }
+}
+
+test "whatever the days of an item's entries, a folded sheet never has it go one way twice" {
+  (days, seen) = ([each(1..=3), each(1..=3), each(1..=3)].sorted(), each(Sighting.all))
+  var entered = Job { ..examples.tail_heavy_taildragger(), equipment: Equipment(), fold_limit: 1 }
+  (entered.last.date, entered.fresh.date) = (january(1), january(3))
+  id = entered.equipment.add(Listing {
+    name: Part.radio.name,
+    weight: 1,
+    arm: 15,
+    was_aboard: true,
+  })
+
+  entered.equipment.inspect(id, seen)
+  for i, day in days {
+    change: Change = if i % 2 == 0 { :removed } else { :installed }
+    entered.equipment.record(id, Entry { date: january(day), change })
+    comparison = entered.compare() else panic("it's all filled in")
+    expect alternates(ledger_rows(entered, comparison), :radio)
   }
 }
 
