@@ -1,11 +1,10 @@
 // How figures and the rules' answers are put into words.
+import time { Date }
 import ./rules/item { Item }
-import ./rules/job { Problem, Units }
+import ./rules/job { Job, Problem, Units }
 import ./rules/load { Figure, Load }
 import ./rules/reduction { Reduction }
 import ./rules/weighing { FreshWeighing, Wheel }
-
-pub const same_day_warning = "Same day as the last weighing; counted as after it"
 
 // Nothing is rounded. A figure gets two decimal places, and more if it has them.
 pub fn exact<D: Decimal>(value: D) -> Text {
@@ -60,6 +59,20 @@ pub fn problem_text(problem: Problem, fresh: FreshWeighing, units: Units) -> Tex
     :listed_twice(item) => "“{item}” is listed twice. Delete one, or give it a name of its own."
     :counted_twice(name) => "The correction “{name}” shares its name with another, or with a listed item. Delete one, or give it a name of its own."
   }
+}
+
+// An entry gets both if the two weighings were on its day.
+pub fn same_day_warnings(entered: Job, date: Date?) -> List<Text> {
+  var warnings = List<Text>()
+  if entered.is_day_of_last_weighing(date) {
+    warnings.push("Same day as the last weighing; counted as after it")
+  }
+
+  if entered.is_day_of_fresh_weighing(date) {
+    warnings.push("Same day as today's weighing; counted as before it")
+  }
+
+  warnings
 }
 
 // What the figure that the records are compared with is called.

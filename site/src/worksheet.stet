@@ -46,6 +46,13 @@ pub fn ledger_rows(entered: Job, comparison: Comparison) -> List<Row> {
   numbered(rows)
 }
 
+// How many entries are dated the day of either weighing.
+pub fn count_same_day(entered: Job, comparison: Comparison) -> Size {
+  comparison.ledger.recorded.count(line => {
+    entered.is_day_of_last_weighing(line.date) or entered.is_day_of_fresh_weighing(line.date)
+  })
+}
+
 pub fn tolerance_text(entered: Job, gear: Scales) -> Text {
   then = entered.last.tolerance else 0
   if then == 0 { return "The last weighing is taken as exact." }
@@ -127,7 +134,7 @@ fn change_rows(entered: Job, lines: [Line], kind: Kind) -> List<Row> {
       kind,
       title: "{small.size.with_noun("change")} of up to {exact(limit)} {entered.units.weight}",
       detail: if kind == :confirmed { unlogged } else { "" },
-      cautions: small.filter_map(line => folded_caution(entered, line)),
+      cautions: folded_cautions(entered, small),
       weight: signed(portion.load().weight),
       arm: arm_text(portion.load()),
       moment: signed(portion.load().moment),
@@ -137,11 +144,14 @@ fn change_rows(entered: Job, lines: [Line], kind: Kind) -> List<Row> {
 
 // A line that has lost its own row keeps its cautions, or editing a weight down would hide the
 // edit.
-fn folded_caution(entered: Job, line: Line) -> Text? {
-  cautions = cautions_for(entered, line)
-  if cautions.is_empty() { return none }
-  figures = wording.weight_at_arm(line.load.weight, line.arm, entered.units)
-  "{line_title(line)}, {figures} · {cautions.join(" · ")}"
+fn folded_cautions(entered: Job, small: [Line]) -> List<Text> {
+  warned = small.filter(line => not cautions_for(entered, line).is_empty())
+  folding.lines_to_name(small, warned).map(line => {
+    figures = wording.weight_at_arm(line.load.weight, line.arm, entered.units)
+    var parts: List<Text> = ["{line_title(line)}, {figures}"]
+    if line.date is some(date) { parts.push("{date}") }
+    (parts + cautions_for(entered, line)).join(" · ")
+  })
 }
 
 fn line_title(line: Line) -> Text { "{line.change.label}: {line.name}" }
@@ -161,8 +171,7 @@ fn line_row(entered: Job, line: Line, kind: Kind) -> Row {
 
 fn cautions_for(entered: Job, line: Line) -> List<Text> {
   units = entered.units
-  var cautions = List<Text>()
-  if entered.is_day_of_last_weighing(line.date) { cautions.push(wording.same_day_warning) }
+  var cautions = wording.same_day_warnings(entered, line.date)
   if line.changed_from is some(first) {
     cautions.push(
       "First listed as {exact(first.weight)} {units.weight} at {exact(first.arm)} {units.arm}"

@@ -1,6 +1,6 @@
 // How the ledger's small lines come to share one row of the worksheet. Only lines are folded. The
 // totals and what's unexplained aren't lines, so no limit can reach them.
-import ./ledger { Ledger, Line, total }
+import ./ledger { Ledger, Line, lines_of, total }
 import ./load { Load, Weight }
 
 // What one row stands for.
@@ -59,6 +59,18 @@ pub fn fold(lines: [Line], limit: Weight) -> List<Portion> {
   if small.size < 2 { return singly(lines) }
   portions.insert(place, :folded(small))
   portions
+}
+
+// Which of its lines a folded row names, given those that have a warning. Naming only some of an
+// item's changes could show it removed twice.
+pub fn lines_to_name(small: [Line], warned: [Line]) -> List<Line> {
+  claim every name: Text {
+    lines_of(name, result)
+      == if warned.any(line => line.name == name) { lines_of(name, small) } else { [] }
+  }
+
+  names = Set.of(warned.map(line => line.name))
+  small.filter(line => names.has(line.name))
 }
 
 fn singly(lines: [Line]) -> List<Portion> { lines.map(line => Portion.single(line)) }

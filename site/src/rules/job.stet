@@ -76,6 +76,11 @@ pub fn Job.is_day_of_last_weighing(self, date: Date?) -> Bool {
   date is not none and date == @last.date
 }
 
+// An entry on this day counts as coming before today's weighing, which may not include it.
+pub fn Job.is_day_of_fresh_weighing(self, date: Date?) -> Bool {
+  date is not none and date == @fresh.date
+}
+
 pub fn Job.compare(self) -> Comparison? {
   claim (result is not none) == @is_complete()
   claim if result is some(comparison) { comparison.follows_from(self) }

@@ -139,8 +139,8 @@ view DateAndReference(edit date: Date?, edit reference: Text) {
     </label>
     <label>"Reference" <input placeholder="Work order or form" value={edit @reference}/></label>
   </div>
-  if desk.open_job.is_day_of_last_weighing(@date) {
-    <p class="alert warning" role="status">{wording.same_day_warning}</p>
+  for warning in wording.same_day_warnings(desk.open_job, @date) {
+    <p class="alert warning" role="status">{warning}</p>
   }
 }
 

@@ -59,6 +59,7 @@ view Sheet(comparison: Comparison) {
   live outcome = Verdict(comparison, desk.units)
   live open_count = inquiry.found?.total else 0
   live changed_count = ledger.count_changed(desk.items)
+  live same_day_count = worksheet.count_same_day(desk.open_job, comparison)
   live ruled_out = desk.items.filter(listed => listed.is_ruled_out())
 
   <article class="paper light">
@@ -77,6 +78,11 @@ view Sheet(comparison: Comparison) {
       }
       if @changed_count > 0 {
         <strong>" Figures were changed for {@changed_count.with_noun("item", "items")}."</strong>
+      }
+      if @same_day_count > 0 {
+        <strong>
+          " {@same_day_count.with_noun("entry is", "entries are")} dated the day of a weighing."
+        </strong>
       }
     </p>
     <h3>

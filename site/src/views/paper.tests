@@ -387,8 +387,8 @@ test "folding hides neither an edited figure nor an entry on the day of the last
   log_change(tab, "Compass", "Installed", "2010-01-01")
   expect folded_up_to(tab, "1")[1].starts_with("5 changes of up to 1.00 lb")
   expect tab.texts(css(".caution")) == [
-    "Installed: Compass, +0.70 lb at 18.00 in · Same day as the last weighing; counted as after it",
-    "Removed: Rear seat, −0.90 lb at 80.00 in · First listed as 20.00 lb at 80.00 in",
+    "Installed: Compass, +0.70 lb at 18.00 in · 2010-01-01 · Same day as the last weighing; counted as after it",
+    "Removed: Rear seat, −0.90 lb at 80.00 in · 2014-03-01 · First listed as 20.00 lb at 80.00 in",
   ]
   expect tab.has_text(css(".outcome"), "Figures were changed for 1 item.")
 }
