@@ -1,5 +1,7 @@
 import test_tabs { BrowserTab, css, open_tab, role }
-import ../steps { add_item, edit_item, enter, open_blank_job, open_weighed_job, rows, unexplained }
+import ../steps {
+  add_item, edit_item, enter, open_blank_job, open_weighed_job, pick_from_menu, rows, unexplained,
+}
 
 with test_tabs
 
@@ -171,6 +173,27 @@ test "two tabs can't each remove the same item" {
   second.click("Save")
   expect second.has_text(role(:alert), "can't be removed again")
   expect rows(first, "Logbook") == ["2012-05-01 | Removed | Seat | −20.00 | 80.00 | −1,600.00"]
+}
+
+test "an entry isn't saved once another tab has replaced the job, or changed the item" {
+  first = open_weighed_job()
+  add_item(first, "Rear seat", "23", "79.5", was_aboard: true)
+  begin_entry(first, "Rear seat", "Removed", "2015-06-01")
+  second = open_tab("/")
+  is_replaced = each(true, false)
+  if is_replaced {
+    pick_from_menu(second, "Try N018PX, a made-up taildragger")
+    second.click("Replace")
+  } else {
+    edit_item(second, "Rear seat", [("Weight", "24")])
+  }
+
+  first.click("Save")
+  second.click("Logbook")
+  expect second.count(css(`[aria-label^="Edit "]`)) == if is_replaced { 4 } else { 0 }
+  expect first.has_text(role(:alert), "another tab")
+  expect ["Item", "Change", "Date"].map(field => first.value(role(:field, field)))
+    == ["Rear seat", "removed", "2015-06-01"]
 }
 
 test "an entry from outside the two weighings is never counted" {
