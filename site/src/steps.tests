@@ -101,6 +101,7 @@ pub fn add_correction(
 
 pub fn choose_file(tab: BrowserTab, text: Str) {
   tab.add_file("job.json", "application/json", text.bytes)
+  tab.click("Open a job file")
   tab.type(css("input[type=file]"), "job.json")
 }
 
