@@ -1,4 +1,5 @@
 // The job that's open, which is saved in the browser at every change.
+import page
 import storage
 import time { Date }
 import extra/undo
@@ -7,7 +8,15 @@ import ./rules/correction { Correction }
 import ./rules/equipment { Listing }
 import ./rules/history { Entry }
 import ./rules/item { Figures, Item, Sighting }
-import ./rules/job { Job }
+import ./rules/job { Job, Stamp }
+
+pub data Replaced {}
+
+pub Replaced is Shown {
+  fn text(self) -> Text {
+    "The job has been replaced since this form was opened, in another tab or by Undo, so nothing was saved."
+  }
+}
 
 var versions = undo.History<Job>.new(max_steps: 200)
 
@@ -22,6 +31,7 @@ live store = storage.slot(
 )
 
 pub live open_job = @store.value
+pub live stamp = @open_job.stamp
 pub live units = @open_job.units
 pub live items = @open_job.equipment.items
 pub live corrections = @open_job.equipment.corrections
@@ -37,9 +47,18 @@ pub fn item(id: Int) -> Item {
 pub fn change<R: Owned, E>(make_change: pure fn(edit Job) -> R fails E) -> R fails E {
   before = copy @open_job
   outcome = @store.change(make_change)
-  if @open_job != before { @versions.record(before) }
+  if @open_job.unstamped() != before.unstamped() { @versions.record(before) }
   end_typing()
   outcome
+}
+
+// A form saves through this, with the stamp of the job that was open when it appeared.
+pub fn change_in<R: Owned, E>(begun_in: Stamp, make_change: pure fn(edit Job) -> R fails E) -> R
+    fails E | Replaced {
+  change(it => {
+    if it.stamp != begun_in { fail Replaced {} }
+    make_change(edit it)
+  })
 }
 
 // Saves one key's change to some text. All the keys until `end_typing` are undone together.
@@ -58,7 +77,10 @@ fn forget_versions() {
   end_typing()
 }
 
-pub fn replace_job(next: Job) { change(it => it = next) }
+pub fn replace_job(next: Job) {
+  stamped = Job { ..next, stamp: page.uuid() }
+  change(it => it = stamped)
+}
 
 pub fn undo_change() {
   var shown = copy @open_job
@@ -73,8 +95,8 @@ pub fn redo_change() {
 }
 
 // `shown` is the item as it was when its form was opened. Without one, this adds an item.
-pub fn save_item(shown: Item?, listing: Listing, sighting: Sighting, note: Str) {
-  change(it => {
+pub fn save_item(begun_in: Stamp, shown: Item?, listing: Listing, sighting: Sighting, note: Str) {
+  change_in(begun_in, it => {
     known_id = shown.map(listed => it.equipment.id_of(listed))
     if known_id is some(id) { it.equipment.relist(id, listing) }
     id = known_id else it.equipment.add(listing)
@@ -83,18 +105,23 @@ pub fn save_item(shown: Item?, listing: Listing, sighting: Sighting, note: Str) 
   })
 }
 
-pub fn delete_item(shown: Item) { change(it => it.equipment.delete(it.equipment.id_of(shown))) }
-
-pub fn log(name: Str, figures: Figures?, entry: Entry) {
-  change(it => it.equipment.log(name, figures, entry))
+pub fn delete_item(begun_in: Stamp, shown: Item) {
+  change_in(begun_in, it => it.equipment.delete(it.equipment.id_of(shown)))
 }
 
-pub fn amend_entry(shown: Item, index: Size, date: Date, reference: Str) {
-  change(it => it.equipment.amend(it.equipment.id_of(shown), index, date, reference))
+pub fn log(begun_in: Stamp, name: Str, chosen: Item?, figures: Figures?, entry: Entry) {
+  change_in(begun_in, it => {
+    it.equipment.check_choice(name, chosen)
+    it.equipment.log(name, figures, entry)
+  })
 }
 
-pub fn delete_latest_entry(shown: Item) {
-  change(it => it.equipment.delete_latest_entry(it.equipment.id_of(shown)))
+pub fn amend_entry(begun_in: Stamp, shown: Item, index: Size, date: Date, reference: Str) {
+  change_in(begun_in, it => it.equipment.amend(it.equipment.id_of(shown), index, date, reference))
+}
+
+pub fn delete_latest_entry(begun_in: Stamp, shown: Item) {
+  change_in(begun_in, it => it.equipment.delete_latest_entry(it.equipment.id_of(shown)))
 }
 
 pub fn inspect(id: Int, sighting: Sighting) { change(it => it.equipment.inspect(id, sighting)) }
@@ -102,11 +129,13 @@ pub fn inspect(id: Int, sighting: Sighting) { change(it => it.equipment.inspect(
 pub fn annotate(id: Int, note: Str) { change(it => it.equipment.annotate(id, note)) }
 
 // As with an item, this adds a correction if none was `shown`.
-pub fn save_correction(shown: Correction?, typed: Correction) {
-  change(it => match shown {
+pub fn save_correction(begun_in: Stamp, shown: Correction?, typed: Correction) {
+  change_in(begun_in, it => match shown {
     some(saved) => it.equipment.edit_correction(saved, typed)
     none => it.equipment.add_correction(typed)
   })
 }
 
-pub fn delete_correction(shown: Correction) { change(it => it.equipment.delete_correction(shown)) }
+pub fn delete_correction(begun_in: Stamp, shown: Correction) {
+  change_in(begun_in, it => it.equipment.delete_correction(shown))
+}

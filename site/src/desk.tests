@@ -84,15 +84,15 @@ const every_form: List<(List<Text>, List<(Text, Text)>)> = [
   (["Equipment", "Add item"], [("Name", "Visor"), ("Weight", "1"), ("Arm", "20")]),
   (["Equipment", "Edit Battery"], [("Weight", "28")]),
   (["Weighings", "Add correction"], [("Name", "Oil"), ("Weight", "15"), ("Arm", "-20")]),
-  (["Weighings", "Edit Tow bar"], [("Weight", "5")]),
+  (["Weighings", "Edit Rag"], [("Weight", "5")]),
 ]
 
-fn file_with_tow_bar() -> Text {
+fn file_with_rag() -> Text {
   var kept = examples.heavy_four_seater()
   kept.equipment.add_correction(Correction {
-    name: "Tow bar",
-    weight: 4,
-    arm: 110,
+    name: "Rag",
+    weight: 0.1,
+    arm: 40,
     direction: :deducted,
   })
 
@@ -102,7 +102,7 @@ fn file_with_tow_bar() -> Text {
 // The first tab has the form open, in a job that the second has opened from a file.
 fn open_form(buttons: [Text], typing: [(Text, Text)]) -> (BrowserTab, BrowserTab) {
   (first, second) = (open_tab("/"), open_tab("/"))
-  steps.choose_file(second, file_with_tow_bar())
+  steps.choose_file(second, file_with_rag())
   for button in buttons { first.click(button) }
   for (field, text) in typing { first.type(role(:field, field), text) }
   (first, second)
@@ -114,18 +114,17 @@ fn Replacement.carry_out(self, first: BrowserTab, second: BrowserTab) {
   match self {
     :example => steps.pick_from_menu(second, "Try N018PX, a made-up taildragger")
     :new_job => steps.pick_from_menu(second, "New job")
-    :other_file =>
-      steps.choose_file(second, file_with_tow_bar().replace("1998-05-14", "2017-01-01"))
-    :same_file => steps.choose_file(second, file_with_tow_bar())
+    :other_file => steps.choose_file(second, file_with_rag().replace("1998-05-14", "2017-01-01"))
+    :same_file => steps.choose_file(second, file_with_rag())
     :undo => return second.click("Undo")
-    :unheard => return first.store(:unsent, "job", file_with_tow_bar(), is_heard: false)
+    :unheard => return first.store(:unsent, "job", file_with_rag(), is_heard: false)
   }
 
   second.click("Replace")
 }
 
 test "no form saves in a job that it wasn't begun in, however that came to be open" {
-  set_time_limit(240s)
+  set_time_limit(120s)
   ((buttons, typing), replacement) = (each(every_form), each(Replacement.all))
   (first, second) = open_form(buttons, typing)
   replacement.carry_out(first, second)
@@ -225,7 +224,7 @@ test "what's being typed in any field never ends up in a job that replaces its o
   (buttons, field) = each(fields)
   (first, second) = open_form(buttons, [(field, "77.31")])
   is_saved = (first.stored(:unsent, "job") else "").contains("77.31")
-  steps.choose_file(second, file_with_tow_bar().replace("unchecked", "absent"))
+  steps.choose_file(second, file_with_rag().replace("unchecked", "absent"))
   second.click("Replace")
 
   saved = second.stored(:unsent, "job")
@@ -233,7 +232,7 @@ test "what's being typed in any field never ends up in a job that replaces its o
   expect first.stored(:unsent, "job") == saved
   expect is_saved
     or first.count(css("dialog")) == 1
-    or first.has_text(css(".toast"), "“77.31” wasn't saved")
+    or first.has_text(css(".toast"), "what you were typing wasn't saved")
 }
 
 test "nothing is asked when there's nothing to lose" {

@@ -32,6 +32,7 @@ pub type Refusal =
   | has_entries
   | gone
   | changed
+  | changed_since_chosen
 
 pub Refusal is Shown {
   // This isn't a LogLine, which would put quotes and escapes of its own on a name.
@@ -50,6 +51,7 @@ pub Refusal is Shown {
       :has_entries => "The item has logbook entries, so delete those first."
       :gone => "That's no longer in the records."
       :changed => "This has been changed in another tab. Cancel, and look at it again."
+      :changed_since_chosen => "This item has been changed in another tab since you chose it. Choose it again, and check it."
     }
   }
 }
@@ -64,6 +66,12 @@ pub fn Equipment.id_of(self, shown: Item) -> Int {
 
   if not @items.has(shown) { fail Refusal.changed }
   shown.id
+}
+
+// A new entry may only be saved against the item that its form showed for the name, or against none
+// if it showed none.
+pub fn Equipment.check_choice(self, name: Str, chosen: Item?) {
+  if @named(name) != chosen { fail Refusal.changed_since_chosen }
 }
 
 // Names that read the same have one key, whatever keyboard or document they came from. A space

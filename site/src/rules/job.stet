@@ -19,6 +19,9 @@ pub table Units         | label: Str                  | weight: Str | arm: Str |
   kilograms_millimeters | "Kilograms and millimeters" | "kg"        | "mm"     | "L"         | "liter"
 }
 
+// Tells one job from the next that a browser opens, however alike they are. A file has none.
+pub type Stamp = Text?
+
 pub data Job {
   aircraft: Text = "",
   units: Units = :pounds_inches,
@@ -29,9 +32,12 @@ pub data Job {
   remarks: Text = "",
   // The worksheet folds the changes that weigh no more than this.
   fold_limit: Weight? = none,
+  stamp: Stamp = none,
 }
 
 pub Job is Json
+
+pub fn Job.unstamped(self) -> Job { Job { ..self, stamp: none } }
 
 // Something that has to be put right before the weighings can be compared.
 pub type Problem =

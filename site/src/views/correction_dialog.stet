@@ -6,6 +6,7 @@ import ../rules/load { Arm, Weight }
 import ./figure_fields { WeightAndArm }
 
 pub view CorrectionDialog(saved: Correction?, on.close) {
+  var begun_in = desk.stamp
   var name: Text = saved?.name else ""
   var weight: Weight? = saved?.weight
   var arm: Arm? = saved?.arm
@@ -21,12 +22,12 @@ pub view CorrectionDialog(saved: Correction?, on.close) {
       direction: @direction,
     }
 
-    desk.save_correction(saved, typed)
+    desk.save_correction(@begun_in, saved, typed)
     on.close()
   }
 
   fn delete(shown: Correction) {
-    desk.delete_correction(shown)
+    desk.delete_correction(@begun_in, shown)
     on.close()
   }
 

@@ -7,6 +7,7 @@ import ../rules/load { Arm, Weight }
 import ./figure_fields { WeightAndArm }
 
 pub view ItemDialog(saved: Item?, on.close) {
+  var begun_in = desk.stamp
   var name: Text = saved?.name else ""
   var weight: Weight? = saved?.weight
   var arm: Arm? = saved?.arm
@@ -25,12 +26,12 @@ pub view ItemDialog(saved: Item?, on.close) {
       was_aboard: @was_aboard,
     }
 
-    desk.save_item(saved, listing, @sighting, @note.trim())
+    desk.save_item(@begun_in, saved, listing, @sighting, @note.trim())
     on.close()
   }
 
   fn delete(shown: Item) {
-    desk.delete_item(shown)
+    desk.delete_item(@begun_in, shown)
     on.close()
   }
 

@@ -105,6 +105,14 @@ test "figures don't get an unlisted name removed, and are kept for its installat
   expect rows(tab, "Logbook") == ["2011-01-01 | Installed | Loran | +4.50 | 15.00 | +67.50"]
 }
 
+fn save_after_choosing_again(tab: BrowserTab) {
+  tab.click("Save")
+  expect tab.has_text(role(:alert), "changed in another tab since you chose it")
+  tab.type(role(:field, "Item"), "seat")
+  tab.press("tab")
+  tab.click("Save")
+}
+
 test "an item that another tab has deleted can't be removed by a form that was left open" {
   first = open_weighed_job()
   add_item(first, "Seat", "20", "80", was_aboard: true)
@@ -112,7 +120,7 @@ test "an item that another tab has deleted can't be removed by a form that was l
   begin_entry(second, "Seat", "Removed", "2014-05-01")
   first.click("Edit Seat")
   first.click("Delete")
-  second.click("Save")
+  save_after_choosing_again(second)
   expect second.has_text(role(:alert), "list it first")
     and first.is_visible("Nothing is listed yet.")
 }
@@ -170,7 +178,7 @@ test "two tabs can't each remove the same item" {
   begin_entry(first, "Seat", "Removed", "2012-05-01")
   begin_entry(second, "Seat", "Removed", "2014-05-01")
   first.click("Save")
-  second.click("Save")
+  save_after_choosing_again(second)
   expect second.has_text(role(:alert), "can't be removed again")
   expect rows(first, "Logbook") == ["2012-05-01 | Removed | Seat | −20.00 | 80.00 | −1,600.00"]
 }

@@ -96,7 +96,8 @@ fn blank_job() -> Job {
 
 // There's no need to ask if none of the open job is the person's own work.
 fn may_replace() -> Bool {
-  if examples.all.has(desk.open_job) or desk.open_job == blank_job() { return true }
+  current = desk.open_job.unstamped()
+  if examples.all.has(current) or current == blank_job() { return true }
   await dialog.confirm(
     "Replace the open job?",
     detail: "This browser keeps one job at a time. To keep this one, save it to a file first.",
@@ -107,5 +108,5 @@ fn may_replace() -> Bool {
 
 fn save_file() {
   name = if desk.open_job.aircraft.is_blank() { "aircraft" } else { desk.open_job.aircraft.trim() }
-  Files.download(File([json.encode(desk.open_job)], "{name}.json"))
+  Files.download(File([json.encode(desk.open_job.unstamped())], "{name}.json"))
 }

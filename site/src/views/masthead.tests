@@ -20,6 +20,17 @@ test "an untouched example gives way to a new job at once" {
   expect tab.value("Empty weight") == "" and not tab.is_visible("start your own")
 }
 
+test "a job that was only opened isn't work to ask about or to undo, and its file is unchanged" {
+  tab = open_tab("/")
+  pick_from_menu(tab, "Try N0172X, a made-up four-seater")
+  expect tab.is_disabled("Undo")
+  pick_from_menu(tab, "Save to a file")
+  expect tab.downloads()[0].text() == json.encode(examples.heavy_four_seater())
+
+  for choice in ["New job", "Try N018PX, a made-up taildragger"] { pick_from_menu(tab, choice) }
+  expect unexplained(tab)[0] == "+1.00 lb"
+}
+
 test "work is replaced only after a yes, and Undo brings it back" {
   tab = open_mystery()
   pick_from_menu(tab, "New job")
@@ -125,5 +136,6 @@ test "any job that the browser can keep comes back whole from its file, whatever
 
   reviewer = open_tab("/", browser: "office")
   choose_file(reviewer, tab.downloads()[0].text())
-  expect reviewer.stored(:unsent, "job") == json.encode(kept)
+  opened = json.decode<Job>(reviewer.stored(:unsent, "job") else "")
+  expect json.encode(opened.unstamped()) == json.encode(kept)
 }

@@ -5,14 +5,16 @@ import ../desk
 import ../rules/pasted_list
 
 pub view PasteDialog(on.close) {
+  var begun_in = desk.stamp
   var text = ""
   var problem: Text? = none
 
   fn save() {
     (pasted, size_before) = (@text, desk.items.size)
-    has_unread_cells = desk.change(
-      it => pasted_list.add_all(edit it.equipment, pasted, it.units)
-    ) catch row {
+    has_unread_cells = desk.change_in(
+      @begun_in,
+      it => pasted_list.add_all(edit it.equipment, pasted, it.units),
+    ) catch pasted_list.BadRow(row) {
       @problem = "Nothing was added. Row {row.number}: {row.reason}"
       return
     }
@@ -29,7 +31,7 @@ pub view PasteDialog(on.close) {
   }
 
   <dialog.AlertDialog aria-label="Paste a list" on.close={on.close()}>
-    <form on.submit={save()}>
+    <form on.submit={save() catch refusal { @problem = "{refusal}" }}>
       <h2>"Paste a list"</h2>
       <p>
         "Copy four columns from a spreadsheet, or type them with commas: the name, the weight ({desk.units.weight}), the arm ({desk.units.arm}), and whether it was aboard at the last weighing."
