@@ -3,12 +3,42 @@ import ./rules/job { Comparison, Units }
 import ./rules/load { Load }
 import ./wording { exact }
 
-pub data Verdict { headline: Text, detail: Text, is_settled: Bool = false }
+pub type Shift = forward | aft
+
+pub data Verdict {
+  headline: Text,
+  detail: Text,
+  is_settled: Bool = false,
+  // Which way what's unexplained moves the balance, if the balance is blamed.
+  shift: Shift? = none,
+}
 
 pub fn Verdict.new(comparison: Comparison, units: Units) -> Verdict {
   // The page never says that the figures agree while more is left than the scales and the fuel
   // could hide.
   claim result.is_settled == comparison.margin.is_within_tolerance(comparison.ledger.unexplained)
+
+  // The balance is blamed just when the weight could be error, and the moment about today's center
+  // of gravity, by itself, couldn't.
+  claim if comparison.ledger.weighed.arm() returns some(center) {
+    (left, margin) = (comparison.ledger.unexplained, comparison.margin)
+    turning = left.moment.units - left.weight.units * center.units
+    is_blamed = not result.is_settled
+      and left.weight.abs() <= margin.scales.tolerance * 3 + margin.fuel_tolerance
+      and not margin.allows(0, turning)
+    result.shift
+      == if is_blamed {
+        some(if turning > 0 { Shift.aft } else { Shift.forward })
+      } else {
+        none
+      }
+  }
+
+  // Nobody is sent looking for a part that was moved when it all sits at the center of gravity.
+  claim if comparison.ledger.weighed.arm() returns some(center)
+      and comparison.ledger.unexplained == Load.at(comparison.ledger.unexplained.weight, center) {
+    result.shift is none
+  }
 
   gap = comparison.ledger.unexplained
   figures = wording.weight_and_moment(gap, units)
@@ -45,7 +75,10 @@ pub fn Verdict.new(comparison: Comparison, units: Units) -> Verdict {
     }
   }
 
+  center =
+    comparison.ledger.weighed.arm() else panic("an aircraft that's compared weighs something")
   Verdict {
+    shift: if gap.moment_about(center) > 0 { :aft } else { :forward },
     headline: "The weight agrees, but the balance doesn't",
     detail: "{figures} are unexplained. Something may have been moved or swapped, or a light part put in or taken out.",
   }

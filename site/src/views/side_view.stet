@@ -7,6 +7,7 @@ import ../rules/job { Comparison }
 import ../rules/ledger { Line }
 import ../rules/load { Figure }
 import ../rules/scales { Span }
+import ../verdict { Shift }
 import ../wording { signed }
 import ./airframe { Airframe }
 
@@ -19,7 +20,7 @@ const label_height = 27
 // This allows for a phone, where the lettering is largest.
 const letter_width = 14.0
 
-pub view SideView(comparison: Comparison) {
+pub view SideView(comparison: Comparison, shift: Shift?) {
   live axis = Ruler(comparison.margin.scales)
   live gap = comparison.ledger.unexplained
   live confirmed = comparison.ledger.confirmed
@@ -36,9 +37,8 @@ pub view SideView(comparison: Comparison) {
     <Stations axis={@axis}/>
     if @gap.arm() is some(arm) and comparison.margin.locate(@gap) is some(span) {
       <Burden axis={@axis} weight={@gap.weight} arm={arm} span={span}/>
-    } else if not comparison.margin.could_hide(@gap)
-        and comparison.ledger.weighed.arm() is some(center) {
-      <Shift is_aft={@gap.moment_about(center) > 0}/>
+    } else if shift is some(way) {
+      <Arrow way={way}/>
     }
     for i, line in @pinned key i {
       <Pin
@@ -94,15 +94,13 @@ view Burden(axis: Ruler, weight: Figure, arm: Figure, span: Span) {
   </g>
 }
 
-view Shift(is_aft: Bool) {
+view Arrow(way: Shift) {
   <g class="burden">
     <path
       d="M-80-4H56V-14L80 0 56 14V4H-80Z"
-      transform="translate({middle} 60) rotate({if is_aft { 0 } else { 180 }})"
+      transform="translate({middle} 60) rotate({if way == :aft { 0 } else { 180 }})"
     />
-    <text x={middle} y="32" text-anchor="middle">
-      if is_aft { "The balance has moved aft" } else { "The balance has moved forward" }
-    </text>
+    <text x={middle} y="32" text-anchor="middle">"The balance has moved {way.name}"</text>
   </g>
 }
 

@@ -19,7 +19,7 @@ pub view Summary() {
         <h2>{outcome.headline}</h2>
         <p>{outcome.detail}</p>
       </div>
-      <SideView comparison={comparison}/>
+      <SideView comparison={comparison} shift={outcome.shift}/>
       <Totals comparison={comparison}/>
     } else {
       <Problems/>
