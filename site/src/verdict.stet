@@ -77,9 +77,19 @@ pub fn Verdict.new(comparison: Comparison, units: Units) -> Verdict {
 
   center =
     comparison.ledger.weighed.arm() else panic("an aircraft that's compared weighs something")
+
+  // If the corrections leave next to no weight, its center is too far off for an Int to hold this.
+  moment = i128(gap.moment.units) - i128(gap.weight.units) * center.units
+  if comparison.margin.could_hide_moment(moment) {
+    return Verdict {
+      headline: "The difference is outside the tolerances",
+      detail: "{figures} are unexplained.",
+    }
+  }
+
   Verdict {
-    shift: if gap.moment_about(center) > 0 { :aft } else { :forward },
     headline: "The weight agrees, but the balance doesn't",
     detail: "{figures} are unexplained. Something may have been moved or swapped, or a light part put in or taken out.",
+    shift: if moment > 0 { :aft } else { :forward },
   }
 }

@@ -39,7 +39,7 @@ pub fn Load.arm(self) -> Figure? {
 }
 
 // Apart from the fuel's weight, this is the only rounding in the rules. Its answers are shown, and
-// never added up or compared with a tolerance.
+// never added up. Only the verdict's wording depends on one, which is today's center of gravity.
 pub fn divide(moment: Product, divisor: Figure, rounding: Round = :half_up) -> Figure {
   require divisor != 0
 

@@ -22,6 +22,16 @@ pub fn Margin.could_hide(self, load: Load) -> Bool {
   @fuel_needed(load) is not none
 }
 
+// The same for a moment with no weight, in ten-thousandths.
+pub fn Margin.could_hide_moment(self, moment: i128) -> Bool {
+  claim result == @allows(0, moment)
+
+  // This is the most that the single wheel and the fuel could be off by, about the main wheels.
+  most = times(@scales.tolerance, (@scales.main_arm - @scales.single_arm).abs())
+    + times(@fuel_tolerance, (@fuel_arm - @scales.main_arm).abs())
+  moment.abs() <= most.units and @could_hide(Load { moment: Product.units(Int(moment)) })
+}
+
 // How much more fuel than stated would bring the wheels within their allowances. It's negative for
 // less, and none if no amount within the fuel's tolerance would.
 pub fn Margin.fuel_needed(self, load: Load) -> Figure? {

@@ -100,7 +100,9 @@ view Arrow(way: Shift) {
       d="M-80-4H56V-14L80 0 56 14V4H-80Z"
       transform="translate({middle} 60) rotate({if way == :aft { 0 } else { 180 }})"
     />
-    <text x={middle} y="32" text-anchor="middle">"The balance has moved {way.name}"</text>
+    <text x={middle} y="32" text-anchor="middle">
+      "What's unexplained moves the balance {way.name}"
+    </text>
   </g>
 }
 

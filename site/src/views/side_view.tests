@@ -2,8 +2,8 @@
 import test_tabs { BrowserTab, css }
 import ../examples
 import ../steps {
-  add_item, edit_item, enter, fuel_tolerance, last_tolerance, open_fueled_job, open_mystery,
-  open_saved, open_weighed_job, unexplained,
+  add_correction, add_item, edit_item, enter, fuel_tolerance, last_tolerance, open_fueled_job,
+  open_mystery, open_saved, open_weighed_job, unexplained,
 }
 
 with test_tabs
@@ -108,6 +108,34 @@ test "a little weight over the main wheels has too little moment to blame the ba
   enter(tab, "Moment", "41580")
   expect unexplained(tab) == ["+2.50 lb", "+150.00 lb·in"]
   expect blame(tab) == [blames_neither] and tab.count(css(".burden")) == 0
+}
+
+test "the fuel's tolerance counts in whether a moment by itself is too much" {
+  (tolerance, headline) = each(("0", blames_balance), ("1", blames_neither))
+  tab = open_fueled_job()
+
+  // That leaves 3 lb, with 75 lb·in about 41.15 in. The scales alone allow 70.
+  enter(tab, "Empty weight", "1011")
+  enter(tab, "Moment", "41681.55")
+  enter(tab, fuel_tolerance, tolerance)
+  expect unexplained(tab) == ["+3.00 lb", "+48.45 lb·in"] and blame(tab)[0] == headline
+}
+
+test "what's unexplained is still shown when the center of gravity is as far off as can be" {
+  tab = open_weighed_job()
+  for (field, text) in [
+    ("Tolerance per scale, ±", "1000"),
+    ("Main wheel arm", "100000"),
+    ("Nose reading", "2"),
+    ("Left main reading", "100000"),
+    ("Right main reading", "0"),
+  ] {
+    enter(tab, field, text)
+  }
+
+  add_correction(tab, "Safe", "99999.99", "-100000")
+  expect unexplained(tab) == ["−999.99 lb", "+19,999,958,600.00 lb·in"]
+  expect blame(tab) == [blames_balance, "What's unexplained moves the balance aft"]
 }
 
 test "after a finding, the arrow says that it's of what's unexplained" {
