@@ -18,7 +18,7 @@ const first_label_y = 342
 const label_height = 27
 
 // This allows for a phone, where the lettering is largest.
-const letter_width = 14.0
+const letter_width = 13.5
 
 pub view SideView(comparison: Comparison, shift: Shift?) {
   live axis = Ruler(comparison.margin.scales)
@@ -115,9 +115,15 @@ fn label_for(line: Line, axis: Ruler, is_confirmed: Bool) -> List<Text> {
   letters = room.floor().to_int() else panic("a pin is on the drawing")
   mark = if is_confirmed { " ✓" } else { "?" }
   place = if axis.shows(line.arm) { "" } else { " (off the drawing)" }
-  wrapping
-    .at_spaces("{line.name}{mark}{place}", room, word => F64(word.char_count()))
-    .flat_map(row => row.chars.list().chunks(letters).map(piece => piece.map(c => "{c}").join("")))
+
+  var rows = List<Text>()
+  for row in wrapping.at_spaces("{line.name}{mark}{place}", room, word => F64(word.char_count())) {
+    // The space stays, so that the name can still be copied or searched for.
+    if not rows.is_empty() { rows[rows.size - 1] += " " }
+    rows += row.chars.list().chunks(letters).map(piece => piece.map(c => "{c}").join(""))
+  }
+
+  rows
 }
 
 // Each name has its rows to itself. They run aft where there's room, and the aftmost is on top, so

@@ -54,6 +54,16 @@ test "the explanation under the pointer is pinned on the aircraft, beside what's
   expect tab.attribute(css(".burden path"), "transform") == "translate(305 92) rotate(180)"
 }
 
+test "a name is wrapped only if it needs to be, and still reads the same" {
+  name = "Battery, behind the baggage and under the floor"
+  tab = open_saved(examples.tail_heavy_taildragger())
+  expect tab.count(css(".pin.installed tspan")) == 1
+  edit_item(tab, "Battery, behind the baggage", [("Name", name)])
+  tab.click("Weighings")
+  expect tab.count(css(".pin.installed tspan")) == 2
+  expect tab.texts(css(".pin.installed")) == ["{name}?"]
+}
+
 test "a load that balances outside the aircraft isn't drawn inside it" {
   tab = open_weighed_job()
   enter(tab, "Nose reading", "265")
