@@ -7,7 +7,7 @@ import ./rules/job { Job }
 import ./rules/load { Weight }
 import ./steps {
   add_correction, add_item, enter, fuel_tolerance, last_tolerance, open_saved, open_weighed_job,
-  paper_widths, print_on, unexplained,
+  paper_widths, paste_list, print_on, unexplained,
 }
 
 with test_tabs
@@ -20,10 +20,7 @@ test "a list of 400 items is searched" {
   }
 
   tab = open_weighed_job()
-  tab.click("Equipment")
-  tab.click("Paste a list")
-  tab.paste("Rows", "{list}Oxygen, 14, 95, no")
-  tab.click("Add them")
+  paste_list(tab, "{list}Oxygen, 14, 95, no")
   tab.click(role(:tab, "Inspection"))
   expect tab.texts(css(".suggestion strong"))[0] == "Oxygen"
 

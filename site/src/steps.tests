@@ -1,6 +1,6 @@
 // What the page tests have in common.
 import json
-import test_tabs { BrowserTab, css, open_tab, role }
+import test_tabs { BrowserTab, TestFile, css, open_tab, role }
 import time { Date }
 import ./rules/job { Job }
 
@@ -10,6 +10,15 @@ pub const fuel_tolerance = "Fuel tolerance, ±"
 pub fn enter(tab: BrowserTab, field: Str, text: Str) {
   tab.type(field, text)
   tab.press("enter")
+}
+
+pub fn enter_all(tab: BrowserTab, typing: [(Text, Text)]) {
+  for (field, text) in typing { enter(tab, field, text) }
+}
+
+// This is for a form's fields, in which Enter would save the form.
+pub fn fill_in(tab: BrowserTab, typing: [(Text, Text)]) {
+  for (field, text) in typing { tab.type(role(:field, field), text) }
 }
 
 pub fn open_saved(saved: Job) -> BrowserTab {
@@ -27,7 +36,7 @@ pub fn open_blank_job() -> BrowserTab {
 // The scales show 1,014 lb and 41,730 lb·in, which is the last weighing plus 14 lb at 95 in.
 pub fn open_weighed_job() -> BrowserTab {
   tab = open_blank_job()
-  for (field, text) in [
+  enter_all(tab, [
     ("Last weighed on", "2010-01-01"),
     ("Empty weight", "1000"),
     ("Center of gravity", "40.4"),
@@ -39,9 +48,7 @@ pub fn open_weighed_job() -> BrowserTab {
     ("Nose tare", "2"),
     ("Left main reading", "372"),
     ("Right main reading", "369"),
-  ] {
-    enter(tab, field, text)
-  }
+  ])
 
   tab
 }
@@ -49,16 +56,14 @@ pub fn open_weighed_job() -> BrowserTab {
 // This is the same aircraft, weighed with 240 lb of fuel at 46 in.
 pub fn open_fueled_job() -> BrowserTab {
   tab = open_weighed_job()
-  for (field, text) in [
+  enter_all(tab, [
     ("Nose reading", "323"),
     ("Left main reading", "468"),
     ("Right main reading", "465"),
     ("Usable fuel", "40"),
     ("Weight per gallon", "6"),
     ("Fuel arm", "46"),
-  ] {
-    enter(tab, field, text)
-  }
+  ])
 
   tab
 }
@@ -79,7 +84,31 @@ pub fn add_item(tab: BrowserTab, name: Str, weight: Str, arm: Str, was_aboard: B
 pub fn edit_item(tab: BrowserTab, name: Str, changes: [(Text, Text)]) {
   tab.click(role(:tab, "Equipment"))
   tab.click("Edit {name}")
-  for (field, text) in changes { tab.type(field, text) }
+  fill_in(tab, changes)
+  tab.click("Save")
+}
+
+pub fn paste_list(tab: BrowserTab, text: Str) {
+  tab.click(role(:tab, "Equipment"))
+  tab.click("Paste a list")
+  tab.paste("Rows", text)
+  tab.click("Add them")
+}
+
+pub fn begin_entry(tab: BrowserTab, name: Str, change: Str, date: Str) {
+  tab.click(role(:tab, "Logbook"))
+  tab.click("Add entry")
+  fill_in(tab, [("Item", name), ("Date", date), ("Change", change)])
+}
+
+pub fn log_change(tab: BrowserTab, name: Str, change: Str, date: Str) {
+  begin_entry(tab, name, change, date)
+  tab.click("Save")
+}
+
+pub fn log_new_item(tab: BrowserTab, name: Str, weight: Str, arm: Str, date: Str) {
+  begin_entry(tab, name, "Installed", date)
+  fill_in(tab, [("Weight", weight), ("Arm", arm)])
   tab.click("Save")
 }
 
@@ -108,6 +137,19 @@ pub fn choose_file(tab: BrowserTab, text: Str) {
 pub fn pick_from_menu(tab: BrowserTab, choice: Str) {
   tab.click("Job")
   tab.click(choice)
+}
+
+pub fn save_to_file(tab: BrowserTab) -> TestFile {
+  pick_from_menu(tab, "Save to a file")
+  tab.downloads().last() else panic("nothing was downloaded")
+}
+
+// Saves the job to a file, and opens that in another browser.
+pub fn open_elsewhere(tab: BrowserTab) -> BrowserTab {
+  file = save_to_file(tab)
+  reviewer = open_tab("/", browser: "office")
+  choose_file(reviewer, file.text())
+  reviewer
 }
 
 // A table's rows, each as the cells that aren't blank, with bars between them.

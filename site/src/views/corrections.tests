@@ -1,7 +1,7 @@
 import test_tabs { BrowserTab, css, open_tab, role }
 import ../steps {
-  add_correction, add_item, choose_file, edit_item, enter, fuel_tolerance, open_fueled_job,
-  open_weighed_job, pick_from_menu, rows, unexplained,
+  add_correction, add_item, choose_file, edit_item, enter, fill_in, fuel_tolerance, log_new_item,
+  open_elsewhere, open_fueled_job, open_weighed_job, paste_list, rows, unexplained,
 }
 
 with test_tabs
@@ -95,9 +95,7 @@ test "corrections are applied, and come back after a reload and from a file" {
     == ["Deducted: Tow bar | −4.00 | 110.00", "Added: Oil | +15.00 | −20.00"]
 
   tab.reload()
-  pick_from_menu(tab, "Save to a file")
-  reviewer = open_tab("/", browser: "office")
-  choose_file(reviewer, tab.downloads()[0].text())
+  reviewer = open_elsewhere(tab)
   for reader in [tab, reviewer] {
     expect unexplained(reader) == ["+25.00 lb", "+590.00 lb·in"]
     reader.click("Worksheet")
@@ -154,29 +152,12 @@ test "a name that would count twice is refused however it's entered, and changes
     :with_item => add_correction(tab, "REAR SEAT", "20", "80")
     :with_correction => add_correction(tab, "tow bar", "4", "110")
     :by_renaming => edit_item(tab, "Rear seat", [("Name", "Tow bar")])
-    :by_pasting => paste_row(tab, "Towbar, 4, 110, no")
-    :by_logging => {
-      tab.click("Logbook")
-      tab.click("Add entry")
-      for (field, text) in [
-        ("Item", "Tow bar"), ("Weight", "4"), ("Arm", "110"), ("Date", "2015-01-01"),
-      ] {
-        tab.type(role(:field, field), text)
-      }
-
-      tab.click("Save")
-    }
+    :by_pasting => paste_list(tab, "Towbar, 4, 110, no")
+    :by_logging => log_new_item(tab, "Tow bar", "4", "110", "2015-01-01")
   }
 
   expect tab.has_text(role(:alert), "would count twice")
   expect tab.stored(:unsent, "job") == saved
-}
-
-fn paste_row(tab: BrowserTab, row: Str) {
-  tab.click("Equipment")
-  tab.click("Paste a list")
-  tab.type("Rows", row)
-  tab.click("Add them")
 }
 
 // Reads the form's refusal, and closes it.
@@ -196,18 +177,9 @@ test "a refusal puts one pair of quotes around a name that has a space" {
   expect refusal(tab) == ["“rear seat” {is_listed}"]
   add_correction(tab, "REAR SEAT", "20", "80")
   expect refusal(tab) == ["“REAR SEAT” {is_an_item}"]
-  paste_row(tab, "tow bar, 4, 110, no")
+  paste_list(tab, "tow bar, 4, 110, no")
   expect refusal(tab) == ["Nothing was added. Row 1: “tow bar” {is_a_correction}"]
-
-  tab.click("Logbook")
-  tab.click("Add entry")
-  for (field, text) in [
-    ("Item", "tow bar"), ("Weight", "4"), ("Arm", "110"), ("Date", "2015-01-01"),
-  ] {
-    tab.type(role(:field, field), text)
-  }
-
-  tab.click("Save")
+  log_new_item(tab, "tow bar", "4", "110", "2015-01-01")
   expect refusal(tab) == ["“tow bar” {is_a_correction}"]
 }
 
@@ -220,7 +192,7 @@ test "a refusal shows a name as it was typed, whatever is in it" {
   expect refusal(tab) == ["“{name}” {is_listed}"]
   add_correction(tab, name, "1", "10")
   expect refusal(tab) == ["“{name}” {is_an_item}"]
-  paste_row(tab, "{name}, 1, 10, no")
+  paste_list(tab, "{name}, 1, 10, no")
   expect refusal(tab) == ["Nothing was added. Row 1: “{name}” {is_listed}"]
 }
 
@@ -259,10 +231,7 @@ test "a form is refused if another tab has changed its correction, but not some 
 test "two tabs can't give one name to a correction and an item" {
   (first, second) = (open_weighed_job(), open_tab("/"))
   first.click("Add correction")
-  for (field, text) in [("Name", "Tow bar"), ("Weight", "4"), ("Arm", "110")] {
-    first.type(field, text)
-  }
-
+  fill_in(first, [("Name", "Tow bar"), ("Weight", "4"), ("Arm", "110")])
   add_item(second, "Tow bar", "4", "110")
   first.click("Save")
   expect first.has_text(role(:alert), "would count twice")

@@ -1,6 +1,6 @@
 import test_tabs { BrowserTab, css, open_tab, role }
 import ../steps {
-  add_item, enter, open_blank_job, open_mystery, open_weighed_job, rows, unexplained,
+  add_item, enter, open_blank_job, open_mystery, open_weighed_job, paste_list, rows, unexplained,
 }
 
 with test_tabs
@@ -73,10 +73,7 @@ test "correcting an item's weight keeps what its inspection found" {
 
 test "a pasted list with a mistake adds nothing until it's mended" {
   tab = open_blank_job()
-  tab.click("Equipment")
-  tab.click("Paste a list")
-  tab.type("Rows", "Seat, 20, 80, yes\nOxygen, 1x, 95, no")
-  tab.click("Add them")
+  paste_list(tab, "Seat, 20, 80, yes\nOxygen, 1x, 95, no")
   expect tab.is_visible("Nothing was added. Row 2: “1x” isn't a weight such as 12.25.")
 
   tab.type("Rows", "Seat, 20, 80, yes\nOxygen, 14, 95, no")
@@ -96,18 +93,8 @@ test "a paste says so if a row has something after its fourth column" {
     ("Chart case, 3, 60, no,", "Chart case | 3.00 | 60.00 | Not aboard", "Added 1 item."),
   )
   tab = open_weighed_job()
-  tab.click("Equipment")
-  tab.click("Paste a list")
-  tab.type("Rows", row)
-  tab.click("Add them")
+  paste_list(tab, row)
   expect tab.is_visible(message) and rows(tab, "Equipment list") == [listed]
-}
-
-fn paste(tab: BrowserTab, text: Str) {
-  tab.click("Equipment")
-  tab.click("Paste a list")
-  tab.paste("Rows", text)
-  tab.click("Add them")
 }
 
 const seat_row = "Seat | 20.00 | 80.00 | Aboard"
@@ -123,7 +110,7 @@ test "a first row that's neither the heading nor an item is named, with the colu
     "Ballast\tweight unknown\t\t\nSeat\t20\t80\tyes",
   )
   tab = open_blank_job()
-  paste(tab, pasted)
+  paste_list(tab, pasted)
   expect tab.is_visible("Nothing is listed yet.")
   expect tab.has_text(role(:alert), "Nothing was added. Row 1: ")
   expect tab.has_text(role(:alert), "Name, Weight (lb), Arm (in) and Aboard")
@@ -133,7 +120,7 @@ test "a first row that's neither the heading nor an item is named, with the colu
 test "a heading is skipped in each of its spellings" {
   heading = each("Item, Wt, Arm, Aboard", "Part, WEIGHT (lb), Moment arm (in), aboard")
   tab = open_blank_job()
-  paste(tab, "{heading}\nSeat, 20, 80, yes")
+  paste_list(tab, "{heading}\nSeat, 20, 80, yes")
   expect rows(tab, "Equipment list") == [seat_row]
 }
 
@@ -141,7 +128,7 @@ test "a heading's units have to be the job's own" {
   unit = each("kg", "lb")
   tab = open_blank_job()
   tab.type("Units", "Kilograms and centimeters")
-  paste(tab, "Item, Weight ({unit}), Arm, Aboard\nSeat, 20, 80, yes")
+  paste_list(tab, "Item, Weight ({unit}), Arm, Aboard\nSeat, 20, 80, yes")
   if unit == "kg" {
     expect rows(tab, "Equipment list") == [seat_row]
   } else {

@@ -1,7 +1,7 @@
 import test_tabs { BrowserTab, css, open_tab, role }
 import ../steps {
-  add_item, enter, fuel_tolerance, last_tolerance, open_fueled_job, open_mystery, open_weighed_job,
-  rows, unexplained,
+  add_item, enter, enter_all, fuel_tolerance, last_tolerance, open_fueled_job, open_mystery,
+  open_weighed_job, rows, unexplained,
 }
 
 with test_tabs
@@ -301,16 +301,14 @@ test "a verdict that's settled by the fuel says so, and leaves the remainder as 
 test "the fuel's tolerance brings back the true explanation, which fuller tanks had lost" {
   tab = open_tab("/")
   tab.click("Weighings")
-  for (field, text) in [
+  enter_all(tab, [
     ("Nose reading", "416"),
     ("Left main reading", "629"),
     ("Right main reading", "624"),
     ("Usable fuel", "40"),
     ("Weight per gallon", "6"),
     ("Fuel arm", "48"),
-  ] {
-    enter(tab, field, text)
-  }
+  ])
 
   tab.click(role(:tab, "Inspection"))
   expect unexplained(tab) == ["+22.00 lb", "+2,872.45 lb·in"]

@@ -1,39 +1,27 @@
 import test_tabs { BrowserTab, css, open_tab, role }
 import ../steps {
-  add_item, edit_item, enter, open_blank_job, open_weighed_job, pick_from_menu, rows, unexplained,
+  add_item, begin_entry, edit_item, enter, log_change, log_new_item, open_blank_job,
+  open_weighed_job, pick_from_menu, rows, unexplained,
 }
 
 with test_tabs
 
-fn begin_entry(tab: BrowserTab, name: Str, change: Str, date: Str) {
-  tab.click(role(:tab, "Logbook"))
-  tab.click("Add entry")
-  tab.type(role(:field, "Item"), name)
-  tab.type(role(:field, "Date"), date)
-  tab.type(role(:field, "Change"), change)
-}
-
-fn log_seat(tab: BrowserTab, change: Str, date: Str) {
-  begin_entry(tab, "seat", change, date)
-  tab.click("Save")
-}
-
 fn open_with_seat_removed() -> BrowserTab {
   tab = open_weighed_job()
   add_item(tab, "Seat", "20", "80", was_aboard: true)
-  log_seat(tab, "Removed", "2012-05-01")
+  log_change(tab, "seat", "Removed", "2012-05-01")
   tab
 }
 
 test "an item can't be removed twice without being reinstalled" {
   tab = open_with_seat_removed()
-  log_seat(tab, "Removed", "2014-05-01")
+  log_change(tab, "seat", "Removed", "2014-05-01")
   expect tab.texts(role(:alert))
     == ["It was removed on 2012-05-01, and can't be removed again until it's reinstalled."]
   tab.click("Cancel")
 
-  log_seat(tab, "Installed", "2013-05-01")
-  log_seat(tab, "Removed", "2014-05-01")
+  log_change(tab, "seat", "Installed", "2013-05-01")
+  log_change(tab, "seat", "Removed", "2014-05-01")
   expect rows(tab, "Logbook") == [
     "2012-05-01 | Removed | Seat | −20.00 | 80.00 | −1,600.00",
     "2013-05-01 | Installed | Seat | +20.00 | 80.00 | +1,600.00",
@@ -45,7 +33,7 @@ test "an item can't be removed twice without being reinstalled" {
 
 test "an entry that a later one depends on can be corrected, but not deleted or moved past it" {
   tab = open_with_seat_removed()
-  log_seat(tab, "Installed", "2013-05-01")
+  log_change(tab, "seat", "Installed", "2013-05-01")
   tab.click("Edit Seat, removed 2012-05-01")
   expect tab.is_disabled("Delete")
   tab.type(role(:field, "Date"), "2013-05-02")
@@ -64,8 +52,7 @@ test "an entry that a later one depends on can be corrected, but not deleted or 
 test "a misspelled removal is refused, and the installation of something new lists it" {
   tab = open_weighed_job()
   add_item(tab, "Rear seat", "20", "80", was_aboard: true)
-  begin_entry(tab, "Rear seat", "Removed", "2012-05-01")
-  tab.click("Save")
+  log_change(tab, "Rear seat", "Removed", "2012-05-01")
 
   saved = tab.stored(:unsent, "job")
   begin_entry(tab, "Rear saet", "Removed", "2013-05-01")
@@ -80,10 +67,7 @@ test "a misspelled removal is refused, and the installation of something new lis
   tab.click("Weighings")
   expect unexplained(tab) == ["+34.00 lb", "+2,930.00 lb·in"]
 
-  begin_entry(tab, "Oxygen", "Installed", "2014-05-01")
-  tab.type("Weight", "14")
-  tab.type("Arm", "95")
-  tab.click("Save")
+  log_new_item(tab, "Oxygen", "14", "95", "2014-05-01")
   tab.click("Equipment")
   expect rows(tab, "Equipment list")
     == ["Rear seat | 20.00 | 80.00 | Not aboard", "Oxygen | 14.00 | 95.00 | Aboard"]
@@ -127,10 +111,7 @@ test "an item that another tab has deleted can't be removed by a form that was l
 
 test "the installation of something new adds its weight to the records" {
   tab = open_weighed_job()
-  begin_entry(tab, "Oxygen", "Installed", "2011-01-01")
-  tab.type("Weight", "10")
-  tab.type("Arm", "95")
-  tab.click("Save")
+  log_new_item(tab, "Oxygen", "10", "95", "2011-01-01")
   expect rows(tab, "Logbook") == ["2011-01-01 | Installed | Oxygen | +10.00 | 95.00 | +950.00"]
   tab.click("Weighings")
   expect unexplained(tab) == ["+4.00 lb", "+380.00 lb·in"]
@@ -145,10 +126,7 @@ test "the installation of something new adds its weight to the records" {
 test "a second removal can't be slipped in by spacing the name differently" {
   tab = open_weighed_job()
   add_item(tab, "Rear seat", "20", "80", was_aboard: true)
-  for name in ["Rear seat", "Rear  seat"] {
-    begin_entry(tab, name, "Removed", "2012-05-01")
-    tab.click("Save")
-  }
+  for name in ["Rear seat", "Rear  seat"] { log_change(tab, name, "Removed", "2012-05-01") }
 
   expect tab.has_text(role(:alert), "can't be removed again")
 }
@@ -206,7 +184,7 @@ test "an entry isn't saved once another tab has replaced the job, or changed the
 
 test "an entry from outside the two weighings is never counted" {
   tab = open_with_seat_removed()
-  log_seat(tab, "Installed", "2020-01-02")
+  log_change(tab, "seat", "Installed", "2020-01-02")
   tab.click("Cancel")
   expect rows(tab, "Logbook").size == 1
 

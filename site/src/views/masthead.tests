@@ -1,6 +1,8 @@
 import test_tabs { css, open_tab }
 import ../rules/weighing { FreshWeighing, LastWeighing }
-import ../steps { choose_file, open_mystery, pick_from_menu, unexplained }
+import ../steps {
+  choose_file, open_elsewhere, open_mystery, open_saved, pick_from_menu, save_to_file, unexplained,
+}
 
 with test_tabs
 
@@ -24,8 +26,7 @@ test "a job that was only opened isn't work to ask about or to undo, and its fil
   tab = open_tab("/")
   pick_from_menu(tab, "Try N0172X, a made-up four-seater")
   expect tab.is_disabled("Undo")
-  pick_from_menu(tab, "Save to a file")
-  expect tab.downloads()[0].text() == json.encode(examples.heavy_four_seater())
+  expect save_to_file(tab).text() == json.encode(examples.heavy_four_seater())
 
   for choice in ["New job", "Try N018PX, a made-up taildragger"] { pick_from_menu(tab, choice) }
   expect unexplained(tab)[0] == "+1.00 lb"
@@ -46,10 +47,7 @@ test "work is replaced only after a yes, and Undo brings it back" {
 test "a saved file opens in another browser, with its findings" {
   tab = open_mystery()
   tab.click("Confirm Oxygen")
-  pick_from_menu(tab, "Save to a file")
-
-  reviewer = open_tab("/", browser: "office")
-  choose_file(reviewer, tab.downloads()[0].text())
+  reviewer = open_elsewhere(tab)
   expect unexplained(reviewer) == ["+0.70 lb", "0.00 lb·in"]
 }
 
@@ -109,10 +107,10 @@ test "a damaged save is reported, and not passed off as the example" {
 test "a job that was saved with an item twice can be opened again, to be mended" {
   tab = open_tab("/")
   tab.store(:unsent, "job", seat_listed_twice())
-  pick_from_menu(tab, "Save to a file")
+  file = save_to_file(tab)
   pick_from_menu(tab, "New job")
   tab.click("Replace")
-  choose_file(tab, tab.downloads()[0].text())
+  choose_file(tab, file.text())
   expect tab.texts(css(".problems li"))
     == ["“Seat” is listed twice. Delete one, or give it a name of its own."]
 }
@@ -131,11 +129,7 @@ test "any job that the browser can keep comes back whole from its file, whatever
   }
 
   kept = Job { ..example, last, fresh, remarks }
-  tab = steps.open_saved(kept)
-  pick_from_menu(tab, "Save to a file")
-
-  reviewer = open_tab("/", browser: "office")
-  choose_file(reviewer, tab.downloads()[0].text())
+  reviewer = open_elsewhere(open_saved(kept))
   opened = json.decode<Job>(reviewer.stored(:unsent, "job") else "")
   expect json.encode(opened.unstamped()) == json.encode(kept)
 }

@@ -5,8 +5,9 @@ import ../rules/correction { Correction }
 import ../rules/history { Entry }
 import ../rules/job { Job }
 import ../steps {
-  add_correction, add_item, choose_file, edit_item, enter, last_tolerance, open_blank_job,
-  open_mystery, open_saved, open_weighed_job, paper_widths, pick_from_menu, print_on, rows,
+  add_correction, add_item, choose_file, edit_item, enter, last_tolerance, log_change,
+  open_blank_job, open_elsewhere, open_mystery, open_saved, open_weighed_job, paper_widths,
+  paste_list, print_on, rows,
 }
 
 with test_tabs
@@ -110,9 +111,7 @@ test "an item that was edited to match the gap says so, here and elsewhere, unti
   tab.click(role(:tab, "Inspection"))
   tab.click("Confirm Oxygen")
   tab.reload()
-  pick_from_menu(tab, "Save to a file")
-  reviewer = open_tab("/", browser: "office")
-  choose_file(reviewer, tab.downloads()[0].text())
+  reviewer = open_elsewhere(tab)
 
   line = "Installed: Oxygen Not in the logbook; confirmed by inspection"
   for reader in [tab, reviewer] {
@@ -148,10 +147,7 @@ test "each of a changed item's lines says so, and the outcome counts the items t
 
 test "a pasted item remembers its first figures too" {
   tab = open_weighed_job()
-  tab.click("Equipment")
-  tab.click("Paste a list")
-  tab.type("Rows", "Heater, 9, 10, no")
-  tab.click("Add them")
+  paste_list(tab, "Heater, 9, 10, no")
   edit_item(tab, "Heater", [("Weight", "14"), ("On inspection", "It's aboard")])
   tab.click("Worksheet")
   expect tab.texts(css(".caution")) == ["First listed as 9.00 lb at 10.00 in"]
@@ -219,16 +215,6 @@ test "remarks are on the sheet and kept, though the cursor has never left them" 
   tab.reload()
   tab.click("Worksheet")
   expect tab.value("Remarks") == "Repainted in 2015."
-}
-
-fn log_change(tab: BrowserTab, name: Str, change: Str, date: Str) {
-  tab.click(role(:tab, "Logbook"))
-  tab.click("Add entry")
-  for (field, text) in [("Item", name), ("Date", date), ("Change", change)] {
-    tab.type(role(:field, field), text)
-  }
-
-  tab.click("Save")
 }
 
 fn open_busy_job() -> BrowserTab {
@@ -355,9 +341,7 @@ test "folding changes no suggestion, and is undone, saved and filed with the job
   expect reconciliation(tab) == folded
 
   tab.reload()
-  pick_from_menu(tab, "Save to a file")
-  reviewer = open_tab("/", browser: "office")
-  choose_file(reviewer, tab.downloads()[0].text())
+  reviewer = open_elsewhere(tab)
   for reader in [tab, reviewer] {
     expect reconciliation(reader) == folded and reader.value("Fold rows up to") == "5.00"
   }

@@ -2,8 +2,8 @@
 import test_tabs { BrowserTab, css }
 import ../examples
 import ../steps {
-  add_correction, add_item, edit_item, enter, fuel_tolerance, last_tolerance, open_fueled_job,
-  open_mystery, open_saved, open_weighed_job, unexplained,
+  add_correction, add_item, edit_item, enter, enter_all, fuel_tolerance, last_tolerance,
+  open_fueled_job, open_mystery, open_saved, open_weighed_job, unexplained,
 }
 
 with test_tabs
@@ -93,15 +93,13 @@ test "weight that's gained at the center of gravity, or near it, isn't blamed on
   ]
   (center, moment, said) = each(cases)
   tab = open_weighed_job()
-  for (field, text) in [
+  enter_all(tab, [
     ("Tolerance per scale, ±", "5"),
     ("Nose reading", "203"),
     ("Nose tare", ""),
     ("Left main reading", "406"),
     ("Right main reading", "406"),
-  ] {
-    enter(tab, field, text)
-  }
+  ])
 
   enter(tab, "Center of gravity", center)
   expect blame(tab) == said and tab.count(css(".burden")) == said.size - 1
@@ -133,15 +131,13 @@ test "the fuel's tolerance counts in whether a moment by itself is too much" {
 
 test "what's unexplained is still shown when the center of gravity is as far off as can be" {
   tab = open_weighed_job()
-  for (field, text) in [
+  enter_all(tab, [
     ("Tolerance per scale, ±", "1000"),
     ("Main wheel arm", "100000"),
     ("Nose reading", "2"),
     ("Left main reading", "100000"),
     ("Right main reading", "0"),
-  ] {
-    enter(tab, field, text)
-  }
+  ])
 
   add_correction(tab, "Safe", "99999.99", "-100000")
   expect unexplained(tab) == ["−999.99 lb", "+19,999,958,600.00 lb·in"]
