@@ -68,6 +68,14 @@ pub fn open_fueled_job() -> BrowserTab {
   tab
 }
 
+// The same aircraft, weighed with a tow bar aboard and its oil drained.
+pub fn open_corrected_job() -> BrowserTab {
+  tab = open_weighed_job()
+  add_correction(tab, "Tow bar", "4", "110")
+  add_correction(tab, "Oil", "15", "-20", direction: "Added")
+  tab
+}
+
 // The weight and the moment that the summary leaves unexplained.
 pub fn unexplained(tab: BrowserTab) -> List<Text> { tab.texts(css(".totals > :last-child dd")) }
 

@@ -1,7 +1,8 @@
 import test_tabs { BrowserTab, css, open_tab, role }
 import ../steps {
-  add_correction, add_item, choose_file, edit_item, enter, fill_in, fuel_tolerance, log_new_item,
-  open_elsewhere, open_fueled_job, open_weighed_job, paste_list, rows, unexplained,
+  add_correction, add_item, choose_file, edit_item, enter, fuel_tolerance, log_new_item,
+  open_corrected_job, open_elsewhere, open_fueled_job, open_weighed_job, paste_list, rows,
+  unexplained,
 }
 
 with test_tabs
@@ -80,13 +81,6 @@ test "fuel that's incomplete or impossible isn't compared, and the page says why
   enter(tab, field, text)
   expect tab.texts(css(".problems li")) == reasons
   expect unexplained(tab).is_empty() != reasons.is_empty()
-}
-
-fn open_corrected_job() -> BrowserTab {
-  tab = open_weighed_job()
-  add_correction(tab, "Tow bar", "4", "110")
-  add_correction(tab, "Oil", "15", "-20", direction: "Added")
-  tab
 }
 
 test "corrections are applied, and come back after a reload and from a file" {
@@ -209,30 +203,4 @@ test "a file that has a correction under an item's name opens, and is compared o
   tab.type("Name", "Tow bar")
   tab.click("Save")
   expect unexplained(tab) == ["+10.00 lb", "+890.00 lb·in"]
-}
-
-test "a form is refused if another tab has changed its correction, but not some other one" {
-  (deleted, button) = (each("Tow bar", "Oil"), each("Save", "Delete"))
-  (first, second) = (open_corrected_job(), open_tab("/"))
-  first.click("Edit Oil")
-  first.type("Weight", "16")
-  second.click("Weighings")
-  second.click("Edit {deleted}")
-  second.click("Delete")
-
-  first.click(button)
-  if deleted == "Oil" {
-    expect first.has_text(role(:alert), "another tab") and unexplained(second)[0] == "+10.00 lb"
-  } else {
-    expect unexplained(second)[0] == if button == "Save" { "+30.00 lb" } else { "+14.00 lb" }
-  }
-}
-
-test "two tabs can't give one name to a correction and an item" {
-  (first, second) = (open_weighed_job(), open_tab("/"))
-  first.click("Add correction")
-  fill_in(first, [("Name", "Tow bar"), ("Weight", "4"), ("Arm", "110")])
-  add_item(second, "Tow bar", "4", "110")
-  first.click("Save")
-  expect first.has_text(role(:alert), "would count twice")
 }

@@ -136,14 +136,3 @@ test "a heading's units have to be the job's own" {
     expect tab.has_text(role(:alert), "Name, Weight (kg), Arm (cm) and Aboard")
   }
 }
-
-test "a form that was left open doesn't erase what another tab has found since" {
-  (office, hangar) = (open_tab("/"), open_tab("/"))
-  office.click("Equipment")
-  office.click("Edit ADF receiver")
-  hangar.click("Confirm ADF receiver")
-  office.type("Weight", "7")
-  office.click("Save")
-  expect hangar.texts(css(".findings small")) == ["Found missing: −6.90 lb at 15.00 in"]
-  expect office.has_text(role(:alert), "another tab") and office.value("Weight") == "7"
-}

@@ -1,7 +1,7 @@
 import test_tabs { BrowserTab, css, open_tab, role }
 import ../steps {
   add_item, begin_entry, edit_item, enter, log_change, log_new_item, open_blank_job,
-  open_weighed_job, pick_from_menu, rows, unexplained,
+  open_weighed_job, rows, unexplained,
 }
 
 with test_tabs
@@ -89,26 +89,6 @@ test "figures don't get an unlisted name removed, and are kept for its installat
   expect rows(tab, "Logbook") == ["2011-01-01 | Installed | Loran | +4.50 | 15.00 | +67.50"]
 }
 
-fn save_after_choosing_again(tab: BrowserTab) {
-  tab.click("Save")
-  expect tab.has_text(role(:alert), "changed in another tab since you chose it")
-  tab.type(role(:field, "Item"), "seat")
-  tab.press("tab")
-  tab.click("Save")
-}
-
-test "an item that another tab has deleted can't be removed by a form that was left open" {
-  first = open_weighed_job()
-  add_item(first, "Seat", "20", "80", was_aboard: true)
-  second = open_tab("/")
-  begin_entry(second, "Seat", "Removed", "2014-05-01")
-  first.click("Edit Seat")
-  first.click("Delete")
-  save_after_choosing_again(second)
-  expect second.has_text(role(:alert), "list it first")
-    and first.is_visible("Nothing is listed yet.")
-}
-
 test "the installation of something new adds its weight to the records" {
   tab = open_weighed_job()
   log_new_item(tab, "Oxygen", "10", "95", "2011-01-01")
@@ -147,39 +127,6 @@ test "a second removal can't be slipped in by a phone's apostrophe, or a space l
 
   expect rows(tab, "Logbook").size == 1
   expect tab.has_text(role(:alert), "can't be removed again")
-}
-
-test "two tabs can't each remove the same item" {
-  first = open_weighed_job()
-  add_item(first, "Seat", "20", "80", was_aboard: true)
-  second = open_tab("/")
-  begin_entry(first, "Seat", "Removed", "2012-05-01")
-  begin_entry(second, "Seat", "Removed", "2014-05-01")
-  first.click("Save")
-  save_after_choosing_again(second)
-  expect second.has_text(role(:alert), "can't be removed again")
-  expect rows(first, "Logbook") == ["2012-05-01 | Removed | Seat | −20.00 | 80.00 | −1,600.00"]
-}
-
-test "an entry isn't saved once another tab has replaced the job, or changed the item" {
-  first = open_weighed_job()
-  add_item(first, "Rear seat", "23", "79.5", was_aboard: true)
-  begin_entry(first, "Rear seat", "Removed", "2015-06-01")
-  second = open_tab("/")
-  is_replaced = each(true, false)
-  if is_replaced {
-    pick_from_menu(second, "Try N018PX, a made-up taildragger")
-    second.click("Replace")
-  } else {
-    edit_item(second, "Rear seat", [("Weight", "24")])
-  }
-
-  first.click("Save")
-  second.click("Logbook")
-  expect second.count(css(`[aria-label^="Edit "]`)) == if is_replaced { 4 } else { 0 }
-  expect first.has_text(role(:alert), "another tab")
-  expect ["Item", "Change", "Date"].map(field => first.value(role(:field, field)))
-    == ["Rear seat", "removed", "2015-06-01"]
 }
 
 test "an entry from outside the two weighings is never counted" {

@@ -90,13 +90,6 @@ test "a job that the browser has kept with an item twice has no worksheet until 
   expect tab.count(css(".paper")) == 1
 }
 
-test "two tabs' findings both count, and Undo can't erase the other's" {
-  (first, second) = (open_tab("/"), open_tab("/"))
-  first.click("Confirm ADF receiver")
-  second.click(css(`[aria-label="Explanation 1"] [aria-label="Confirm Oxygen bottle"]`))
-  expect unexplained(first)[0] == "+11.70 lb" and first.is_disabled("Undo")
-}
-
 test "a damaged save is reported, and not passed off as the example" {
   tab = open_tab("/")
   tab.store(:unsent, "job", "\{")
