@@ -79,6 +79,16 @@ pub fn open_corrected_job() -> BrowserTab {
 // The weight and the moment that the summary leaves unexplained.
 pub fn unexplained(tab: BrowserTab) -> List<Text> { tab.texts(css(".totals > :last-child dd")) }
 
+// The headline, and then its sentence.
+pub fn verdict_shown(tab: BrowserTab) -> List<Text> { tab.texts(css(".verdict > *")) }
+
+// This ends on the Inspection tab.
+pub fn set_fuel_tolerance(tab: BrowserTab, text: Str) {
+  tab.click("Weighings")
+  enter(tab, fuel_tolerance, text)
+  tab.click(role(:tab, "Inspection"))
+}
+
 pub fn add_item(tab: BrowserTab, name: Str, weight: Str, arm: Str, was_aboard: Bool = false) {
   tab.click(role(:tab, "Equipment"))
   tab.click("Add item")

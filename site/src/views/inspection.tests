@@ -1,14 +1,12 @@
 import test_tabs { BrowserTab, css, open_tab, role }
 import ../steps {
-  add_item, enter, enter_all, fuel_tolerance, last_tolerance, open_fueled_job, open_mystery,
-  open_weighed_job, rows, unexplained,
+  add_item, enter, enter_all, last_tolerance, open_fueled_job, open_mystery, open_weighed_job, rows,
+  set_fuel_tolerance, unexplained, verdict_shown,
 }
 
 with test_tabs
 
 fn suspects(tab: BrowserTab) -> List<Text> { tab.texts(css(".suggestion strong")) }
-
-fn verdict_shown(tab: BrowserTab) -> List<Text> { tab.texts(css(".verdict > *")) }
 
 test "only what fits both the weight and the balance is suggested" {
   tab = open_mystery()
@@ -110,48 +108,6 @@ test "a suggestion may use up both tolerances, and no more" {
   expect verdict_shown(tab)[1].contains("from 80.81 to 122.64 in")
 }
 
-test "a gap that both tolerances could hide is called agreement, and is still shown in full" {
-  (tolerance, agrees) = each(("9.5", true), ("9.49", false))
-  tab = open_weighed_job()
-  enter(tab, last_tolerance, tolerance)
-  expect (verdict_shown(tab)[0] == "The records agree with the scales") == agrees
-  tab.click("Worksheet")
-  expect tab.has_text(css(".outcome"), "The records agree with the scales") == agrees
-  expect rows(tab, "Reconciliation")[2] == "Unexplained | +14.00 | 95.00 | +1,330.00"
-}
-
-test "a shift of balance with no change of weight isn't called agreement" {
-  tab = open_weighed_job()
-  enter(tab, "Nose reading", "261")
-  expect verdict_shown(tab)[0] == "The weight agrees, but the balance doesn't"
-  expect verdict_shown(tab)[1].starts_with("0.00 lb and +1,470.00 lb·in are unexplained.")
-  expect unexplained(tab) == ["0.00 lb", "+1,470.00 lb·in"]
-  expect tab.count(css(".verdict.settled")) == 0
-}
-
-test "a moment that's within the tolerance is still shown, though it has no weight" {
-  tab = open_weighed_job()
-  enter(tab, "Empty weight", "1014")
-  enter(tab, "Moment", "41700")
-  expect verdict_shown(tab) == [
-    "The records agree with the scales",
-    "0.00 lb and +30.00 lb·in remain unexplained, which is within the scales' tolerance.",
-  ]
-  expect tab.count(css(".verdict.settled")) == 1
-}
-
-test "a loss ahead of the datum keeps its signs" {
-  tab = open_weighed_job()
-  enter(tab, "Nose reading", "260")
-  enter(tab, "Left main reading", "353")
-
-  // The ends are 450 / -17 = -26.471 if every scale reads low, and 230 / -23 if they all read high.
-  expect verdict_shown(tab) == [
-    "20.00 lb lost, and unexplained",
-    "It balances at −17.00 in, or anywhere from −26.48 to −10.00 in allowing for the scales.",
-  ]
-}
-
 test "perfect scales take only an exact fit" {
   tab = open_mystery()
   add_item(tab, "Raft", "14", "95")
@@ -229,19 +185,6 @@ test "the summary keeps what was logged apart from what was found" {
   ]
 }
 
-test "records that were right all along are said to agree" {
-  tab = open_weighed_job()
-  enter(tab, "Empty weight", "1014")
-  enter(tab, "Moment", "41730")
-  expect verdict_shown(tab) == ["The records agree with the scales", "Nothing is left unexplained."]
-}
-
-fn set_fuel_tolerance(tab: BrowserTab, text: Str) {
-  tab.click("Weighings")
-  enter(tab, fuel_tolerance, text)
-  tab.click(role(:tab, "Inspection"))
-}
-
 fn fuel_needed(tab: BrowserTab) -> List<Text> { tab.texts(css(".fuel-needed")) }
 
 test "a suggestion may use up the fuel's tolerance, but only at the fuel's arm" {
@@ -265,37 +208,6 @@ test "a suggestion may use up the fuel's tolerance, but only at the fuel's arm" 
   add_item(tab, "Oxygen", "14", "95")
   set_fuel_tolerance(tab, "11")
   expect suspects(tab) == ["Oxygen", "Kit C", "Kit A"] and fuel_needed(tab).size == 2
-}
-
-test "the range allows for the fuel, and what's unexplained doesn't move" {
-  tab = open_fueled_job()
-  for (tolerance, words) in [
-    ("", "from 84.70 to 110.91 in allowing for the scales."),
-    ("6", "from 74.60 to 188.80 in allowing for the scales and the fuel."),
-    ("10.99", "from 69.50 to 71,446.00 in"),
-    ("11", "The weight agrees, but the balance doesn't"),
-  ] {
-    set_fuel_tolerance(tab, tolerance)
-    expect tab.has_text(css(".verdict"), words)
-    expect unexplained(tab) == ["+14.00 lb", "+1,330.00 lb·in"]
-  }
-}
-
-test "a verdict that's settled by the fuel says so, and leaves the remainder as stated" {
-  tab = open_fueled_job()
-  add_item(tab, "Kit A", "9", "122")
-  set_fuel_tolerance(tab, "6")
-  tab.click("Confirm Kit A")
-  detail = "+5.00 lb and +232.00 lb·in remain unexplained, which is within the tolerances of the scales and the fuel. Needs 2.54 lb more fuel than stated."
-  expect verdict_shown(tab) == ["The findings account for the difference", detail]
-  expect unexplained(tab) == ["+5.00 lb", "+232.00 lb·in"]
-  expect tab.has_text(css(".advice"), "from their own error and the fuel's")
-
-  tab.click("Review the worksheet")
-  expect tab.texts(css(".outcome.settled")) == [
-    "The findings account for the difference. {detail} Today's weighing was corrected by −240.00 lb.",
-  ]
-  expect rows(tab, "Reconciliation")[3] == "Unexplained | +5.00 | 46.40 | +232.00"
 }
 
 test "the fuel's tolerance brings back the true explanation, which fuller tanks had lost" {
