@@ -7,10 +7,38 @@ import ./rules/job { Job }
 import ./rules/load { Weight }
 import ./steps {
   add_correction, add_item, enter, fuel_tolerance, last_tolerance, open_saved, open_weighed_job,
-  paper_widths, paste_list, print_on, unexplained,
+  paper_widths, paste_list, print_on, rows, unexplained, verdict_shown,
 }
 
 with test_tabs
+
+test "README.md's example runs as shown" {
+  tab = open_tab("/")
+  expect verdict_shown(tab)[0] == "19.00 lb gained, and unexplained"
+  expect verdict_shown(tab)[1].starts_with("It balances at 143.15 in,")
+  expect tab.texts(css(".advice")) == [
+    "4 explanations fit both the weight and the balance. Check Extended baggage floor first: it's in 3 of them.",
+  ]
+
+  for name in ["Extended baggage floor", "Oxygen bottle", "ADF receiver"] {
+    tab.click(css("[aria-label=\"Explanation 1\"] [aria-label=\"Confirm {name}\"]"))
+  }
+
+  tab.click("Review the worksheet")
+  expect tab.texts(css(".outcome")) == [
+    "The findings account for the difference. +0.20 lb and +17.25 lb·in remain unexplained, which is within the scales' tolerance.",
+  ]
+
+  unlogged = "Not in the logbook; confirmed by inspection"
+  expect rows(tab, "Reconciliation")[11..] == [
+    "On paper today | 1,399.00 | 39.58 | 55,367.75",
+    "Removed: ADF receiver {unlogged} | −6.90 | 15.00 | −103.50",
+    "Installed: Oxygen bottle {unlogged} | +14.20 | 98.00 | +1,391.60",
+    "Installed: Extended baggage floor {unlogged} | +11.50 | 123.00 | +1,414.50",
+    "Unexplained | +0.20 | 86.25 | +17.25",
+    "On the scales 2026-11-03 | 1,418.00 | 40.96 | 58,087.60",
+  ]
+}
 
 test "a list of 400 items is searched" {
   set_time_limit(120s)

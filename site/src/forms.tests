@@ -1,9 +1,11 @@
 // What has to hold of every form and field. A new form needs a row in each of the two tables here.
-import test_tabs { BrowserTab, open_tab, role }
+import test_tabs { BrowserTab, css, open_tab, role }
 import ./examples
 import ./rules/correction { Correction }
 import ./rules/job { Job }
-import ./steps { enter, fill_in, last_tolerance, open_saved }
+import ./steps {
+  add_correction, enter, fill_in, last_tolerance, open_saved, open_weighed_job, unexplained,
+}
 
 with test_tabs
 
@@ -116,4 +118,38 @@ test "nothing is asked when there's nothing to lose" {
   tab.type("Search equipment", "seat")
   tab.reload()
   expect tab.browser_messages() == []
+}
+
+test "Escape closes a refused form, which opens again blank and with no refusal" {
+  (form, noun) = each((Form.new_correction, "correction"), (Form.new_item, "item"))
+  tab = open_weighed_job()
+  form.open(tab)
+  fill_in(tab, [("Name", " "), ("Weight", "4"), ("Arm", "110")])
+  tab.click("Save")
+  expect tab.texts(role(:alert)) == ["Give the {noun} a name."]
+
+  tab.press("escape")
+  expect tab.count(css("dialog")) == 0
+  form.open(tab)
+  expect ["Name", "Weight", "Arm"].all(field => tab.value(field) == "")
+  expect tab.count(role(:alert)) == 0
+}
+
+test "Enter saves and closes a refused form once it's mended" {
+  tab = open_weighed_job()
+  add_correction(tab, " ", "4", "110")
+  expect tab.texts(role(:alert)) == ["Give the correction a name."]
+  enter(tab, "Name", "Tow bar")
+  expect tab.count(css("dialog")) == 0 and unexplained(tab) == ["+10.00 lb", "+890.00 lb·in"]
+}
+
+// A space is enough for the browser, so the form has to notice that there's no figure.
+test "a form whose weight is only a space stays open, and saves nothing" {
+  form = each(Form.all.filter(it => typing_for(it).any(((field, _)) => field == "Weight")))
+  tab = open_saved(job_with_rag())
+  saved = tab.stored(:unsent, "job")
+  form.begin(tab)
+  tab.type("Weight", " ")
+  tab.click("Save")
+  expect tab.count(css("dialog")) == 1 and tab.stored(:unsent, "job") == saved
 }

@@ -158,3 +158,33 @@ test "a first row says which columns are wanted, however it falls short of being
   expect add_to_empty("{row}\nB,1,5,no") fails BadRow { number: 1, reason }
     and reason.contains("Name, Weight (lb), Arm (in) and Aboard")
 }
+
+// Each bad row has its reason, and whether it can't be read as an item at all.
+const bad_rows: List<(Text, Text, Bool)> = [
+  ("\"A,1,5,no", "Check its quotation marks.", true),
+  ("A,1,5", "It needs a name, a weight, an arm, and yes or no.", true),
+  (",x,y,z", "“x” isn't a weight such as 12.25.", true),
+  (",1,y,z", "“y” isn't an arm such as -30.5.", true),
+  (",1,5,z", "“z” should be yes or no.", true),
+  (",1,5,no", "Give the item a name.", true),
+  ("\u{a0}\u{200b},1,5,no", "Give the item a name.", true),
+  ("A\t1,200\t5\tno", "“1,200” isn't a weight such as 12.25.", true),
+  (
+    "seat,1,5,no",
+    "“seat” is already listed. If this is another one, add its place or serial number.",
+    false,
+  ),
+]
+
+test "the columns are named only for a first row that can't be read as an item" {
+  ((row, why, is_unreadable), is_first) = (each(bad_rows), each(true, false))
+  var list = Equipment()
+  list.add(Listing { name: "Seat", weight: 20, arm: 80, was_aboard: true })
+
+  heading = ["Item", "Weight", "Arm", "Aboard"].join(if row.has('\t') { "\t" } else { "," })
+  text = if is_first { row } else { "{heading}\n{row}" }
+  columns = " The four columns should be Name, Weight (lb), Arm (in) and Aboard."
+  expect add_all(edit list, text, :pounds_inches) fails BadRow { number, reason }
+    and number == (if is_first { 1 } else { 2 })
+    and reason == "{why}{if is_first and is_unreadable { columns } else { "" }}"
+}

@@ -136,3 +136,25 @@ test "a heading's units have to be the job's own" {
     expect tab.has_text(role(:alert), "Name, Weight (kg), Arm (cm) and Aboard")
   }
 }
+
+test "a paste is undone in one step, and a heading by itself adds nothing" {
+  heading = "Item, Weight, Arm, Aboard"
+  tab = open_weighed_job()
+  paste_list(tab, "{heading}\nSeat, 20, 80, yes\nOxygen, 14, 95, no")
+  expect rows(tab, "Equipment list") == [seat_row, "Oxygen | 14.00 | 95.00 | Not aboard"]
+  tab.click("Undo")
+  expect tab.is_visible("Nothing is listed yet.")
+
+  paste_list(tab, heading)
+  expect tab.count(css("dialog")) == 0 and tab.is_visible("Added 0 items.")
+}
+
+test "in a searched and sorted list, a row's pencil opens that row's item" {
+  tab = open_tab("/")
+  tab.click("Equipment")
+  enter(tab, "Search equipment", "starter")
+  tab.click(css("th button", text: "Weight, lb"))
+  expect rows(tab, "Equipment list").size == 2
+  tab.click(css("tbody tr:nth-of-type(1) button"))
+  expect (tab.value("Name"), tab.value("Weight")) == ("Lightweight starter", "8.10")
+}

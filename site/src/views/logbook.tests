@@ -212,3 +212,38 @@ test "an item is picked by typing part of its name, and the form says where it s
   tab.click(role(:option, "Seat"))
   expect tab.is_visible("20.00 lb at 80.00 in, and not aboard on paper.")
 }
+
+// How many entries the logbook has, and what's then unexplained.
+fn logbook_state(tab: BrowserTab) -> (Int, List<Text>) {
+  tab.click(role(:tab, "Logbook"))
+  entry_count = tab.count(css(`[aria-label^="Edit "]`))
+  tab.click(role(:tab, "Weighings"))
+  (entry_count, unexplained(tab))
+}
+
+test "an item's entries fix whether it was aboard, and are deleted and brought back with it" {
+  tab = open_with_seat_removed()
+  log_change(tab, "Seat", "Installed", "2013-05-01")
+  log_change(tab, "Seat", "Removed", "2014-05-01")
+  tab.click("Equipment")
+  tab.click("Edit Seat")
+  expect tab.is_disabled("It was aboard at the last weighing")
+  expect tab.is_visible("That's fixed by 3 logbook entries, which would be deleted with the item.")
+
+  tab.click("Delete")
+  expect logbook_state(tab) == (0, ["+14.00 lb", "+1,330.00 lb·in"])
+  tab.press("ctrl+z")
+  expect logbook_state(tab) == (3, ["+34.00 lb", "+2,930.00 lb·in"])
+  tab.press("ctrl+shift+z")
+  expect logbook_state(tab) == (0, ["+14.00 lb", "+1,330.00 lb·in"])
+}
+
+test "a sorted row's pencil opens that row's entry" {
+  tab = open_tab("/")
+  tab.click("Logbook")
+  tab.click(css("th button", text: "Weight, lb"))
+  expect rows(tab, "Logbook")[0].contains(" | −17.80 | ")
+  tab.click(css("tbody tr:nth-of-type(1) button"))
+  expect tab.texts(css("dialog h2")) == ["Removed: Wheel fairings"]
+  expect tab.value(role(:field, "Date")) == "2007-11-02" and tab.is_disabled("Delete")
+}

@@ -1,7 +1,8 @@
 import test_tabs { css, open_tab }
 import ../rules/weighing { FreshWeighing, LastWeighing }
 import ../steps {
-  choose_file, open_elsewhere, open_mystery, open_saved, pick_from_menu, save_to_file, unexplained,
+  choose_file, open_elsewhere, open_mystery, open_saved, open_weighed_job, pick_from_menu,
+  save_to_file, unexplained,
 }
 
 with test_tabs
@@ -125,4 +126,11 @@ test "any job that the browser can keep comes back whole from its file, whatever
   reviewer = open_elsewhere(open_saved(kept))
   opened = json.decode<Job>(reviewer.stored(:unsent, "job") else "")
   expect json.encode(opened.unstamped()) == json.encode(kept)
+}
+
+test "a file is named after its aircraft, if that has a name" {
+  tab = open_weighed_job()
+  expect save_to_file(tab).name == "aircraft.json"
+  tab.type("Aircraft", " N123AB ")
+  expect save_to_file(tab).name == "N123AB.json"
 }

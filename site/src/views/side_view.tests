@@ -1,9 +1,9 @@
 // In these jobs, an inch is two pixels and the datum is at 152.
-import test_tabs { css }
+import test_tabs { css, role }
 import ../examples
 import ../steps {
-  edit_item, enter, fuel_tolerance, last_tolerance, open_fueled_job, open_mystery, open_saved,
-  open_weighed_job,
+  add_item, edit_item, enter, enter_all, fuel_tolerance, last_tolerance, open_fueled_job,
+  open_mystery, open_saved, open_weighed_job, verdict_shown,
 }
 
 with test_tabs
@@ -69,4 +69,22 @@ test "a load that balances outside the aircraft isn't drawn inside it" {
   enter(tab, "Nose reading", "265")
   expect tab.texts(css(".burden text")) == ["+4.00 lb, behind the tail →"]
   expect tab.count(css(".burden path")) == 0
+}
+
+test "a load and an item that are ahead of the nose are said to be, until the item is confirmed" {
+  tab = open_weighed_job()
+  enter_all(tab, [("Nose reading", "295"), ("Left main reading", "342")])
+  add_item(tab, "Probe", "4", "-167.5")
+  tab.click(role(:tab, "Inspection"))
+  expect verdict_shown(tab) == [
+    "4.00 lb gained, and unexplained",
+    "It balances at −167.50 in, or anywhere from −780.00 to −80.00 in allowing for the scales.",
+  ]
+  expect tab.texts(css(".burden text, .pin"))
+    == ["← +4.00 lb, ahead of the nose", "Probe? (off the drawing)"]
+  expect tab.count(css(".burden path")) == 0
+
+  tab.click("Confirm Probe")
+  expect tab.texts(css(".burden text, .pin")) == ["Probe ✓ (off the drawing)"]
+  expect verdict_shown(tab)[1] == "Nothing is left unexplained."
 }

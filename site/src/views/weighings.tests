@@ -1,5 +1,5 @@
 import test_tabs { css }
-import ../steps { enter, last_tolerance, open_blank_job, open_weighed_job, unexplained }
+import ../steps { enter, enter_all, last_tolerance, open_blank_job, open_weighed_job, unexplained }
 
 with test_tabs
 
@@ -99,4 +99,20 @@ test "blanking a field of the last weighing erases its own figure, and no other"
   enter(tab, blanked, " ")
   expect fields.map(field => tab.value(field).is_blank()) == expected
   expect unexplained(tab).is_empty() == (blanked == given or blanked == "Empty weight")
+}
+
+test "several reasons for having no worksheet come in order" {
+  tab = open_weighed_job()
+  enter_all(tab, [
+    ("Nose or tail wheel arm", "60"),
+    ("Last weighed on", "2020-01-02"),
+    ("Empty weight", "0"),
+  ])
+  tab.click("Worksheet")
+  expect tab.count(css(".paper")) == 0
+  expect tab.texts(css(".problems li")) == [
+    "Enter the last empty weight.",
+    "The nose or tail wheel can't have the same arm as the main wheels.",
+    "The last weighing is dated after today's.",
+  ]
 }
