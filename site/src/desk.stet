@@ -9,6 +9,7 @@ import ./rules/equipment { Listing }
 import ./rules/history { Entry }
 import ./rules/item { Figures, Item, Sighting }
 import ./rules/job { Job, Stamp }
+import ./rules/pasted_list
 
 pub data Replaced {}
 
@@ -52,8 +53,8 @@ pub fn change<R: Owned, E>(make_change: pure fn(edit Job) -> R fails E) -> R fai
   outcome
 }
 
-// A form saves through this, with the stamp of the job that was open when it appeared.
-pub fn change_in<R: Owned, E>(begun_in: Stamp, make_change: pure fn(edit Job) -> R fails E) -> R
+// Every form saves through this, with the stamp of the job that was open when it appeared.
+fn change_in<R: Owned, E>(begun_in: Stamp, make_change: pure fn(edit Job) -> R fails E) -> R
     fails E | Replaced {
   change(it => {
     if it.stamp != begun_in { fail Replaced {} }
@@ -107,6 +108,11 @@ pub fn save_item(begun_in: Stamp, shown: Item?, listing: Listing, sighting: Sigh
 
 pub fn delete_item(begun_in: Stamp, shown: Item) {
   change_in(begun_in, it => it.equipment.delete(it.equipment.id_of(shown)))
+}
+
+// Returns whether a row had more than its four columns.
+pub fn paste_items(begun_in: Stamp, text: Str) -> Bool {
+  change_in(begun_in, it => pasted_list.add_all(edit it.equipment, text, it.units))
 }
 
 pub fn log(begun_in: Stamp, name: Str, chosen: Item?, figures: Figures?, entry: Entry) {

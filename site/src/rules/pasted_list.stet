@@ -7,6 +7,10 @@ import ./load { Arm, Figure, Weight }
 
 pub data BadRow { number: Int, reason: Text }
 
+pub BadRow is Shown {
+  fn text(self) -> Text { "Nothing was added. Row {@number}: {@reason}" }
+}
+
 // Adds every row, or none of them. Returns whether one of them had more than its four columns.
 pub fn add_all(edit list: Equipment, text: Str, units: Units) -> Bool {
   claim if fails { identical(list, old list) }

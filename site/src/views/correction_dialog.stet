@@ -1,39 +1,41 @@
 // The form that adds a correction to today's weighing, or edits one.
-import widgets/dialog
 import ../desk
 import ../rules/correction { Correction, Direction }
+import ../rules/job { Stamp }
 import ../rules/load { Arm, Weight }
 import ./figure_fields { WeightAndArm }
+import ./form_dialog { FormDialog }
 
 pub view CorrectionDialog(saved: Correction?, on.close) {
-  var begun_in = desk.stamp
   var name: Text = saved?.name else ""
   var weight: Weight? = saved?.weight
   var arm: Arm? = saved?.arm
   var direction = saved?.direction else Direction.deducted
-  var problem: Text? = none
-  live title = if saved is none { "Add a correction" } else { "Edit correction" }
 
-  fn save() {
+  fn save(begun_in: Stamp) -> Bool {
     typed = Correction {
       name: @name,
-      weight: @weight else return,
-      arm: @arm else return,
+      weight: @weight else return false,
+      arm: @arm else return false,
       direction: @direction,
     }
 
-    desk.save_correction(@begun_in, saved, typed)
-    on.close()
+    desk.save_correction(begun_in, saved, typed)
+    true
   }
 
-  fn delete(shown: Correction) {
-    desk.delete_correction(@begun_in, shown)
-    on.close()
+  fn delete(begun_in: Stamp, shown: Correction) -> Bool {
+    desk.delete_correction(begun_in, shown)
+    true
   }
 
-  <dialog.AlertDialog aria-label={@title} on.close={on.close()}>
-    <form on.submit={save() catch refusal { @problem = "{refusal}" }}>
-      <h2>{@title}</h2>
+  <FormDialog
+    label={if saved is none { "Add a correction" } else { "Edit correction" }}
+    save={save}
+    delete={if saved is some(shown) { delete(_, shown) } else { none }}
+    on.close={on.close()}
+  >
+    view fields(_) {
       <label>"Name" <input required autocomplete="off" value={edit @name}/></label>
       <WeightAndArm weight={edit @weight} arm={edit @arm}/>
       <label>
@@ -45,20 +47,6 @@ pub view CorrectionDialog(saved: Correction?, on.close) {
           "Deduct what was left aboard, such as a tow bar. Add what was out, such as drained oil."
         </small>
       </label>
-      if @problem is some(problem) { <p class="alert danger" role="alert">{problem}</p> }
-      <footer>
-        if saved is some(shown) {
-          <button
-            type="button"
-            class="ghost danger apart"
-            on.click={delete(shown) catch refusal { @problem = "{refusal}" }}
-          >
-            "Delete"
-          </button>
-        }
-        <button type="button" on.click={on.close()}>"Cancel"</button>
-        <button class="primary">"Save"</button>
-      </footer>
-    </form>
-  </dialog.AlertDialog>
+    }
+  </FormDialog>
 }

@@ -7,7 +7,7 @@ import ../rules/correction { Correction }
 import ../wording { exact, signed }
 import ./correction_dialog { CorrectionDialog }
 import ./figure_fields { ArmField, WeightField, WithUnit }
-import ./leaving { AskBeforeLeaving, SavedOnChange }
+import ./leaving { SavedOnChange }
 
 data Row { place: Size, name: Text, direction: Text, weight: Text, arm: Text }
 Row is fields.Fields
@@ -44,7 +44,6 @@ pub view Corrections() {
       <CorrectionTable on.edit={@editing = :saved_correction(value)}/>
     }
   </section>
-  if @editing is not :nothing { <AskBeforeLeaving/> }
   match @editing {
     :nothing => {}
     :new_correction => <CorrectionDialog key="new" saved={none} on.close={@editing = :nothing}/>

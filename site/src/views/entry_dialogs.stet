@@ -2,7 +2,6 @@
 import text_search
 import time { Date }
 import widgets/combobox
-import widgets/dialog
 import ../desk
 import ../rules/history { Change, Entry }
 import ../rules/item { Figures, Item }
@@ -10,9 +9,9 @@ import ../rules/job { Stamp, Units }
 import ../rules/load { Arm, Weight }
 import ../wording { exact }
 import ./figure_fields { WeightAndArm }
+import ./form_dialog { FormDialog }
 
 pub view NewEntryDialog(on.close) {
-  var begun_in = desk.stamp
   var name = ""
 
   // The item that had this name when it was typed or picked, as it was then.
@@ -22,7 +21,6 @@ pub view NewEntryDialog(on.close) {
   var change = Change.installed
   var date: Date? = none
   var reference = ""
-  var problem: Text? = none
   live figures: Figures? = if @weight is some(weight) and @arm is some(arm) {
     Figures { weight, arm }
   } else {
@@ -34,15 +32,14 @@ pub view NewEntryDialog(on.close) {
     @chosen = desk.open_job.equipment.named(typed)
   }
 
-  fn save() {
-    entry = Entry { date: @date else return, change: @change, reference: @reference.trim() }
-    desk.log(@begun_in, @name, @chosen, @figures, entry)
-    on.close()
+  fn save(begun_in: Stamp) -> Bool {
+    entry = Entry { date: @date else return false, change: @change, reference: @reference.trim() }
+    desk.log(begun_in, @name, @chosen, @figures, entry)
+    true
   }
 
-  <dialog.AlertDialog aria-label="Add a logbook entry" on.close={on.close()}>
-    <form on.submit={save() catch refusal { @problem = "{refusal}" }}>
-      <h2>"Add a logbook entry"</h2>
+  <FormDialog label="Add a logbook entry" save={save} on.close={on.close()}>
+    view fields(begun_in) {
       <ItemPicker name={@name} on.choose={choose(value)}/>
       if @chosen is some(listed) {
         <small class="muted">{describe(listed, desk.units)}</small>
@@ -60,57 +57,43 @@ pub view NewEntryDialog(on.close) {
           for choice in Change.all { <option value={choice.name}>{choice.label}</option> }
         </select>
       </label>
-      <DateAndReference begun_in={@begun_in} date={edit @date} reference={edit @reference}/>
-      if @problem is some(problem) { <p class="alert danger" role="alert">{problem}</p> }
-      <footer>
-        <button type="button" on.click={on.close()}>"Cancel"</button>
-        <button class="primary">"Save"</button>
-      </footer>
-    </form>
-  </dialog.AlertDialog>
+      <DateAndReference begun_in={begun_in} date={edit @date} reference={edit @reference}/>
+    }
+  </FormDialog>
 }
 
 pub view AmendEntryDialog(owner: Item, index: Size, entry: Entry, on.close) {
-  var begun_in = desk.stamp
   var date: Date? = entry.date
   var reference: Text = entry.reference
-  var problem: Text? = none
   live is_latest = index == owner.history.entries.size - 1
 
-  fn save() {
-    desk.amend_entry(@begun_in, owner, index, @date else return, @reference.trim())
-    on.close()
+  fn save(begun_in: Stamp) -> Bool {
+    desk.amend_entry(begun_in, owner, index, @date else return false, @reference.trim())
+    true
   }
 
-  fn delete() {
-    desk.delete_latest_entry(@begun_in, owner)
-    on.close()
+  fn delete(begun_in: Stamp) -> Bool {
+    desk.delete_latest_entry(begun_in, owner)
+    true
   }
 
-  <dialog.AlertDialog aria-label="Edit entry" on.close={on.close()}>
-    <form on.submit={save() catch refusal { @problem = "{refusal}" }}>
-      <h2>"{entry.change.label}: {owner.name}"</h2>
-      <DateAndReference begun_in={@begun_in} date={edit @date} reference={edit @reference}/>
+  <FormDialog
+    label="Edit entry"
+    heading="{entry.change.label}: {owner.name}"
+    save={save}
+    delete={delete}
+    can_delete={@is_latest}
+    on.close={on.close()}
+  >
+    view fields(begun_in) {
+      <DateAndReference begun_in={begun_in} date={edit @date} reference={edit @reference}/>
       if not @is_latest {
         <small class="muted">
           "This item's later entries depend on this one, so they'd have to be deleted first."
         </small>
       }
-      if @problem is some(problem) { <p class="alert danger" role="alert">{problem}</p> }
-      <footer>
-        <button
-          type="button"
-          class="ghost danger apart"
-          disabled={not @is_latest}
-          on.click={delete() catch refusal { @problem = "{refusal}" }}
-        >
-          "Delete"
-        </button>
-        <button type="button" on.click={on.close()}>"Cancel"</button>
-        <button class="primary">"Save"</button>
-      </footer>
-    </form>
-  </dialog.AlertDialog>
+    }
+  </FormDialog>
 }
 
 view ItemPicker(name: Str, on.choose: Text) {

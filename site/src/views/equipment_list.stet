@@ -7,7 +7,6 @@ import ../rules/item { Item }
 import ../rules/load { Figure }
 import ../wording { exact }
 import ./item_dialog { ItemDialog }
-import ./leaving { AskBeforeLeaving }
 import ./paste_dialog { PasteDialog }
 
 data Row { id: Int, name: Text, weight: Figure, arm: Figure, on_paper: Text, inspection: Text }
@@ -74,7 +73,6 @@ pub view EquipmentList() {
     </data_table.Table>
     <data_table.Footer table={@table}/>
   </section>
-  if @editing is not :nothing { <AskBeforeLeaving/> }
   match @editing {
     :nothing => {}
     :pasting => <PasteDialog on.close={@editing = :nothing}/>

@@ -1,43 +1,45 @@
 // The form that adds an item to the equipment list, or edits one.
-import widgets/dialog
 import ../desk
 import ../rules/equipment { Listing }
 import ../rules/item { Item, Sighting }
+import ../rules/job { Stamp }
 import ../rules/load { Arm, Weight }
 import ./figure_fields { WeightAndArm }
+import ./form_dialog { FormDialog }
 
 pub view ItemDialog(saved: Item?, on.close) {
-  var begun_in = desk.stamp
   var name: Text = saved?.name else ""
   var weight: Weight? = saved?.weight
   var arm: Arm? = saved?.arm
   var was_aboard = saved?.history.was_aboard else false
   var sighting = saved?.sighting else Sighting.unchecked
   var note: Text = saved?.note else ""
-  var problem: Text? = none
   live entry_count = saved?.history.entries.size else 0
-  live title = if saved is none { "Add an item" } else { "Edit item" }
 
-  fn save() {
+  fn save(begun_in: Stamp) -> Bool {
     listing = Listing {
       name: @name,
-      weight: @weight else return,
-      arm: @arm else return,
+      weight: @weight else return false,
+      arm: @arm else return false,
       was_aboard: @was_aboard,
     }
 
-    desk.save_item(@begun_in, saved, listing, @sighting, @note.trim())
-    on.close()
+    desk.save_item(begun_in, saved, listing, @sighting, @note.trim())
+    true
   }
 
-  fn delete(shown: Item) {
-    desk.delete_item(@begun_in, shown)
-    on.close()
+  fn delete(begun_in: Stamp, shown: Item) -> Bool {
+    desk.delete_item(begun_in, shown)
+    true
   }
 
-  <dialog.AlertDialog aria-label={@title} on.close={on.close()}>
-    <form on.submit={save() catch refusal { @problem = "{refusal}" }}>
-      <h2>{@title}</h2>
+  <FormDialog
+    label={if saved is none { "Add an item" } else { "Edit item" }}
+    save={save}
+    delete={if saved is some(shown) { delete(_, copy shown) } else { none }}
+    on.close={on.close()}
+  >
+    view fields(_) {
       <label>"Name" <input required autocomplete="off" value={edit @name}/></label>
       <WeightAndArm weight={edit @weight} arm={edit @arm}/>
       <label>
@@ -60,20 +62,6 @@ pub view ItemDialog(saved: Item?, on.close) {
         </label>
         <label>"Inspection note" <input value={edit @note}/></label>
       </div>
-      if @problem is some(problem) { <p class="alert danger" role="alert">{problem}</p> }
-      <footer>
-        if saved is some(shown) {
-          <button
-            type="button"
-            class="ghost danger apart"
-            on.click={delete(shown) catch refusal { @problem = "{refusal}" }}
-          >
-            "Delete"
-          </button>
-        }
-        <button type="button" on.click={on.close()}>"Cancel"</button>
-        <button class="primary">"Save"</button>
-      </footer>
-    </form>
-  </dialog.AlertDialog>
+    }
+  </FormDialog>
 }

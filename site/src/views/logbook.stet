@@ -9,7 +9,6 @@ import ../rules/item { Item }
 import ../rules/load { Figure, Product }
 import ../wording { exact, signed }
 import ./entry_dialogs { AmendEntryDialog, NewEntryDialog }
-import ./leaving { AskBeforeLeaving }
 
 data Row {
   item_id: Int,
@@ -97,7 +96,6 @@ pub view Logbook() {
     </data_table.Table>
     <data_table.Footer table={@table}/>
   </section>
-  if @editing is not :nothing { <AskBeforeLeaving/> }
   match @editing {
     :nothing => {}
     :new_entry => <NewEntryDialog on.close={@editing = :nothing}/>

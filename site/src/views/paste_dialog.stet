@@ -1,24 +1,15 @@
 // The form that adds a whole equipment list at once.
-import widgets/dialog
 import widgets/toasts
 import ../desk
-import ../rules/pasted_list
+import ../rules/job { Stamp }
+import ./form_dialog { FormDialog }
 
 pub view PasteDialog(on.close) {
-  var begun_in = desk.stamp
   var text = ""
-  var problem: Text? = none
 
-  fn save() {
-    (pasted, size_before) = (@text, desk.items.size)
-    has_unread_cells = desk.change_in(
-      @begun_in,
-      it => pasted_list.add_all(edit it.equipment, pasted, it.units),
-    ) catch pasted_list.BadRow(row) {
-      @problem = "Nothing was added. Row {row.number}: {row.reason}"
-      return
-    }
-
+  fn save(begun_in: Stamp) -> Bool {
+    size_before = desk.items.size
+    has_unread_cells = desk.paste_items(begun_in, @text)
     added = "Added {(desk.items.size - size_before).with_noun("item", "items")}."
     if has_unread_cells {
       unread = "Columns after the fourth weren't read, so each row is one item."
@@ -27,12 +18,11 @@ pub view PasteDialog(on.close) {
       toasts.show(added)
     }
 
-    on.close()
+    true
   }
 
-  <dialog.AlertDialog aria-label="Paste a list" on.close={on.close()}>
-    <form on.submit={save() catch refusal { @problem = "{refusal}" }}>
-      <h2>"Paste a list"</h2>
+  <FormDialog label="Paste a list" save={save} save_label="Add them" on.close={on.close()}>
+    view fields(_) {
       <p>
         "Copy four columns from a spreadsheet, or type them with commas: the name, the weight ({desk.units.weight}), the arm ({desk.units.arm}), and whether it was aboard at the last weighing."
       </p>
@@ -43,11 +33,6 @@ pub view PasteDialog(on.close) {
         placeholder="Rear seat, 23, 79.5, yes\nOxygen bottle, 14.2, 98, no"
         value={edit @text}
       ></textarea>
-      if @problem is some(problem) { <p class="alert danger" role="alert">{problem}</p> }
-      <footer>
-        <button type="button" on.click={on.close()}>"Cancel"</button>
-        <button class="primary">"Add them"</button>
-      </footer>
-    </form>
-  </dialog.AlertDialog>
+    }
+  </FormDialog>
 }
