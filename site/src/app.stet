@@ -41,7 +41,7 @@ view Page() {
   <div
     class="app"
     on.keydown={if @listener.press(event, commands) is some(command) { run(command) }}
-    on.focusout={desk.end_typing()}
+    on.focusout={desk.close_undo_step()}
   >
     <Masthead on.replace={@step = if desk.comparison is none { :weighings } else { :inspection }}/>
     <main>

@@ -21,8 +21,9 @@ pub Replaced is Shown {
 
 var versions = undo.History<Job>.new(max_steps: 200)
 
-// Whether the last change was a key in the field that has the cursor.
-var is_typing = false
+// Whether the last change was a key in the field that has the cursor, so that the next key joins it
+// in one step to undo.
+var is_undo_step_open = false
 
 live store = storage.slot(
   "job",
@@ -49,7 +50,7 @@ pub fn change<R: Owned, E>(make_change: pure fn(edit Job) -> R fails E) -> R fai
   before = copy @open_job
   outcome = @store.change(make_change)
   if @open_job.unstamped() != before.unstamped() { @versions.record(before) }
-  end_typing()
+  close_undo_step()
   outcome
 }
 
@@ -62,20 +63,20 @@ fn change_in<R: Owned, E>(begun_in: Stamp, make_change: pure fn(edit Job) -> R f
   })
 }
 
-// Saves one key's change to some text. All the keys until `end_typing` are undone together.
+// Saves one key's change to some text. All the keys until `close_undo_step` are undone together.
 pub fn save_typing(make_change: pure fn(edit Job)) {
   before = copy @open_job
   @store.change(make_change)
-  if @is_typing or @open_job == before { return }
+  if @is_undo_step_open or @open_job == before { return }
   @versions.record(before)
-  @is_typing = true
+  @is_undo_step_open = true
 }
 
-pub fn end_typing() { @is_typing = false }
+pub fn close_undo_step() { @is_undo_step_open = false }
 
 fn forget_versions() {
   @versions.clear()
-  end_typing()
+  close_undo_step()
 }
 
 pub fn replace_job(next: Job) {
@@ -86,13 +87,13 @@ pub fn replace_job(next: Job) {
 pub fn undo_change() {
   var shown = copy @open_job
   if @versions.undo(edit shown) { @store.set(shown) }
-  end_typing()
+  close_undo_step()
 }
 
 pub fn redo_change() {
   var shown = copy @open_job
   if @versions.redo(edit shown) { @store.set(shown) }
-  end_typing()
+  close_undo_step()
 }
 
 // `shown` is the item as it was when its form was opened. Without one, this adds an item.

@@ -7,7 +7,7 @@ import ../rules/correction { Correction }
 import ../wording { exact, signed }
 import ./correction_dialog { CorrectionDialog }
 import ./figure_fields { ArmField, WeightField, WithUnit }
-import ./leaving { SavedOnChange }
+import ./saved_on_change { SavedOnChange }
 
 data Row { place: Size, name: Text, direction: Text, weight: Text, arm: Text }
 Row is fields.Fields

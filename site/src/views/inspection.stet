@@ -5,7 +5,7 @@ import ../rules/item { Item }
 import ../rules/margin { Margin }
 import ../rules/suggestions { Suggestions }
 import ../wording
-import ./leaving { SavedOnChange }
+import ./saved_on_change { SavedOnChange }
 import ./suggestion_card { SuggestionCard }
 
 pub view Inspection(on.finish) {

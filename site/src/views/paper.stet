@@ -10,7 +10,7 @@ import ../verdict { Verdict }
 import ../wording { exact, signed }
 import ../worksheet { Row }
 import ./figure_fields { WeightField }
-import ./leaving { SavedOnChange }
+import ./saved_on_change { SavedOnChange }
 import ./summary { Summary }
 
 pub view Worksheet() {

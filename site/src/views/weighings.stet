@@ -6,7 +6,7 @@ import ../rules/weighing { Balance, EmptyMoment, Wheel }
 import ../wording { exact }
 import ./corrections { Corrections }
 import ./figure_fields { ArmField, WeightField, WithUnit }
-import ./leaving { SavedOnChange }
+import ./saved_on_change { SavedOnChange }
 
 pub view Weighings() {
   <div class="stack weighings">
