@@ -1,9 +1,10 @@
 // How figures and the rules' answers are put into words.
 import time { Date }
 import ./rules/item { Item }
-import ./rules/job { Job, Problem, Units }
+import ./rules/job { Comparison, Job, Problem, Units }
 import ./rules/load { Figure, Load }
 import ./rules/reduction { Reduction }
+import ./rules/verdict { Verdict }
 import ./rules/weighing { FreshWeighing, Wheel }
 
 // Nothing is rounded. A figure gets two decimal places, and more if it has them.
@@ -58,6 +59,37 @@ pub fn problem_text(problem: Problem, fresh: FreshWeighing, units: Units) -> Tex
       "The logbook entry of {date} for “{item}” isn't between the two weighings."
     :listed_twice(item) => "“{item}” is listed twice. Delete one, or give it a name of its own."
     :counted_twice(name) => "The correction “{name}” shares its name with another, or with a listed item. Delete one, or give it a name of its own."
+  }
+}
+
+pub fn verdict_headline(verdict: Verdict, comparison: Comparison, units: Units) -> Text {
+  weight = comparison.ledger.unexplained.weight
+  match verdict {
+    :settled(_) if comparison.ledger.confirmed.is_empty() => "The records agree with the scales"
+    :settled(_) => "The findings account for the difference"
+    :blames_weight(_, _) => {
+      direction = if weight > 0 { "gained" } else { "lost" }
+      "{exact(weight.abs())} {units.weight} {direction}, and unexplained"
+    }
+    :blames_balance(_) => "The weight agrees, but the balance doesn't"
+    :blames_neither => "The difference is outside the tolerances"
+  }
+}
+
+pub fn verdict_detail(verdict: Verdict, comparison: Comparison, units: Units) -> Text {
+  gap = comparison.ledger.unexplained
+  figures = weight_and_moment(gap, units)
+  match verdict {
+    :settled(_) if gap == Load {} => "Nothing is left unexplained."
+    :settled(more) if more == 0 =>
+      "{figures} remain unexplained, which is within the scales' tolerance."
+    :settled(more) => "{figures} remain unexplained, which is within the tolerances of the scales and the fuel. {fuel_needed_text(more, units)}."
+    :blames_weight(arm, span) => {
+      and_fuel = if comparison.margin.fuel_tolerance == 0 { "" } else { " and the fuel" }
+      "It balances at {exact(arm)} {units.arm}, or anywhere from {exact(span.forward)} to {exact(span.aft)} {units.arm} allowing for the scales{and_fuel}."
+    }
+    :blames_balance(_) => "{figures} are unexplained. Something may have been moved or swapped, or a light part put in or taken out."
+    :blames_neither => "{figures} are unexplained."
   }
 }
 

@@ -4,6 +4,7 @@ import ../inquiry
 import ../rules/item { Item }
 import ../rules/margin { Margin }
 import ../rules/suggestions { Suggestions }
+import ../rules/verdict { Verdict }
 import ../wording
 import ./saved_on_change { SavedOnChange }
 import ./suggestion_card { SuggestionCard }
@@ -18,7 +19,7 @@ pub view Inspection(on.finish) {
     <section class="stack">
       <h2>"What to look for"</h2>
       if desk.comparison is some(comparison) and inquiry.found is some(found) {
-        if comparison.margin.fuel_needed(comparison.ledger.unexplained) is some(more) {
+        if Verdict(comparison) is :settled(more) {
           doubt = if more == 0 { "their own error" } else { "their own error and the fuel's" }
           <p class="advice">
             "Nothing more. What's left is too small for these scales to tell from {doubt}, and stays on the worksheet as unexplained."

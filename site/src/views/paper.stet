@@ -6,7 +6,7 @@ import ../inquiry
 import ../rules/item { Item }
 import ../rules/job { Comparison }
 import ../rules/ledger
-import ../verdict { Verdict }
+import ../rules/verdict { Verdict }
 import ../wording { exact, signed }
 import ../worksheet { Row }
 import ./figure_fields { WeightField }
@@ -56,7 +56,7 @@ view Controls() {
 }
 
 view Sheet(comparison: Comparison) {
-  live outcome = Verdict(comparison, desk.units)
+  live verdict = Verdict(comparison)
   live open_count = inquiry.found?.total else 0
   live changed_count = ledger.count_changed(desk.items)
   live same_day_count = worksheet.count_same_day(desk.open_job, comparison)
@@ -67,9 +67,9 @@ view Sheet(comparison: Comparison) {
       <h2>"Weight and balance reconciliation"</h2>
       <p>{desk.open_job.aircraft}</p>
     </header>
-    <p class="outcome" class.settled={@outcome.is_settled}>
-      <strong>"{@outcome.headline}. "</strong>
-      {@outcome.detail}
+    <p class="outcome" class.settled={@verdict is :settled(_)}>
+      <strong>"{wording.verdict_headline(@verdict, comparison, desk.units)}. "</strong>
+      {wording.verdict_detail(@verdict, comparison, desk.units)}
       if comparison.today.is_corrected() {
         " Today's weighing was corrected by {signed(comparison.today.net().weight)} {desk.units.weight}."
       }

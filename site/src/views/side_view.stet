@@ -7,7 +7,7 @@ import ../rules/job { Comparison }
 import ../rules/ledger { Line }
 import ../rules/load { Figure }
 import ../rules/scales { Span }
-import ../verdict { Shift }
+import ../rules/verdict { Shift, Verdict }
 import ../wording { signed }
 import ./airframe { Airframe }
 
@@ -20,9 +20,8 @@ const label_height = 27
 // This allows for a phone, where the lettering is largest.
 const letter_width = 13.5
 
-pub view SideView(comparison: Comparison, shift: Shift?) {
+pub view SideView(comparison: Comparison, verdict: Verdict) {
   live axis = Ruler(comparison.margin.scales)
-  live gap = comparison.ledger.unexplained
   live confirmed = comparison.ledger.confirmed
   live pinned = (@confirmed + inquiry.drawn_lines).sorted_by(line => line.arm)
   live labels = @pinned.map(line => label_for(line, @axis, @confirmed.has(line)))
@@ -35,10 +34,15 @@ pub view SideView(comparison: Comparison, shift: Shift?) {
   >
     <Airframe axis={@axis} has_tailwheel={comparison.margin.scales.has_tailwheel()}/>
     <Stations axis={@axis}/>
-    if @gap.arm() is some(arm) and comparison.margin.locate(@gap) is some(span) {
-      <Burden axis={@axis} weight={@gap.weight} arm={arm} span={span}/>
-    } else if shift is some(way) {
-      <Arrow way={way}/>
+    match verdict {
+      :blames_weight(arm, span) => <Burden
+        axis={@axis}
+        weight={comparison.ledger.unexplained.weight}
+        arm={arm}
+        span={span}
+      />
+      :blames_balance(way) => <Arrow way={way}/>
+      :settled(_) | :blames_neither => {}
     }
     for i, line in @pinned key i {
       <Pin

@@ -5,7 +5,7 @@ import ../rules/job { Comparison }
 import ../rules/ledger
 import ../rules/load { Load }
 import ../rules/scales { Scales }
-import ../verdict { Verdict }
+import ../rules/verdict { Verdict }
 import ../wording { exact, signed }
 import ./airframe { Airframe }
 import ./side_view { SideView }
@@ -14,12 +14,12 @@ pub view Summary() {
   <section class="summary dark" aria-label="Summary">
     if not desk.open_job.aircraft.is_blank() { <p class="aircraft">{desk.open_job.aircraft}</p> }
     if desk.comparison is some(comparison) {
-      outcome = Verdict(comparison, desk.units)
-      <div class="verdict" class.settled={outcome.is_settled} role="status">
-        <h2>{outcome.headline}</h2>
-        <p>{outcome.detail}</p>
+      verdict = Verdict(comparison)
+      <div class="verdict" class.settled={verdict is :settled(_)} role="status">
+        <h2>{wording.verdict_headline(verdict, comparison, desk.units)}</h2>
+        <p>{wording.verdict_detail(verdict, comparison, desk.units)}</p>
       </div>
-      <SideView comparison={comparison} shift={outcome.shift}/>
+      <SideView comparison={comparison} verdict={verdict}/>
       <Totals comparison={comparison}/>
     } else {
       <Problems/>
