@@ -99,7 +99,7 @@ pub fn redo_change() {
 // `shown` is the item as it was when its form was opened. Without one, this adds an item.
 pub fn save_item(begun_in: Stamp, shown: Item?, listing: Listing, sighting: Sighting, note: Str) {
   change_in(begun_in, it => {
-    known_id = shown.map(listed => it.equipment.id_of(listed))
+    known_id = shown.map(listed => it.equipment.id_if_unchanged(listed))
     if known_id is some(id) { it.equipment.relist(id, listing) }
     id = known_id else it.equipment.add(listing)
     it.equipment.inspect(id, sighting)
@@ -108,7 +108,7 @@ pub fn save_item(begun_in: Stamp, shown: Item?, listing: Listing, sighting: Sigh
 }
 
 pub fn delete_item(begun_in: Stamp, shown: Item) {
-  change_in(begun_in, it => it.equipment.delete(it.equipment.id_of(shown)))
+  change_in(begun_in, it => it.equipment.delete(it.equipment.id_if_unchanged(shown)))
 }
 
 // Returns whether a row had more than its four columns.
@@ -124,11 +124,14 @@ pub fn log(begun_in: Stamp, name: Str, chosen: Item?, figures: Figures?, entry: 
 }
 
 pub fn amend_entry(begun_in: Stamp, shown: Item, index: Size, date: Date, reference: Str) {
-  change_in(begun_in, it => it.equipment.amend(it.equipment.id_of(shown), index, date, reference))
+  change_in(
+    begun_in,
+    it => it.equipment.amend(it.equipment.id_if_unchanged(shown), index, date, reference),
+  )
 }
 
 pub fn delete_latest_entry(begun_in: Stamp, shown: Item) {
-  change_in(begun_in, it => it.equipment.delete_latest_entry(it.equipment.id_of(shown)))
+  change_in(begun_in, it => it.equipment.delete_latest_entry(it.equipment.id_if_unchanged(shown)))
 }
 
 pub fn inspect(id: Int, sighting: Sighting) { change(it => it.equipment.inspect(id, sighting)) }
