@@ -74,7 +74,7 @@ test "a finding stops being a discrepancy once its entry turns up" {
   id = list.add(radio)
   list.inspect(id, :absent)
   expect list.items[0].is_confirmed()
-  expect list.items[0].correction() == Load { weight: -5, moment: -100 }
+  expect list.items[0].unlogged_change() == Load { weight: -5, moment: -100 }
 
   list.record(id, removal)
   expect list.items[0].is_ruled_out() and not list.items[0].is_confirmed()

@@ -75,7 +75,7 @@ pub fn History.add(edit self, entry: Entry) {
   @entries.push(entry)
 }
 
-// Corrects an entry's date and reference. It has to stay between its neighbors.
+// Changes an entry's date and reference. It has to stay between its neighbors.
 pub fn History.amend(edit self, index: Size, date: Date, reference: Str) {
   require index < @entries.size
   claim @was_aboard == old @was_aboard and @entries.size == old @entries.size

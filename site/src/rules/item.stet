@@ -34,7 +34,7 @@ pub fn Item.effect(self, is_installed: Bool) -> Load {
 }
 
 // What has to be added to the records if they're wrong about this item.
-pub fn Item.correction(self) -> Load {
+pub fn Item.unlogged_change(self) -> Load {
   claim result.weight == if @history.is_aboard() { -@weight } else { @weight }
   claim result.moment.units == result.weight.units * @arm.units
 

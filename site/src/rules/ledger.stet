@@ -282,9 +282,10 @@ pub proof fn an_inspection_does_as_it_says(item: Item) {
   spec confirmed = Item { ..item, sighting: item.contrary_sighting() }
   spec ruled_out = Item { ..item, sighting: item.expected_sighting() }
 
-  claim found(confirmed) == [missing_line(item)] and missing_line(item).load == item.correction()
-  claim net_weight(confirmed) == net_weight(item) + item.correction().weight.units
-  claim net_moment(confirmed) == net_moment(item) + item.correction().moment.units
+  claim found(confirmed) == [missing_line(item)]
+    and missing_line(item).load == item.unlogged_change()
+  claim net_weight(confirmed) == net_weight(item) + item.unlogged_change().weight.units
+  claim net_moment(confirmed) == net_moment(item) + item.unlogged_change().moment.units
   claim found(ruled_out) == []
   claim net_weight(ruled_out) == net_weight(item) and net_moment(ruled_out) == net_moment(item)
 }

@@ -209,7 +209,7 @@ pub proof fn holds_the_true_position(
   require parts > 0 and more_fuel.abs() <= margin.fuel_tolerance.units * parts
   require every error in errors { error.abs() <= margin.scales.tolerance.units * parts }
 
-  spec as_stated = margin.scales.corrected(load, errors[0], errors[1] + errors[2], parts)
+  spec as_stated = margin.scales.true_load(load, errors[0], errors[1] + errors[2], parts)
   spec truth = without(as_stated, more_fuel, margin.fuel_arm.units)
 
   claim if margin.locate(load) returns some(span) { truth.weight != 0 and truth.is_in(span) }
@@ -222,9 +222,9 @@ pub proof fn holds_the_true_position(
     scales.holds_the_true_position(margin.scales, with_most, errors, parts)
     scales.holds_the_true_position(margin.scales, with_least, errors, parts)
     prove without(as_stated, most, tank)
-      == margin.scales.corrected(with_most, errors[0], errors[1] + errors[2], parts)
+      == margin.scales.true_load(with_most, errors[0], errors[1] + errors[2], parts)
     prove without(as_stated, -most, tank)
-      == margin.scales.corrected(with_least, errors[0], errors[1] + errors[2], parts)
+      == margin.scales.true_load(with_least, errors[0], errors[1] + errors[2], parts)
     prove as_stated.weight.abs() > most
     stays_between(as_stated, more_fuel, most, tank, span)
   }

@@ -77,7 +77,7 @@ pub proof fn accepts_every_error(scales: Scales, load: Load, errors: [Int], part
   require parts > 0 and errors.size == 3
   require every error in errors { error.abs() <= scales.tolerance.units * parts }
 
-  spec truth = scales.corrected(load, errors[0], errors[1] + errors[2], parts)
+  spec truth = scales.true_load(load, errors[0], errors[1] + errors[2], parts)
 
   claim if truth.weight == 0 and truth.moment == 0 { scales.is_within_tolerance(load) }
 
@@ -179,7 +179,7 @@ pub proof fn holds_the_true_position(scales: Scales, load: Load, errors: [Int; 3
   require parts > 0
   require every error in errors { error.abs() <= scales.tolerance.units * parts }
 
-  spec truth = scales.corrected(load, errors[0], errors[1] + errors[2], parts)
+  spec truth = scales.true_load(load, errors[0], errors[1] + errors[2], parts)
 
   claim if scales.locate(load) returns some(span) { truth.weight != 0 and truth.is_in(span) }
 
@@ -202,7 +202,7 @@ proof fn stays_on_one_side(
   require single.abs() <= scales.tolerance.units * parts
   require mains.abs() <= 2 * scales.tolerance.units * parts
 
-  spec truth = scales.corrected(load, single, mains, parts)
+  spec truth = scales.true_load(load, single, mains, parts)
 
   claim truth.weight != 0
   claim if (every worst in scales.extremes(load) { worst.compared_to(station) >= 0 }) {
@@ -246,7 +246,7 @@ pub spec fn ExactLoad.is_in(self, span: Span) -> Bool {
 }
 
 // What's really there if the scales read low by these amounts, all multiplied by `parts`.
-pub spec fn Scales.corrected(self, load: Load, single: Int, mains: Int, parts: Int) -> ExactLoad {
+pub spec fn Scales.true_load(self, load: Load, single: Int, mains: Int, parts: Int) -> ExactLoad {
   ExactLoad {
     weight: load.weight.units * parts + single + mains,
     moment: load.moment.units * parts + single * @single_arm.units + mains * @main_arm.units,
@@ -257,9 +257,9 @@ pub spec fn Scales.corrected(self, load: Load, single: Int, mains: Int, parts: I
 pub spec fn Scales.extremes(self, load: Load) -> [ExactLoad] {
   most = @tolerance.units
   [
-    @corrected(load, most, 2 * most, 1),
-    @corrected(load, -most, -2 * most, 1),
-    @corrected(load, most, -2 * most, 1),
-    @corrected(load, -most, 2 * most, 1),
+    @true_load(load, most, 2 * most, 1),
+    @true_load(load, -most, -2 * most, 1),
+    @true_load(load, most, -2 * most, 1),
+    @true_load(load, -most, 2 * most, 1),
   ]
 }

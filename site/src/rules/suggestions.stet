@@ -42,11 +42,12 @@ pub fn suggest(items: [Item], gap: Load, margin: Margin, limit: Size) -> Suggest
     }
   }
 
-  suspects =
-    items.filter(item => item.sighting == :unchecked).sorted_by(item => item.correction().weight)
+  suspects = items
+    .filter(item => item.sighting == :unchecked)
+    .sorted_by(item => item.unlogged_change().weight)
   prove if are_named_apart(items) { are_named_apart(suspects) }
 
-  puzzle = Puzzle { loads: suspects.map(item => item.correction()), gap, margin }
+  puzzle = Puzzle { loads: suspects.map(item => item.unlogged_change()), gap, margin }
   matches = puzzle.solve(limit)
 
   best = matches.best.map(found => name_items(found, puzzle, suspects))
@@ -80,8 +81,8 @@ pub spec fn would_explain(chosen: [Item], items: [Item], gap: Load, margin: Marg
 
 spec fn closes(chosen: [Item], gap: Load, margin: Margin) -> Bool {
   margin.allows(
-    gap.weight.units - chosen.sum(item => item.correction().weight).units,
-    gap.moment.units - chosen.sum(item => item.correction().moment).units,
+    gap.weight.units - chosen.sum(item => item.unlogged_change().weight).units,
+    gap.moment.units - chosen.sum(item => item.unlogged_change().moment).units,
   )
 }
 
@@ -93,21 +94,22 @@ pub spec fn offers_some_of(best: [Suggestion], chosen: [Item]) -> Bool {
 }
 
 pub spec fn is_fit(offered: Suggestion, gap: Load, margin: Margin) -> Bool {
-  offered.leftover.weight == gap.weight - offered.items.sum(item => item.correction().weight)
-    and offered.leftover.moment == gap.moment - offered.items.sum(item => item.correction().moment)
+  offered.leftover.weight == gap.weight - offered.items.sum(item => item.unlogged_change().weight)
+    and offered.leftover.moment
+      == gap.moment - offered.items.sum(item => item.unlogged_change().moment)
     and margin.needs(offered.leftover, offered.fuel_needed)
 }
 
 // Neither a suggestion nor a finding can take out what the logbook has already taken out.
 pub proof fn never_removes_again(item: Item) {
   claim if item.history.entries.last() is some(latest) and latest.change == :removed {
-    item.correction().weight == item.weight
+    item.unlogged_change().weight == item.weight
   }
 }
 
 fn name_items(found: Match, puzzle: Puzzle, suspects: [Item]) -> Suggestion {
   proved require puzzle.is_answer(found)
-  proved require puzzle.loads == suspects.map(item => item.correction())
+  proved require puzzle.loads == suspects.map(item => item.unlogged_change())
   claim is_fit(result, puzzle.gap, puzzle.margin)
   claim every item in result.items { suspects.has(item) }
   claim result.items == found.picks.map(pick => suspects[pick])
@@ -115,9 +117,9 @@ fn name_items(found: Match, puzzle: Puzzle, suspects: [Item]) -> Suggestion {
 
   var items = List<Item>()
   for done, pick in found.picks {
-    invariant items.sum(item => item.correction().weight)
+    invariant items.sum(item => item.unlogged_change().weight)
       == found.picks[..done].sum(at => puzzle.loads[at].weight)
-    invariant items.sum(item => item.correction().moment)
+    invariant items.sum(item => item.unlogged_change().moment)
       == found.picks[..done].sum(at => puzzle.loads[at].moment)
 
     items.push(suspects[pick])
@@ -148,7 +150,7 @@ proof fn is_not_missed(
   require 1 <= chosen.size <= 3 and chosen.all_distinct(item => item)
   require every item in chosen { suspects.has(item) }
   require closes(chosen, puzzle.gap, puzzle.margin)
-  require puzzle.loads == suspects.map(item => item.correction())
+  require puzzle.loads == suspects.map(item => item.unlogged_change())
   require puzzle.is_covered_by(matches, limit) and best.size == matches.best.size
   require every i, found in matches.best {
     puzzle.is_answer(found) and best[i].items == found.picks.map(pick => suspects[pick])
@@ -158,7 +160,7 @@ proof fn is_not_missed(
 
   spec picks = chosen.map(item => suspects.find(item) else 0)
   prove every i in 0..chosen.size { picks[i] < suspects.size and suspects[picks[i]] == chosen[i] }
-  prove every i in 0..chosen.size { puzzle.loads[picks[i]] == chosen[i].correction() }
+  prove every i in 0..chosen.size { puzzle.loads[picks[i]] == chosen[i].unlogged_change() }
   prove puzzle.fits(picks) by { cases chosen.size }
   combinations.finds_some_of(puzzle, matches, limit, picks)
 }

@@ -1,4 +1,4 @@
-// The forms that add a logbook entry, and correct one.
+// The forms that add a logbook entry, and amend one.
 import text_search
 import time { Date }
 import widgets/combobox

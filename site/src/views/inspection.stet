@@ -85,7 +85,7 @@ view Finding(listed: Item) {
         class.removed={listed.is_confirmed() and listed.sighting == :absent}
       >
         if listed.is_confirmed() {
-          "{wording.finding_text(listed)}: {wording.weight_at_arm(listed.correction().weight, listed.arm, desk.units)}"
+          "{wording.finding_text(listed)}: {wording.weight_at_arm(listed.unlogged_change().weight, listed.arm, desk.units)}"
         } else {
           "Ruled out: it's as recorded"
         }
