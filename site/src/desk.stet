@@ -4,6 +4,7 @@ import storage
 import time { Date }
 import extra/undo
 import ./examples
+import ./rules/comparison { compare }
 import ./rules/correction { Correction }
 import ./rules/equipment { Listing }
 import ./rules/history { Entry }
@@ -37,7 +38,7 @@ pub live stamp = @open_job.stamp
 pub live units = @open_job.units
 pub live items = @open_job.equipment.items
 pub live corrections = @open_job.equipment.corrections
-pub live comparison = @open_job.compare()
+pub live comparison = compare(@open_job)
 pub live can_undo = @versions.can_undo()
 pub live can_redo = @versions.can_redo()
 pub live is_unreadable = @store.is_unreadable

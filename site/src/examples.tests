@@ -1,8 +1,9 @@
+import ./rules/comparison { compare }
 import ./rules/load { Load }
 
 // The expected answers were worked out apart from this program, by trying every combination.
 fn solve(example: Job) -> (Load, List<Text>) {
-  comparison = example.compare() else panic("an example is incomplete")
+  comparison = compare(example) else panic("an example is incomplete")
   gap = comparison.ledger.unexplained
   found = comparison.suggest(10)
   (gap, found.best.map(offered => offered.items.map(item => item.name).join(" + ")))

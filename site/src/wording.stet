@@ -1,8 +1,10 @@
 // How figures and the rules' answers are put into words.
 import time { Date }
+import ./rules/comparison { Comparison }
 import ./rules/item { Item }
-import ./rules/job { Comparison, Job, Problem, Units }
+import ./rules/job { Job, Units }
 import ./rules/load { Figure, Load }
+import ./rules/problem { Problem }
 import ./rules/reduction { Reduction }
 import ./rules/verdict { Verdict }
 import ./rules/weighing { FreshWeighing, Wheel }

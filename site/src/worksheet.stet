@@ -1,10 +1,11 @@
 // The rows of the reconciliation worksheet, which run from the last weighing down to today's.
 import fields
 import time { Date }
+import ./rules/comparison { Comparison }
 import ./rules/correction { Correction }
 import ./rules/folding
 import ./rules/fuel { StatedFuel }
-import ./rules/job { Comparison, Job, Units }
+import ./rules/job { Job, Units }
 import ./rules/ledger { Line }
 import ./rules/load { Load, Weight }
 import ./rules/scales { Scales }

@@ -1,12 +1,14 @@
 // Edits a job at random, and reads its worksheet back against a plain model that has only Ints.
 import json
 import ./examples
+import ./rules/comparison { compare }
 import ./rules/correction { Direction }
 import ./rules/equipment { Equipment, Listing }
 import ./rules/fuel { Density, Fuel }
 import ./rules/history { Change, Entry }
 import ./rules/item { Sighting }
 import ./rules/load { Arm, Figure, Product, Weight }
+import ./rules/problem { problems_of }
 import ./rules/weighing { LastWeighing, Reading }
 
 // With so few parts and days, steps often meet.
@@ -250,11 +252,11 @@ test "the printed worksheet agrees with a plain model, to the last place, after 
   for step in steps {
     take_step(step, edit entered, edit parts, edit limit)
     if weighed.0 == 0 {
-      expect entered.compare() is none and entered.problems() == [:nothing_on_scales]
+      expect compare(entered) is none and problems_of(entered) == [:nothing_on_scales]
       continue
     }
 
-    comparison = entered.compare() else panic("it's all filled in")
+    comparison = compare(entered) else panic("it's all filled in")
     expected = model_rows(parts, last, weighed)
     arms = Map.of(Part.all, part => (Text(part.name), parts[Int(part)].arm))
     expect Part.all.all(part => alternates(ledger_rows(entered, comparison), part))
@@ -283,7 +285,7 @@ test "whatever the days of an item's entries, a folded sheet never has it go one
   for i, day in days {
     change: Change = if i % 2 == 0 { :removed } else { :installed }
     entered.equipment.record(id, Entry { date: january(day), change })
-    comparison = entered.compare() else panic("it's all filled in")
+    comparison = compare(entered) else panic("it's all filled in")
     expect alternates(ledger_rows(entered, comparison), :radio)
   }
 }
@@ -329,8 +331,8 @@ test "the printed scales, fuel and corrections add up to Empty today, to the las
   }
 
   (weight, moment) = (expected.sum(row => row.2), expected.sum(row => row.3))
-  expect entered.problems() == if weight > 0 { [] } else { [:nothing_left] }
-  comparison = entered.compare() else return
+  expect problems_of(entered) == if weight > 0 { [] } else { [:nothing_left] }
+  comparison = compare(entered) else return
 
   is_plain = expected.size == 1
   foot: ModelRow =

@@ -1,5 +1,5 @@
 // What the unexplained load comes to. The words for each verdict are in wording.stet.
-import ./job { Comparison }
+import ./comparison { Comparison }
 import ./load { Figure, Load }
 import ./scales { Span }
 

@@ -4,7 +4,7 @@ import extra/data_table
 import ../desk
 import ../inquiry
 import ../rules/item { Item }
-import ../rules/job { Comparison }
+import ../rules/comparison { Comparison }
 import ../rules/ledger
 import ../rules/verdict { Verdict }
 import ../wording { exact, signed }

@@ -3,7 +3,7 @@ import unicode/wrapping
 import ../desk
 import ../inquiry
 import ../ruler { Ruler, left_edge, right_edge }
-import ../rules/job { Comparison }
+import ../rules/comparison { Comparison }
 import ../rules/ledger { Line }
 import ../rules/load { Figure }
 import ../rules/scales { Span }

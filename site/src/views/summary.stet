@@ -1,9 +1,10 @@
 // The answer so far: how the records and the scales compare.
 import ../desk
 import ../ruler { Ruler }
-import ../rules/job { Comparison }
+import ../rules/comparison { Comparison }
 import ../rules/ledger
 import ../rules/load { Load }
+import ../rules/problem { problems_of }
 import ../rules/scales { Scales }
 import ../rules/verdict { Verdict }
 import ../wording { exact, signed }
@@ -63,7 +64,7 @@ view Problems() {
     <Airframe axis={Ruler(@gear)} has_tailwheel={@gear.has_tailwheel()}/>
   </svg>
   <ul class="problems">
-    for i, problem in desk.open_job.problems() key i {
+    for i, problem in problems_of(desk.open_job) key i {
       <li>{wording.problem_text(problem, desk.open_job.fresh, desk.units)}</li>
     }
   </ul>
