@@ -7,7 +7,7 @@ import ./views/equipment_list { EquipmentList }
 import ./views/inspection { Inspection }
 import ./views/logbook { Logbook }
 import ./views/masthead { Masthead }
-import ./views/paper { Worksheet }
+import ./views/worksheet { Worksheet }
 import ./views/summary { Summary }
 import ./views/weighings { Weighings }
 

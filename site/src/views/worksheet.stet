@@ -8,7 +8,7 @@ import ../rules/comparison { Comparison }
 import ../rules/ledger
 import ../rules/verdict { Verdict }
 import ../wording { exact, signed }
-import ../worksheet { Row }
+import ../worksheet_rows { Row }
 import ./figure_fields { WeightField }
 import ./saved_on_change { SavedOnChange }
 import ./summary { Summary }
@@ -59,7 +59,7 @@ view Sheet(comparison: Comparison) {
   live verdict = Verdict(comparison)
   live open_count = inquiry.found?.total else 0
   live changed_count = ledger.count_changed(desk.items)
-  live same_day_count = worksheet.count_same_day(desk.open_job, comparison)
+  live same_day_count = worksheet_rows.count_same_day(desk.open_job, comparison)
   live ruled_out = desk.items.filter(listed => listed.is_ruled_out())
 
   <article class="paper light">
@@ -86,19 +86,21 @@ view Sheet(comparison: Comparison) {
       }
     </p>
     <h3>
-      "Scale readings, each ±{exact(worksheet.todays_tolerance(desk.open_job))} {desk.units.weight}"
+      "Scale readings, each ±{exact(worksheet_rows.todays_tolerance(desk.open_job))} {desk.units.weight}"
     </h3>
-    <Figures
+    <RowTable
       label="Scale readings"
       heading={if comparison.today.is_corrected() { "Wheel or correction" } else { "Wheel" }}
-      rows={worksheet.reading_rows(desk.open_job, comparison)}
+      rows={worksheet_rows.reading_rows(desk.open_job, comparison)}
     />
     <h3>"From the last weighing to this one"</h3>
-    <p class="tolerances">{worksheet.tolerance_text(desk.open_job, comparison.margin.scales)}</p>
-    <Figures
+    <p class="tolerances">
+      {worksheet_rows.tolerance_text(desk.open_job, comparison.margin.scales)}
+    </p>
+    <RowTable
       label="Reconciliation"
       heading="Entry"
-      rows={worksheet.ledger_rows(desk.open_job, comparison)}
+      rows={worksheet_rows.ledger_rows(desk.open_job, comparison)}
     />
     if not @ruled_out.is_empty() {
       <h3>"Inspected, and as recorded"</h3>
@@ -127,7 +129,7 @@ fn describe(listed: Item) -> Text {
 }
 
 // The rows are a sum that's read from top to bottom, so they can't be sorted or split into pages.
-view Figures(label: Str, heading: Str, rows: List<Row>) {
+view RowTable(label: Str, heading: Str, rows: List<Row>) {
   live columns = [
     data_table.column("title", heading, sortable: false, cell_class: "wrap"),
     data_table.column(
