@@ -35,9 +35,23 @@ data ModelPart {
   seen: Sighting = :unchecked,
 }
 
-// A row's kind, title, weight in hundredths, moment in ten-thousandths, and cautions. An entry's
-// title begins with its date and a bar.
-type ModelRow = (Kind, Text, Int, Int, List<Text>)
+// The weight is in hundredths, and the moment in ten-thousandths. Only an entry has a date.
+data ModelRow {
+  kind: Kind,
+  title: Text,
+  date: Text? = none,
+  weight: Int,
+  moment: Int,
+  cautions: List<Text> = [],
+}
+
+fn model_total(title: Str, weight: Int, moment: Int) -> ModelRow {
+  ModelRow { kind: :total, title, weight, moment }
+}
+
+fn model_unexplained(weight: Int, moment: Int) -> ModelRow {
+  ModelRow { kind: :unexplained, title: "Unexplained", weight, moment }
+}
 
 fn ModelPart.is_aboard(self) -> Bool { @was_aboard == (@log.size % 2 == 0) }
 
@@ -58,12 +72,12 @@ fn ModelPart.row(self, kind: Kind, part: Part, is_installed: Bool, day: Int? = n
     cautions.push("First listed as {Figure.units(@first.0)} lb at {Figure.units(@first.1)} in")
   }
 
-  dated = day.map(number => "2020-01-0{number}|") else ""
-  (kind, "{dated}{word}: {part.name}", weight, weight * @arm, cautions)
+  date = day.map(number => "2020-01-0{number}")
+  ModelRow { kind, title: "{word}: {part.name}", date, weight, moment: weight * @arm, cautions }
 }
 
 fn model_rows(parts: [ModelPart], last: (Int, Int), weighed: (Int, Int)) -> List<ModelRow> {
-  var rows: List<ModelRow> = [(:total, "Last weighing", last.0, last.1, [])]
+  var rows: List<ModelRow> = [model_total("Last weighing", last.0, last.1)]
   for day in 1..=3 {
     for i, part in parts {
       for (logged_on, change) in part.log {
@@ -74,18 +88,18 @@ fn model_rows(parts: [ModelPart], last: (Int, Int), weighed: (Int, Int)) -> List
     }
   }
 
-  var weight = rows.sum(row => row.2), moment = rows.sum(row => row.3)
-  rows.push((:total, "On paper today", weight, moment, []))
+  var weight = rows.sum(row => row.weight), moment = rows.sum(row => row.moment)
+  rows.push(model_total("On paper today", weight, moment))
   for i, part in parts {
     if part.seen == :unchecked or (part.seen == :present) == part.is_aboard() { continue }
     row = part.row(:confirmed, Part.all[i], part.seen == :present)
-    weight += row.2
-    moment += row.3
+    weight += row.weight
+    moment += row.moment
     rows.push(row)
   }
 
-  rows.push((:unexplained, "Unexplained", weighed.0 - weight, weighed.1 - moment, []))
-  rows.push((:total, "On the scales", weighed.0, weighed.1, []))
+  rows.push(model_unexplained(weighed.0 - weight, weighed.1 - moment))
+  rows.push(model_total("On the scales", weighed.0, weighed.1))
   rows
 }
 
@@ -99,7 +113,7 @@ fn model_folded(rows: [ModelRow], arms: Map<Text, Int>, limit: Int) -> List<Mode
     }
 
     held.push(row)
-    if rows[i + 1..].any(later => later.0 == row.0 and is_foldable(later, limit)) { continue }
+    if rows[i + 1..].any(later => later.kind == row.kind and is_foldable(later, limit)) { continue }
     shown.push(if held.size == 1 { row } else { model_joined(held, arms, limit) })
     held.clear()
   }
@@ -108,45 +122,43 @@ fn model_folded(rows: [ModelRow], arms: Map<Text, Int>, limit: Int) -> List<Mode
 }
 
 fn is_foldable(row: ModelRow, limit: Int) -> Bool {
-  limit != 0 and row.0 is :recorded | :confirmed and -limit <= row.2 <= limit
+  limit != 0 and row.kind is :recorded | :confirmed and -limit <= row.weight <= limit
 }
 
 fn model_joined(rows: [ModelRow], arms: Map<Text, Int>, limit: Int) -> ModelRow {
   var cautions = List<Text>()
-  for (_, title, weight, _, own) in rows {
-    part = title.cut_last(' ').1 else panic("every row is a part's")
-    if rows.all(other => other.4.is_empty() or not other.1.ends_with(part)) { continue }
+  for row in rows {
+    part = row.title.cut_last(' ').1 else panic("every row is a part's")
+    if rows.all(other => other.cautions.is_empty() or not other.title.ends_with(part)) { continue }
 
     arm = arms.get(part) else panic("every part has an arm")
-    figures = "{Figure.units(weight)} lb at {Figure.units(arm)} in"
-    named = match title.cut('|') {
-      (date, some(change)) => "{change} {figures} · {date}"
-      (change, none) => "{change} {figures}"
-    }
-
-    cautions.push("{named}{own.map(caution => " · {caution}").join("")}")
+    var named: Text = "{row.title} {Figure.units(row.weight)} lb at {Figure.units(arm)} in"
+    if row.date is some(date) { named += " · {date}" }
+    for caution in row.cautions { named += " · {caution}" }
+    cautions.push(named)
   }
 
-  title = "{rows.size} changes of up to {Figure.units(limit)} lb"
-  (rows[0].0, title, rows.sum(row => row.2), rows.sum(row => row.3), cautions)
+  ModelRow {
+    kind: rows[0].kind,
+    title: "{rows.size} changes of up to {Figure.units(limit)} lb",
+    weight: rows.sum(row => row.weight),
+    moment: rows.sum(row => row.moment),
+    cautions,
+  }
 }
 
 fn read_row(row: Row) -> ModelRow {
   weight = Figure.read(plain(row.weight)) else panic("that's not a weight")
   moment = Product.read(plain(row.moment)) else panic("that's not a moment")
-  dated: Text = if row.kind == :recorded and Date.parse(row.detail) is not none {
-    "{row.detail}|"
-  } else {
-    ""
+  is_dated = row.kind == :recorded and Date.parse(row.detail) is not none
+  ModelRow {
+    kind: row.kind,
+    title: row.title.replace(",", ""),
+    date: if is_dated { row.detail } else { none },
+    weight: weight.units,
+    moment: moment.units,
+    cautions: row.cautions.map(plain),
   }
-
-  (
-    row.kind,
-    dated + row.title.replace(",", ""),
-    weight.units,
-    moment.units,
-    row.cautions.map(plain),
-  )
 }
 
 // Whether a reviewer who reads down the sheet never sees a part go the same way twice running.
@@ -265,7 +277,7 @@ test "the printed worksheet agrees with a plain model, to the last place, after 
     expect count_same_day(entered, comparison)
       == parts.sum(part => part.log.count(entry => entry.0 != 2))
     expect ledger.count_changed(entered.equipment.items) == Part.all.count(
-      part => parts[Int(part)].is_changed() and expected.any(row => row.1.ends_with(part.name))
+      part => parts[Int(part)].is_changed() and expected.any(row => row.title.ends_with(part.name))
     )
   }
 }
@@ -295,6 +307,10 @@ type Quantity = Int where 0 <= it <= 20_000
 type PerGallon = Int where 1 <= it <= 8_000
 type Gear = List<(u16, Arm, Direction)> where it.size <= 4
 
+fn model_correction(title: Str, weight: Int, arm: Arm) -> ModelRow {
+  ModelRow { kind: :recorded, title, weight, moment: weight * arm.units }
+}
+
 test "the printed scales, fuel and corrections add up to Empty today, to the last place" (
   tank: (Quantity, PerGallon, Arm),
   gear: Gear,
@@ -306,10 +322,10 @@ test "the printed scales, fuel and corrections add up to Empty today, to the las
     arm: tank.2,
   }
 
-  var expected: List<ModelRow> = [(:total, "On the scales", 107_050, 166_987_500, [])]
+  var expected: List<ModelRow> = [model_total("On the scales", 107_050, 166_987_500)]
   if tank.0 > 0 {
     pounds = (tank.0 * tank.1 + 500) / 1000
-    expected.push((:recorded, "Usable fuel", -pounds, -pounds * tank.2.units, []))
+    expected.push(model_correction("Usable fuel", -pounds, tank.2))
   }
 
   for i, (size, arm, direction) in gear {
@@ -327,16 +343,15 @@ test "the printed scales, fuel and corrections add up to Empty today, to the las
       ("Deducted", -Int(size))
     }
 
-    expected.push((:recorded, "{word}: {name}", pounds, pounds * arm.units, []))
+    expected.push(model_correction("{word}: {name}", pounds, arm))
   }
 
-  (weight, moment) = (expected.sum(row => row.2), expected.sum(row => row.3))
+  (weight, moment) = (expected.sum(row => row.weight), expected.sum(row => row.moment))
   expect problems_of(entered) == if weight > 0 { [] } else { [:nothing_left] }
   comparison = compare(entered) else return
 
   is_plain = expected.size == 1
-  foot: ModelRow =
-    (:total, if is_plain { "On the scales" } else { "Empty today" }, weight, moment, [])
+  foot = model_total(if is_plain { "On the scales" } else { "Empty today" }, weight, moment)
   expect reading_rows(entered, comparison)[3..].map(read_row)
     == if is_plain { [] } else { expected + [foot] }
 
@@ -345,5 +360,5 @@ test "the printed scales, fuel and corrections add up to Empty today, to the las
 
   // On paper, the taildragger weighs 1,069.50 lb with a moment of 14,293.40 lb·in.
   expect ledger_rows(entered, comparison)[6..].map(read_row)
-    == [(:unexplained, "Unexplained", weight - 106_950, moment - 142_934_000, []), foot]
+    == [model_unexplained(weight - 106_950, moment - 142_934_000), foot]
 }
