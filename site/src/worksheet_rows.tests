@@ -307,8 +307,8 @@ type Quantity = Int where 0 <= it <= 20_000
 type PerGallon = Int where 1 <= it <= 8_000
 type Gear = List<(u16, Arm, Direction)> where it.size <= 4
 
-fn model_correction(title: Str, weight: Int, arm: Arm) -> ModelRow {
-  ModelRow { kind: :recorded, title, weight, moment: weight * arm.units }
+fn model_correction(kind: Kind, title: Str, weight: Int, arm: Arm) -> ModelRow {
+  ModelRow { kind, title, weight, moment: weight * arm.units }
 }
 
 test "the printed scales, fuel and corrections add up to Empty today, to the last place" (
@@ -325,7 +325,7 @@ test "the printed scales, fuel and corrections add up to Empty today, to the las
   var expected: List<ModelRow> = [model_total("On the scales", 107_050, 166_987_500)]
   if tank.0 > 0 {
     pounds = (tank.0 * tank.1 + 500) / 1000
-    expected.push(model_correction("Usable fuel", -pounds, tank.2))
+    expected.push(model_correction(:fuel, "Usable fuel", -pounds, tank.2))
   }
 
   for i, (size, arm, direction) in gear {
@@ -343,7 +343,7 @@ test "the printed scales, fuel and corrections add up to Empty today, to the las
       ("Deducted", -Int(size))
     }
 
-    expected.push(model_correction("{word}: {name}", pounds, arm))
+    expected.push(model_correction(:correction, "{word}: {name}", pounds, arm))
   }
 
   (weight, moment) = (expected.sum(row => row.weight), expected.sum(row => row.moment))
