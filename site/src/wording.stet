@@ -3,9 +3,11 @@ import time { Date }
 import ./rules/comparison { Comparison }
 import ./rules/item { Item }
 import ./rules/job { Job, Units }
-import ./rules/load { Figure, Load }
+import ./rules/ledger
+import ./rules/load { Figure, Load, Weight }
 import ./rules/problem { Problem }
 import ./rules/reduction { Reduction }
+import ./rules/scales { Scales }
 import ./rules/verdict { Verdict }
 import ./rules/weighing { FreshWeighing, Wheel }
 
@@ -109,6 +111,57 @@ pub fn same_day_warnings(entered: Job, date: Date?) -> List<Text> {
   warnings
 }
 
+// How many entries are dated the day of either weighing.
+pub fn count_same_day(entered: Job, comparison: Comparison) -> Size {
+  comparison.ledger.recorded.count(line => not same_day_warnings(entered, line.date).is_empty())
+}
+
+// The sentences that follow the verdict in the worksheet's outcome. `open_count` is how many
+// explanations still fit.
+pub fn outcome_notes(today: Reduction, open_count: Int, units: Units) -> List<Text> {
+  var notes = List<Text>()
+  if today.is_corrected() {
+    notes.push("Today's weighing was corrected by {signed(today.net().weight)} {units.weight}.")
+  }
+
+  if open_count > 0 {
+    notes.push("{open_count.with_noun("explanation awaits", "explanations await")} inspection.")
+  }
+
+  notes
+}
+
+// The outcome ends by counting what the rows' own cautions say.
+pub fn outcome_cautions(entered: Job, comparison: Comparison) -> List<Text> {
+  var cautions = List<Text>()
+  changed_count = ledger.count_changed(entered.equipment.items)
+  if changed_count > 0 {
+    cautions.push("Figures were changed for {changed_count.with_noun("item", "items")}.")
+  }
+
+  same_day_count = count_same_day(entered, comparison)
+  if same_day_count > 0 {
+    entries = same_day_count.with_noun("entry is", "entries are")
+    cautions.push("{entries} dated the day of a weighing.")
+  }
+
+  cautions
+}
+
+pub fn readings_heading(entered: Job) -> Text {
+  "Scale readings, each ±{exact(todays_tolerance(entered))} {entered.units.weight}"
+}
+
+pub fn tolerance_text(entered: Job, gear: Scales) -> Text {
+  then = entered.last.tolerance else 0
+  if then == 0 { return "The last weighing is taken as exact." }
+  "Tolerance per scale, in {entered.units.weight}: ±{exact(todays_tolerance(entered))} today, ±{exact(then)} then and ±{exact(gear.tolerance)} together."
+}
+
+fn todays_tolerance(entered: Job) -> Weight {
+  entered.fresh.tolerance else panic("a job without one has no worksheet")
+}
+
 // What the figure that the records are compared with is called.
 pub fn weighed_label(today: Reduction) -> Text {
   if today.is_corrected() { "Empty today" } else { "On the scales" }
@@ -125,6 +178,11 @@ pub fn finding_text(item: Item) -> Text {
     :present => "Found aboard"
     :absent => "Found missing"
   }
+}
+
+pub fn ruled_out_text(item: Item) -> Text {
+  seen = if item.sighting == :present { "is aboard" } else { "isn't aboard" }
+  "{item.name} {seen}. {item.note}"
 }
 
 pub fn weight_at_arm(weight: Figure, arm: Figure, units: Units) -> Text {

@@ -160,23 +160,6 @@ fn folded_cautions(entered: Job, small: [Line]) -> List<Text> {
   })
 }
 
-// How many entries are dated the day of either weighing.
-pub fn count_same_day(entered: Job, comparison: Comparison) -> Size {
-  comparison.ledger.recorded.count(line => {
-    entered.is_day_of_last_weighing(line.date) or entered.is_day_of_fresh_weighing(line.date)
-  })
-}
-
-pub fn tolerance_text(entered: Job, gear: Scales) -> Text {
-  then = entered.last.tolerance else 0
-  if then == 0 { return "The last weighing is taken as exact." }
-  "Tolerance per scale, in {entered.units.weight}: ±{exact(todays_tolerance(entered))} today, ±{exact(then)} then and ±{exact(gear.tolerance)} together."
-}
-
-pub fn todays_tolerance(entered: Job) -> Weight {
-  entered.fresh.tolerance else panic("a job without one has no worksheet")
-}
-
 fn numbered(take rows: List<Row>) -> List<Row> {
   for i in 0..rows.size { rows[i].number = i + 1 }
   rows

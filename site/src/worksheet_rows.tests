@@ -274,7 +274,7 @@ test "the printed worksheet agrees with a plain model, to the last place, after 
     expect Part.all.all(part => alternates(ledger_rows(entered, comparison), part))
     expect ledger_rows(entered, comparison).map(read_row) == model_folded(expected, arms, limit)
     expect ledger_rows(Job { ..entered, fold_limit: none }, comparison).map(read_row) == expected
-    expect count_same_day(entered, comparison)
+    expect wording.count_same_day(entered, comparison)
       == parts.sum(part => part.log.count(entry => entry.0 != 2))
     expect ledger.count_changed(entered.equipment.items) == Part.all.count(
       part => parts[Int(part)].is_changed() and expected.any(row => row.title.ends_with(part.name))

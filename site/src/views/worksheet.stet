@@ -3,11 +3,9 @@ import icons { Icon }
 import extra/data_table
 import ../desk
 import ../inquiry
-import ../rules/item { Item }
 import ../rules/comparison { Comparison }
-import ../rules/ledger
 import ../rules/verdict { Verdict }
-import ../wording { exact, signed }
+import ../wording
 import ../worksheet_rows { Row }
 import ./figure_fields { WeightField }
 import ./saved_on_change { SavedOnChange }
@@ -58,8 +56,6 @@ view Controls() {
 view Sheet(comparison: Comparison) {
   live verdict = Verdict(comparison)
   live open_count = inquiry.found?.total else 0
-  live changed_count = ledger.count_changed(desk.items)
-  live same_day_count = worksheet_rows.count_same_day(desk.open_job, comparison)
   live ruled_out = desk.items.filter(listed => listed.is_ruled_out())
 
   <article class="paper light">
@@ -70,33 +66,19 @@ view Sheet(comparison: Comparison) {
     <p class="outcome" class.settled={@verdict is :settled(_)}>
       <strong>"{wording.verdict_headline(@verdict, comparison, desk.units)}. "</strong>
       {wording.verdict_detail(@verdict, comparison, desk.units)}
-      if comparison.today.is_corrected() {
-        " Today's weighing was corrected by {signed(comparison.today.net().weight)} {desk.units.weight}."
-      }
-      if @open_count > 0 {
-        " {@open_count.with_noun("explanation awaits", "explanations await")} inspection."
-      }
-      if @changed_count > 0 {
-        <strong>" Figures were changed for {@changed_count.with_noun("item", "items")}."</strong>
-      }
-      if @same_day_count > 0 {
-        <strong>
-          " {@same_day_count.with_noun("entry is", "entries are")} dated the day of a weighing."
-        </strong>
+      for note in wording.outcome_notes(comparison.today, @open_count, desk.units) { " {note}" }
+      for caution in wording.outcome_cautions(desk.open_job, comparison) {
+        <strong>" {caution}"</strong>
       }
     </p>
-    <h3>
-      "Scale readings, each ±{exact(worksheet_rows.todays_tolerance(desk.open_job))} {desk.units.weight}"
-    </h3>
+    <h3>{wording.readings_heading(desk.open_job)}</h3>
     <RowTable
       label="Scale readings"
       heading={if comparison.today.is_corrected() { "Wheel or correction" } else { "Wheel" }}
       rows={worksheet_rows.reading_rows(desk.open_job, comparison)}
     />
     <h3>"From the last weighing to this one"</h3>
-    <p class="tolerances">
-      {worksheet_rows.tolerance_text(desk.open_job, comparison.margin.scales)}
-    </p>
+    <p class="tolerances">{wording.tolerance_text(desk.open_job, comparison.margin.scales)}</p>
     <RowTable
       label="Reconciliation"
       heading="Entry"
@@ -105,7 +87,7 @@ view Sheet(comparison: Comparison) {
     if not @ruled_out.is_empty() {
       <h3>"Inspected, and as recorded"</h3>
       <ul class="ruled-out">
-        for listed in @ruled_out { <li>{describe(listed)}</li> }
+        for listed in @ruled_out { <li>{wording.ruled_out_text(listed)}</li> }
       </ul>
     }
     if not desk.open_job.remarks.is_blank() {
@@ -121,11 +103,6 @@ view Sheet(comparison: Comparison) {
       </small>
     </footer>
   </article>
-}
-
-fn describe(listed: Item) -> Text {
-  seen = if listed.sighting == :present { "is aboard" } else { "isn't aboard" }
-  "{listed.name} {seen}. {listed.note}"
 }
 
 // The rows are a sum that's read from top to bottom, so they can't be sorted or split into pages.
