@@ -8,7 +8,7 @@ import ./correction { Correction }
 import ./history { Entry, History }
 import ./item { Figures, Item, Sighting }
 import ./load { Arm, Weight }
-import ./names { name_key }
+import ./names { is_no_name, name_key }
 
 part equipment/corrections, equipment/entries, equipment/stale_forms
 
@@ -198,7 +198,7 @@ fn Equipment.position_of(self, id: Int) -> Size {
 
 fn Equipment.free_name(self, typed: Str, own_id: Int) -> Text {
   name = unicode.trim(typed)
-  if name_key(name).is_empty() { fail Refusal.unnamed }
+  if is_no_name(name) { fail Refusal.unnamed }
   if @named(name) is some(other) and other.id != own_id { fail Refusal.name_taken(name) }
   if has_name(@corrections, name) { fail Refusal.name_of_correction(name) }
   name

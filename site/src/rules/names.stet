@@ -19,6 +19,9 @@ pub fn name_key(name: Str) -> Text {
   key
 }
 
+// Whether there's nothing in a name to be seen.
+pub fn is_no_name(name: Str) -> Bool { name_key(name).is_empty() }
+
 // Phones and word processors put curly quotes, primes and long dashes in place of these three.
 fn plain_form(c: Char) -> Char {
   match c {

@@ -1,9 +1,10 @@
 // Reads an equipment list that was copied from a spreadsheet, or typed with commas.
 import csv
 import unicode
-import ./equipment { Equipment, Listing, are_named_apart }
+import ./equipment { Equipment, Listing, Refusal, are_named_apart }
 import ./job { Units }
 import ./load { Arm, Figure, Weight }
+import ./names { is_no_name }
 
 pub data BadRow { number: Int, reason: Text }
 
@@ -25,6 +26,11 @@ pub fn add_all(edit list: Equipment, text: Str, units: Units) -> Bool {
   has_unread_cells
 }
 
+type Row = end | blank | heading | item(Listing, has_unread_cells: Bool)
+
+// Why a row can't be read as an item.
+data Unreadable { reason: Text }
+
 // Rows are numbered as they were pasted, counting the heading and blank ones.
 fn add_rows(edit list: Equipment, text: Str, units: Units) -> Bool {
   // The text is repaired first, since a name such as 6" wheel has a bare quote.
@@ -35,30 +41,43 @@ fn add_rows(edit list: Equipment, text: Str, units: Units) -> Bool {
   var number = 0, is_first = true, has_unread_cells = false
   loop {
     number += 1
+    row = next_row(edit reader, separator, is_first, units) catch Unreadable(fault) {
+      // A first row that can't be read may have been meant as a heading.
+      advice: Text = if is_first { " {columns_wanted(units)}" } else { "" }
+      fail BadRow { number, reason: "{fault.reason}{advice}" }
+    }
 
-    // A first row that can't be read may have been meant as a heading.
-    advice: Text = if is_first { " {columns_wanted(units)}" } else { "" }
-    bad_quotes = BadRow { number, reason: "Check its quotation marks.{advice}" }
-    has_row = reader.next() catch _ { fail bad_quotes }
-    if not has_row { return has_unread_cells }
-    if holds_several_rows(reader.row, separator) { fail bad_quotes }
-
-    cells = reader.row.map(cell => Text(cell.trim()))
-    if cells.all(cell => cell.is_empty()) { continue }
-    if not (is_first and is_heading(cells, units)) {
-      listing = read_listing(cells, number) catch row {
-        fail BadRow { number, reason: "{row.reason}{advice}" }
+    match row {
+      :end => return has_unread_cells
+      :blank => continue
+      :heading => {}
+      :item(listing, has_more) => {
+        _ = list.add(listing) catch refusal { fail BadRow { number, reason: "{refusal}" } }
+        if has_more { has_unread_cells = true }
       }
-
-      _ = list.add(listing) catch refusal {
-        fail BadRow { number, reason: "{refusal}{if refusal is :unnamed { advice } else { "" }}" }
-      }
-
-      if cells[4..].any(cell => not cell.is_empty()) { has_unread_cells = true }
     }
 
     is_first = false
   }
+}
+
+fn next_row(
+  edit reader: csv.Reader,
+  separator: csv.Separator,
+  is_first: Bool,
+  units: Units,
+) -> Row {
+  bad_quotes = Unreadable { reason: "Check its quotation marks." }
+  has_row = reader.next() catch _ { fail bad_quotes }
+  if not has_row { return :end }
+  if holds_several_rows(reader.row, separator) { fail bad_quotes }
+
+  cells = reader.row.map(cell => Text(cell.trim()))
+  if cells.all(cell => cell.is_empty()) { return :blank }
+  if is_first and is_heading(cells, units) { return :heading }
+
+  listing = read_listing(cells)
+  :item(listing, cells[4..].any(cell => not cell.is_empty()))
 }
 
 // Two stray quotes, such as ditto marks, make one cell of all the rows between them. A cell that's
@@ -85,18 +104,21 @@ fn is_title(cell: Str, titles: [Str], unit: Str) -> Bool {
   titles.any(title => endings.any(ending => plain == "{title}{ending}"))
 }
 
-fn read_listing(cells: [Text], number: Int) -> Listing {
+fn read_listing(cells: [Text]) -> Listing {
   [name, weight, arm, aboard, ..] = cells
-    else fail BadRow { number, reason: "It needs a name, a weight, an arm, and yes or no." }
+    else fail Unreadable { reason: "It needs a name, a weight, an arm, and yes or no." }
 
-  Listing {
+  listing = Listing {
     name,
     weight: read_weight(weight)
-      else fail BadRow { number, reason: "“{weight}” isn't a weight such as 12.25." },
-    arm: read_arm(arm) else fail BadRow { number, reason: "“{arm}” isn't an arm such as -30.5." },
+      else fail Unreadable { reason: "“{weight}” isn't a weight such as 12.25." },
+    arm: read_arm(arm) else fail Unreadable { reason: "“{arm}” isn't an arm such as -30.5." },
     was_aboard: read_answer(aboard.lower_ascii())
-      else fail BadRow { number, reason: "“{aboard}” should be yes or no." },
+      else fail Unreadable { reason: "“{aboard}” should be yes or no." },
   }
+
+  if is_no_name(name) { fail Unreadable { reason: "{Refusal.unnamed}" } }
+  listing
 }
 
 fn read_weight(cell: Str) -> Weight? { Weight.of(try Figure.read(cell)) }

@@ -62,7 +62,7 @@ fn trimmed(typed: Correction) -> Correction {
 
 fn Equipment.check_correction_name(self, typed: Str, own_place: Size?) {
   name = unicode.trim(typed)
-  if name_key(name).is_empty() { fail Refusal.unnamed_correction }
+  if is_no_name(name) { fail Refusal.unnamed_correction }
   if @named(name) is not none { fail Refusal.name_of_item(name) }
   for place, other in @corrections {
     if place != own_place and name_key(other.name) == name_key(name) {

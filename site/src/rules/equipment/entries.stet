@@ -27,7 +27,7 @@ pub fn Equipment.log(edit self, name: Str, figures: Figures?, entry: Entry) {
   claim if (old self).has_corrections_apart() { @has_corrections_apart() }
 
   if @named(name)?.id is some(id) { return @record(id, entry) }
-  if name_key(name).is_empty() { fail Refusal.unnamed }
+  if is_no_name(name) { fail Refusal.unnamed }
   if entry.change == :removed { fail Refusal.unlisted }
 
   given = figures else fail Refusal.no_figures
