@@ -11,7 +11,7 @@ test "an item needs a name of its own" {
   expect list.add(Listing { ..radio, name: "  " }) fails :unnamed
 
   list.relist(id, Listing { ..radio, name: "radio", weight: 6 })
-  expect list.items.map(item => (item.name, item.load())) == [("radio", Load.at(6, 20))]
+  expect list.items.map(item => (item.name, item.weight, item.arm)) == [("radio", 6, 20)]
 }
 
 test "an item keeps its first figures through every edit, until it's deleted and listed afresh" {

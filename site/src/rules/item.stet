@@ -26,8 +26,6 @@ pub fn Item.first_figures(self) -> Figures { @first_listed else @figures() }
 
 pub fn Item.is_changed(self) -> Bool { @first_figures() != @figures() }
 
-pub fn Item.load(self) -> Load { Load.at(@weight, @arm) }
-
 // What the aircraft gains when the item goes in, or when it comes out.
 pub fn Item.effect(self, is_installed: Bool) -> Load {
   Load.at(if is_installed { @weight } else { -@weight }, @arm)

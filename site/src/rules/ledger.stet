@@ -40,17 +40,11 @@ pub fn total(lines: [Line]) -> Load {
 }
 
 pub fn Ledger.new(last: Load, items: [Item], weighed: Load) -> Ledger {
-  // Nothing is absorbed. The weighings stand as given, and each line has a listed item's figures.
+  // Nothing is absorbed. The weighings stand as given.
   claim result.last == last and result.weighed == weighed
-  claim every line in result.recorded {
-    any item in items { is_as_listed(line, item) }
-  }
 
-  claim every line in result.confirmed {
-    any item in items { is_as_listed(line, item) }
-  }
-
-  // No line is dropped, doubled or put under the wrong heading.
+  // Each line has its item's own figures, and none is dropped, doubled or put under the wrong
+  // heading.
   claim result.accounts_for(items)
 
   // Each item counts once at most, however often it went in and out.
@@ -67,9 +61,6 @@ pub fn Ledger.new(last: Load, items: [Item], weighed: Load) -> Ledger {
       == items[..done].sum(net_moment)
     invariant recorded == items[..done].flat_map(logged)
     invariant confirmed == items[..done].flat_map(found)
-    invariant every line in recorded {
-      any listed in items { is_as_listed(line, listed) }
-    }
 
     recorded.append(recorded_lines(item))
     if item.is_confirmed() { confirmed.push(missing_line(item)) }
@@ -132,7 +123,6 @@ fn recorded_lines(item: Item) -> List<Line> {
   spec history = item.history
   claim result == logged(item)
   claim adds_up(result, item, history.is_aboard())
-  claim every line in result { is_as_listed(line, item) }
 
   var lines = List<Line>()
   for done, entry in item.history.entries {
@@ -151,7 +141,6 @@ fn recorded_lines(item: Item) -> List<Line> {
 // One day's lines stay in order, since an item can come out, go back and come out again in a day.
 // A stable sort would do the same, but the prover can't follow one item's lines through it.
 fn in_date_order(lines: [Line]) -> List<Line> {
-  claim every line in result { lines.has(line) }
   claim is_permutation(result, lines) and is_by_date(result)
   claim every name: Text {
     if is_by_date(lines_of(name, lines)) { lines_of(name, result) == lines_of(name, lines) }
@@ -226,14 +215,6 @@ spec fn listed_line(item: Item, change: Change, date: Date?, note: Text) -> Line
 spec fn replaced(item: Item) -> Figures? {
   first = try item.first_listed
   if first.weight != item.weight or first.arm != item.arm { first } else { none }
-}
-
-spec fn is_as_listed(line: Line, item: Item) -> Bool {
-  weight = if line.change == :installed { item.weight.units } else { -item.weight.units }
-  line.name == item.name
-    and line.arm == item.arm
-    and line.load.weight.units == weight
-    and line.load.moment.units == weight * item.arm.units
 }
 
 spec fn adds_up(lines: [Line], item: Item, is_aboard: Bool) -> Bool {

@@ -27,6 +27,8 @@ pub fn Margin.could_hide_moment(self, moment: i128) -> Bool {
   claim result == @allows(0, moment)
 
   // This is the most that the single wheel and the fuel could be off by, about the main wheels.
+  // It's checked first because a larger moment, which can't be hidden anyway, may not fit in a
+  // Load.
   most = times(@scales.tolerance, (@scales.main_arm - @scales.single_arm).abs())
     + times(@fuel_tolerance, (@fuel_arm - @scales.main_arm).abs())
   moment.abs() <= most.units and @could_hide(Load { moment: Product.units(Int(moment)) })

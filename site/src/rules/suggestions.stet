@@ -52,20 +52,12 @@ pub fn suggest(items: [Item], gap: Load, margin: Margin, limit: Size) -> Suggest
 
   best = matches.best.map(found => name_items(found, puzzle, suspects))
 
-  prove if not margin.is_within_tolerance(gap) {
-    every chosen: List<Item> {
-      if would_explain(chosen, items, gap, margin) {
-        matches.total > limit or offers_some_of(best, chosen)
-      }
+  prove every chosen: List<Item> {
+    if not margin.is_within_tolerance(gap) and would_explain(chosen, items, gap, margin) {
+      matches.total > limit or offers_some_of(best, chosen)
     }
   } by {
-    prove every chosen: List<Item> {
-      if would_explain(chosen, items, gap, margin) {
-        matches.total > limit or offers_some_of(best, chosen)
-      }
-    } by {
-      is_not_missed(chosen, suspects, puzzle, matches, best, limit)
-    }
+    is_not_missed(chosen, suspects, puzzle, matches, best, limit)
   }
 
   Suggestions { best, total: matches.total, lead: find_lead(suspects, matches) }

@@ -56,7 +56,8 @@ test "the true cause is offered, however the scales err within their tolerance" 
 ) {
   cause = listed("Cause", 9, Figure(arm), false)
   noise = hangar.scales.load_of(Figure.units(errors[0]), Figure.units(errors[1] + errors[2]))
-  expect names(suggest([cause], cause.load().plus(noise), hangar, 5)) == ["Cause"]
+  expect names(suggest([cause], Load.at(cause.weight, cause.arm).plus(noise), hangar, 5))
+    == ["Cause"]
 }
 
 // Coarse steps make ties common, and so errors that are exactly at the tolerance.
