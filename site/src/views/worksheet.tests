@@ -5,9 +5,9 @@ import ../rules/correction { Correction }
 import ../rules/history { Entry }
 import ../rules/job { Job }
 import ../steps {
-  add_correction, add_item, choose_file, edit_item, enter, last_tolerance, log_change,
-  open_blank_job, open_elsewhere, open_mystery, open_saved, open_weighed_job, paper_widths,
-  paste_list, print_on, rows,
+  add_correction, add_item, choose_file, edit_item, enter, enter_all, last_tolerance, log_change,
+  log_new_item, open_blank_job, open_elsewhere, open_mystery, open_saved, open_weighed_job,
+  paper_widths, paste_list, print_on, rows,
 }
 
 with test_tabs
@@ -183,6 +183,24 @@ test "the unexplained row shows the smallest remainder, and stays when there's n
   enter(tab, "Moment", moment)
   tab.click("Worksheet")
   expect rows(tab, "Reconciliation")[2] == "Unexplained | 0.00 | None | {shown}"
+}
+
+test "what weighs nothing still has its own arm" {
+  tab = open_weighed_job()
+  enter_all(tab, [
+    ("Nose tare", "275"), ("Usable fuel", "0.01"), ("Weight per gallon", "0.001"),
+    ("Fuel arm", "46"),
+  ])
+  add_correction(tab, "Rag", "0", "40")
+  log_new_item(tab, "Placard", "0", "20", "2015-03-01")
+  expect reconciliation(tab)[1] == "Installed: Placard 2015-03-01 | 0.00 | 20.00 | 0.00"
+
+  readings = rows(tab, "Scale readings")
+  expect readings[0] == "Nose Read 275.00, less 275.00 tare | 0.00 | −10.00 | 0.00"
+  expect readings[4..6] == [
+    "Usable fuel 0.01 gal at 0.001 lb per gallon, ±0.00 lb | 0.00 | 46.00 | 0.00",
+    "Deducted: Rag | 0.00 | 40.00 | 0.00",
+  ]
 }
 
 test "a long logbook is shown whole" {
